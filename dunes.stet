@@ -8,16 +8,20 @@ pub module
 import random { Rng }
 import ./model/grid as grids { Grid }
 import ./model/ground as grounds { Ground }
+import ./model/shelter as shelters { Airflow }
+import ./model/wind as winds { Heading, Schedule }
 
-pub type SlopeLimit = grounds.SlopeLimit
-
-pub type Side = grids.Side
-
+pub type Bearing = winds.Bearing
 pub type Edges = grids.Edges
+pub type ShadowSlope = shelters.ShadowSlope
+pub type Side = grids.Side
+pub type SlopeLimit = grounds.SlopeLimit
+pub type Steps = winds.Steps
+pub type Wind = winds.Wind
 
 pub data Terrain {
-  width: grids.Side,
-  height: grids.Side,
+  width: Side,
+  height: Side,
 
   // The loose slabs on each cell.
   sand: List<Int>,
@@ -30,30 +34,46 @@ pub data Terrain {
 // How the sand behaves. The defaults suit a slab that's a third as thick as a cell is wide.
 pub data Settings {
   // The steepest slope that sand rests on, in slabs per cell. 2 is about 34°.
-  slope_limit: grounds.SlopeLimit = 2,
+  slope_limit: SlopeLimit = 2,
+
+  // The slope of the top of a wind shadow, in hundredths of a slab per cell. 80 is about 15°.
+  shadow_slope: ShadowSlope = 80,
 }
 
 pub type Layer = sand | bedrock
 
 pub type Problem =
+  | no_wind
   | wrong_size(Layer)         // It doesn't have one number for each cell.
   | out_of_range(Layer, Int)  // This is the first cell whose number is outside the layer's range.
 
 Problem is Shown {
   fn text(self) -> Text {
     match self {
+      :no_wind => "the schedule has no wind in it"
       :wrong_size(layer) => "the {layer.name} layer doesn't have one number for each cell"
       :out_of_range(layer, cell) => "cell {cell} of the {layer.name} layer is out of range"
     }
   }
 }
 
-pub type Desert { ground: Ground, rng: Rng }
+pub type Desert {
+  ground: Ground,
+  schedule: Schedule,
+  airflow: Airflow,  // This is for the schedule's current wind.
+  rng: Rng,
+}
 
 // Sets up a desert, and lets any sand that's piled too steeply slump. Depths and heights have to
 // fit in 32 bits with a sign, and a depth can't be negative.
-pub fn Desert.new(terrain: Terrain, take rng: Rng, settings: Settings = Settings {}) -> Desert
-    fails Problem {
+pub fn Desert.new(
+  terrain: Terrain,
+  schedule: [Wind],
+  take rng: Rng,
+  settings: Settings = Settings {},
+) -> Desert fails Problem {
+  if schedule.is_empty() { fail :no_wind }
+
   grid = Grid { width: terrain.width, height: terrain.height, edges: terrain.edges }
   check_layer(:sand, terrain.sand, grid, 0, i32.max_value())
   sand = terrain.sand.map(depth => Size(depth))
@@ -66,7 +86,8 @@ pub fn Desert.new(terrain: Terrain, take rng: Rng, settings: Settings = Settings
 
   var ground = Ground.new(grid, settings.slope_limit, bedrock, sand)
   ground.slump(edit rng)
-  Desert { ground, rng }
+  airflow = Airflow.new(grid, Heading.new(schedule[0].toward), settings.shadow_slope)
+  Desert { ground, schedule: Schedule.new(schedule), airflow, rng }
 }
 
 fn check_layer(layer: Layer, values: [Int], grid: Grid, low: Int, high: Int) fails Problem {
@@ -83,3 +104,9 @@ pub fn Desert.heights(self) -> List<Int> { @ground.heights() }
 pub fn Desert.sand(self) -> [Size] { @ground.sand }
 
 pub fn Desert.bedrock(self) -> [i32] { @ground.bedrock }
+
+// Returns the wind that will blow in the next step.
+pub fn Desert.wind(self) -> Wind { @schedule.current() }
+
+// Says which cells will be out of the wind in the next step.
+pub fn Desert.shelter(self) -> List<Bool> { @airflow.shelter(@ground.heights()) }

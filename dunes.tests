@@ -1,16 +1,31 @@
 import random
 
+const eastward: List<Wind> = [Wind { toward: 90 }]
+
 test "a new desert has slumped" {
   terrain = Terrain { width: 3, height: 1, sand: [6, 0, 0], bedrock: [1, 1, 1], edges: :open }
-  desert = Desert.new(terrain, random.new(1))
+  desert = Desert.new(terrain, eastward, random.new(1))
   expect desert.sand() == [4, 2, 0] and desert.heights() == [5, 3, 1]
 }
 
 test "a layer of the wrong size or with a bad number is refused" {
   good = Terrain { width: 2, height: 1, sand: [1, 1] }
   rng = random.new(1)
-  expect Desert.new(Terrain { ..good, sand: [] }, rng) fails :wrong_size(:sand)
-  expect Desert.new(Terrain { ..good, bedrock: [0] }, rng) fails :wrong_size(:bedrock)
-  expect Desert.new(Terrain { ..good, sand: [1, -1] }, rng) fails :out_of_range(:sand, 1)
-  expect Desert.new(Terrain { ..good, bedrock: [1 << 31, 0] }, rng) fails :out_of_range(:bedrock, 0)
+  expect Desert.new(Terrain { ..good, sand: [] }, eastward, rng) fails :wrong_size(:sand)
+  expect Desert.new(Terrain { ..good, bedrock: [0] }, eastward, rng) fails :wrong_size(:bedrock)
+  expect Desert.new(Terrain { ..good, sand: [1, -1] }, eastward, rng) fails :out_of_range(:sand, 1)
+  expect Desert.new(Terrain { ..good, bedrock: [1 << 31, 0] }, eastward, rng) fails :out_of_range(
+    :bedrock,
+    0,
+  )
+}
+
+test "a schedule needs a wind" {
+  expect Desert.new(Terrain { width: 1, height: 1, sand: [1] }, [], random.new(1)) fails :no_wind
+}
+
+test "rock and sand both give shelter" {
+  terrain = Terrain { width: 6, height: 1, sand: [0, 0, 0, 2, 0, 0], bedrock: [1, 0, 0, 0, 0, 0] }
+  desert = Desert.new(terrain, eastward, random.new(1))
+  expect desert.shelter() == [false, true, false, false, true, true]
 }
