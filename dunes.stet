@@ -9,10 +9,13 @@ import random { Rng }
 import ./model/grid as grids { Grid }
 import ./model/ground as grounds { Ground }
 import ./model/shelter as shelters { Airflow }
+import ./model/transport { Grip }
 import ./model/wind as winds { Heading, Schedule }
 
 pub type Bearing = winds.Bearing
 pub type Edges = grids.Edges
+pub type LandingChance = transport.LandingChance
+pub type Percent = winds.Percent
 pub type ShadowSlope = shelters.ShadowSlope
 pub type Side = grids.Side
 pub type SlopeLimit = grounds.SlopeLimit
@@ -38,6 +41,10 @@ pub data Settings {
 
   // The slope of the top of a wind shadow, in hundredths of a slab per cell. 80 is about 15°.
   shadow_slope: ShadowSlope = 80,
+
+  // The percentages of slabs that stay where they come down. In shelter, all of them do.
+  landing_on_sand: LandingChance = 60,
+  landing_on_rock: LandingChance = 40,
 }
 
 pub type Layer = sand | bedrock
@@ -58,6 +65,8 @@ Problem is Shown {
 }
 
 pub type Desert {
+  pub readonly steps: Int,  // How many steps it has taken.
+  settings: Settings,
   ground: Ground,
   schedule: Schedule,
   airflow: Airflow,  // This is for the schedule's current wind.
@@ -87,7 +96,7 @@ pub fn Desert.new(
   var ground = Ground.new(grid, settings.slope_limit, bedrock, sand)
   ground.slump(edit rng)
   airflow = Airflow.new(grid, Heading.new(schedule[0].toward), settings.shadow_slope)
-  Desert { ground, schedule: Schedule.new(schedule), airflow, rng }
+  Desert { steps: 0, settings, ground, schedule: Schedule.new(schedule), airflow, rng }
 }
 
 fn check_layer(layer: Layer, values: [Int], grid: Grid, low: Int, high: Int) fails Problem {
@@ -97,6 +106,24 @@ fn check_layer(layer: Layer, values: [Int], grid: Grid, low: Int, high: Int) fai
   }
 }
 
+// Lets the wind blow for one step, and then lets steep faces slump.
+pub fn Desert.step(edit self) {
+  wind = @wind()
+  grip = Grip { sand: @settings.landing_on_sand, rock: @settings.landing_on_rock }
+  transport.blow(edit @ground, wind, @shelter(), grip, edit @rng)
+  @ground.slump(edit @rng)
+
+  @steps += 1
+  @schedule.advance()
+  if @wind().toward != wind.toward {
+    @airflow = Airflow.new(@ground.grid, Heading.new(@wind().toward), @settings.shadow_slope)
+  }
+}
+
+pub fn Desert.run(edit self, steps: Size) {
+  for _ in 0..steps { @step() }
+}
+
 // Returns the height of each cell's surface, which is its bedrock plus its sand.
 pub fn Desert.heights(self) -> List<Int> { @ground.heights() }
 
@@ -104,6 +131,12 @@ pub fn Desert.heights(self) -> List<Int> { @ground.heights() }
 pub fn Desert.sand(self) -> [Size] { @ground.sand }
 
 pub fn Desert.bedrock(self) -> [i32] { @ground.bedrock }
+
+// Returns how many slabs the map started with.
+pub fn Desert.supplied(self) -> Int { @ground.supplied }
+
+// Returns how many slabs have left over an open edge.
+pub fn Desert.blown_away(self) -> Int { @ground.blown_away }
 
 // Returns the wind that will blow in the next step.
 pub fn Desert.wind(self) -> Wind { @schedule.current() }

@@ -29,3 +29,30 @@ test "rock and sand both give shelter" {
   desert = Desert.new(terrain, eastward, random.new(1))
   expect desert.shelter() == [false, true, false, false, true, true]
 }
+
+test "shelter turns with the wind" {
+  terrain = Terrain { width: 3, height: 1, sand: [0, 0, 0], bedrock: [0, 1, 0] }
+  var desert =
+    Desert.new(terrain, [Wind { toward: 90, steps: 2 }, Wind { toward: 270 }], random.new(1))
+  desert.step()
+  expect desert.shelter() == [false, false, true]
+  desert.step()
+  expect desert.shelter() == [true, false, false] and desert.steps == 2
+}
+
+test "a steady wind clears an open map, apart from the lee of a rock" {
+  terrain = Terrain {
+    width: 8,
+    height: 1,
+    sand: [1, 1, 0, 1, 1, 1, 1, 1],
+    bedrock: [0, 0, 2, 0, 0, 0, 0, 0],
+    edges: :open,
+  }
+
+  var desert = Desert.new(terrain, [Wind { toward: 90, hop: 1 }], random.new(1))
+  desert.run(200)
+
+  // The rock's shadow is 1.2 and 0.4 slabs high on the next two cells, which covers one slab.
+  expect desert.sand() == [0, 0, 0, 1, 0, 0, 0, 0]
+  expect desert.supplied() == 7 and desert.blown_away() == 6
+}

@@ -24,6 +24,8 @@ pub type Ground {
   pub readonly repose: Repose,
   pub readonly bedrock: List<i32>,
   pub readonly sand: List<Size>,
+  pub readonly supplied: Int,
+  pub readonly blown_away: Int,
 } where bedrock.size == grid.size() and sand.size == grid.size()
 
 pub fn Ground.new(
@@ -34,12 +36,18 @@ pub fn Ground.new(
 ) -> Ground {
   require bedrock.size == grid.size(), sand.size == grid.size()
 
-  Ground { grid, repose: Repose.new(limit), bedrock, sand }
+  Ground { grid, repose: Repose.new(limit), bedrock, sand, supplied: sand.sum(), blown_away: 0 }
 }
 
 pub fn Ground.height(self, cell: Size) -> Int { Int(@bedrock[cell]) + @sand[cell] }
 
 pub fn Ground.heights(self) -> List<Int> { List.filled_by(@sand.size, cell => @height(cell)) }
+
+// Moves a cell's top slab to another cell, or off the map.
+pub fn Ground.carry(edit self, from: Size, to: Size?) {
+  @sand[from] -= 1
+  if to is some(cell) { @sand[cell] += 1 } else { @blown_away += 1 }
+}
 
 // Lets sand slide downhill until no slope under it is too steep.
 pub fn Ground.slump(edit self, edit rng: Rng) {

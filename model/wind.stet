@@ -1,8 +1,11 @@
 // The winds, and when each of them blows.
 
+import ./grid { Side }
+
 // Degrees clockwise from north, so 90 is east.
 pub type Bearing = Int where 0 <= it < 360
 pub type Steps = Int where it >= 1
+pub type Percent = Int where 0 <= it <= 100
 
 pub data Wind {
   // Where the wind blows to. A weather report gives the opposite bearing.
@@ -10,6 +13,12 @@ pub data Wind {
 
   // How long it lasts, before the schedule's next wind takes over.
   steps: Steps = 1,
+
+  // The chance that an exposed cell loses its top slab in a step. 0 is a calm.
+  strength: Percent = 50,
+
+  // How many cells a slab travels in one hop.
+  hop: Side = 3,
 }
 
 // Positions inside a cell are whole numbers of this many parts, so that a run is the same on every
