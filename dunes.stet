@@ -17,14 +17,14 @@ pub type Edges = grids.Edges
 pub type LandingChance = transport.LandingChance
 pub type Percent = winds.Percent
 pub type ShadowSlope = shelters.ShadowSlope
-pub type Side = grids.Side
+pub type Cells = grids.Cells
 pub type SlopeLimit = grounds.SlopeLimit
 pub type Steps = winds.Steps
 pub type Wind = winds.Wind
 
 pub data Terrain {
-  width: Side,
-  height: Side,
+  width: Cells,
+  height: Cells,
 
   // The loose slabs on each cell.
   sand: List<Int>,

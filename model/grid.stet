@@ -1,24 +1,19 @@
 // The map's shape. Cells are numbered row by row from the northwest corner, so x grows to the east
 // and y to the south.
 
-// Two sides multiply to at most 2^48, which is the most items that a list can have.
-pub type Side = Int where 1 <= it <= 1 << 24
+// A length. Two of them multiply to at most 2^48, which is the most items that a list can have.
+pub type Cells = Int where 1 <= it <= 1 << 24
 
 // Sand that's blown over an open edge is gone. Over a wrapping edge, it comes back on the far side.
 pub type Edges = open | wrap
 
-pub table Direction | dx: Int | dy: Int | is_diagonal: Bool {
-  north             | 0       | -1      | false
-  northeast         | 1       | -1      | true
-  east              | 1       | 0       | false
-  southeast         | 1       | 1       | true
-  south             | 0       | 1       | false
-  southwest         | -1      | 1       | true
-  west              | -1      | 0       | false
-  northwest         | -1      | -1      | true
-}
+// A cell's eight sides are numbered clockwise from the north.
+const side_dx = [0, 1, 1, 1, 0, -1, -1, -1]
+const side_dy = [-1, -1, 0, 1, 1, 1, 0, -1]
 
-pub data Grid { width: Side, height: Side, edges: Edges }
+pub fn is_diagonal(side: Int) -> Bool { side % 2 == 1 }
+
+pub data Grid { width: Cells, height: Cells, edges: Edges }
 
 pub fn Grid.size(self) -> Size { @width * @height }
 
@@ -35,8 +30,25 @@ pub inline fn Grid.cell_at(self, x: Int, y: Int) -> Size? {
   }
 }
 
-pub inline fn Grid.neighbor(self, cell: Size, direction: Direction) -> Size? {
-  claim if result is some(other) { other < @size() }
+// Returns the eight cells around one. The cell stands in for any that's
+// beyond an open edge, as if the ground there were level with it.
+pub inline fn Grid.neighbors(self, cell: Size) -> [Int; 8] {
+  x = cell % @width
+  y = cell / @width
+  if 0 < x < @width - 1 and 0 < y < @height - 1 {
+    above = cell - @width
+    below = cell + @width
+    return [above, above + 1, cell + 1, below + 1, below, below - 1, cell - 1, above - 1]
+  }
 
-  @cell_at(cell % @width + direction.dx, cell / @width + direction.dy)
+  @neighbors_at_edge(cell)
+}
+
+fn Grid.neighbors_at_edge(self, cell: Size) -> [Int; 8] {
+  var cells = [0; 8]
+  for side in 0..8 {
+    cells[side] = @cell_at(cell % @width + side_dx[side], cell / @width + side_dy[side]) else cell
+  }
+
+  cells
 }

@@ -1,7 +1,7 @@
 // Loose sand on bedrock, and how it slumps.
 
 import random { Rng }
-import ./grid { Direction, Grid }
+import ./grid { Grid, is_diagonal }
 
 // The most slabs by which sand may stand above the cell beside it. With a limit of 0, a single slab
 // would never come to rest.
@@ -14,8 +14,8 @@ pub fn Repose.new(limit: SlopeLimit) -> Repose {
   Repose { straight: limit, diagonal: (2 * limit * limit).isqrt() }
 }
 
-pub fn Repose.toward(self, direction: Direction) -> Int {
-  if direction.is_diagonal { @diagonal } else { @straight }
+pub fn Repose.toward(self, side: Int) -> Int {
+  if is_diagonal(side) { @diagonal } else { @straight }
 }
 
 // Heights and depths are counted in slabs.
@@ -63,22 +63,20 @@ pub fn Ground.slump(edit self, edit rng: Rng) {
 
     // This cell may have more to shed, its neighbors have lost support, and one of them has grown.
     pending.add(cell)
-    for direction in Direction.all {
-      other = @grid.neighbor(cell, direction) else continue
-      if other == slide.to or @overhangs(other, cell, direction) { pending.add(other) }
+    for side, other in @grid.neighbors(cell) {
+      if other == slide.to or @overhangs(other, cell, side) { pending.add(other) }
     }
   }
 }
 
-fn Ground.overhangs(self, high: Size, low: Size, direction: Direction) -> Bool {
-  @height(high) - @height(low) > @repose.toward(direction) and @sand[high] > 0
+fn Ground.overhangs(self, high: Size, low: Size, side: Int) -> Bool {
+  @height(high) - @height(low) > @repose.toward(side) and @sand[high] > 0
 }
 
 fn Ground.is_too_steep(self, cell: Size) -> Bool {
   if @sand[cell] == 0 { return false }
-  for direction in Direction.all {
-    other = @grid.neighbor(cell, direction) else continue
-    if @overhangs(cell, other, direction) { return true }
+  for side, other in @grid.neighbors(cell) {
+    if @overhangs(cell, other, side) { return true }
   }
 
   false
@@ -92,13 +90,12 @@ fn Ground.steepest_slide(self, cell: Size, edit rng: Rng) -> Slide? {
   if @sand[cell] == 0 { return none }
 
   var slide: Slide? = none, steepest = 0, ties = 0
-  for direction in Direction.all {
-    other = @grid.neighbor(cell, direction) else continue
+  for side, other in @grid.neighbors(cell) {
     drop = @height(cell) - @height(other)
-    excess = drop - @repose.toward(direction)
+    excess = drop - @repose.toward(side)
     if excess <= 0 { continue }
 
-    steepness = drop * (if direction.is_diagonal { 70 } else { 99 })  // 99 / 70 is close to √2.
+    steepness = drop * (if is_diagonal(side) { 70 } else { 99 })  // 99 / 70 is close to √2.
     if steepness < steepest { continue }
     ties = if steepness > steepest { 1 } else { ties + 1 }
     steepest = steepness

@@ -1,6 +1,6 @@
 // The winds, and when each of them blows.
 
-import ./grid { Side }
+import ./grid { Cells }
 
 // Degrees clockwise from north, so 90 is east.
 pub type Bearing = Int where 0 <= it < 360
@@ -18,7 +18,7 @@ pub data Wind {
   strength: Percent = 50,
 
   // How many cells a slab travels in one hop.
-  hop: Side = 3,
+  hop: Cells = 3,
 }
 
 // Positions inside a cell are whole numbers of this many parts, so that a run is the same on every
