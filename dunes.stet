@@ -9,7 +9,7 @@ import random { Rng }
 import ./model/grid as grids { Grid }
 import ./model/ground as grounds { Ground }
 import ./model/shelter as shelters { Airflow }
-import ./model/transport { Grip }
+import ./model/transport { Cover, Grip }
 import ./model/wind as winds { Heading, Schedule }
 
 pub type Bearing = winds.Bearing
@@ -31,6 +31,9 @@ pub data Terrain {
 
   // The height of the rock under each cell. Leave it out for a level floor at 0.
   bedrock: List<Int> = [],
+
+  // The percentage of each cell that plants cover. Leave it out for bare ground.
+  plant_cover: List<Int> = [],
   edges: Edges = :wrap,
 }
 
@@ -47,7 +50,7 @@ pub data Settings {
   landing_on_rock: LandingChance = 40,
 }
 
-pub type Layer = sand | bedrock
+pub type Layer = sand | bedrock | plant_cover
 
 pub type Problem =
   | no_wind
@@ -66,8 +69,9 @@ Problem is Shown {
 
 pub type Desert {
   pub readonly steps: Int,  // How many steps it has taken.
-  settings: Settings,
+  shadow_slope: ShadowSlope,
   ground: Ground,
+  grip: Grip,
   schedule: Schedule,
   airflow: Airflow,  // This is for the schedule's current wind.
   rng: Rng,
@@ -93,10 +97,25 @@ pub fn Desert.new(
     bedrock = terrain.bedrock.map(height => i32(height))
   }
 
+  var cover = List.filled(grid.size(), Cover(0))
+  if not terrain.plant_cover.is_empty() {
+    check_layer(:plant_cover, terrain.plant_cover, grid, 0, 100)
+    cover = terrain.plant_cover.map(percent => Cover(percent))
+  }
+
   var ground = Ground.new(grid, settings.slope_limit, bedrock, sand)
   ground.slump(edit rng)
   airflow = Airflow.new(grid, Heading.new(schedule[0].toward), settings.shadow_slope)
-  Desert { steps: 0, settings, ground, schedule: Schedule.new(schedule), airflow, rng }
+  grip = Grip { sand: settings.landing_on_sand, rock: settings.landing_on_rock, cover }
+  Desert {
+    steps: 0,
+    shadow_slope: settings.shadow_slope,
+    ground,
+    grip,
+    schedule: Schedule.new(schedule),
+    airflow,
+    rng,
+  }
 }
 
 fn check_layer(layer: Layer, values: [Int], grid: Grid, low: Int, high: Int) fails Problem {
@@ -109,14 +128,13 @@ fn check_layer(layer: Layer, values: [Int], grid: Grid, low: Int, high: Int) fai
 // Lets the wind blow for one step, and then lets steep faces slump.
 pub fn Desert.step(edit self) {
   wind = @wind()
-  grip = Grip { sand: @settings.landing_on_sand, rock: @settings.landing_on_rock }
-  transport.blow(edit @ground, wind, @shelter(), grip, edit @rng)
+  transport.blow(edit @ground, wind, @shelter(), @grip, edit @rng)
   @ground.slump(edit @rng)
 
   @steps += 1
   @schedule.advance()
   if @wind().toward != wind.toward {
-    @airflow = Airflow.new(@ground.grid, Heading.new(@wind().toward), @settings.shadow_slope)
+    @airflow = Airflow.new(@ground.grid, Heading.new(@wind().toward), @shadow_slope)
   }
 }
 

@@ -56,3 +56,29 @@ test "a steady wind clears an open map, apart from the lee of a rock" {
   expect desert.sand() == [0, 0, 0, 1, 0, 0, 0, 0]
   expect desert.supplied() == 7 and desert.blown_away() == 6
 }
+
+test "plant cover is a percentage for each cell" {
+  good = Terrain { width: 2, height: 1, sand: [1, 1] }
+  rng = random.new(1)
+  expect Desert.new(Terrain { ..good, plant_cover: [0] }, eastward, rng) fails :wrong_size(
+    :plant_cover
+  )
+  expect Desert.new(Terrain { ..good, plant_cover: [100, 101] }, eastward, rng) fails :out_of_range(
+    :plant_cover,
+    1,
+  )
+}
+
+test "a bush gathers the sand that blows into it" {
+  terrain = Terrain {
+    width: 5,
+    height: 1,
+    sand: [1, 1, 0, 0, 1],
+    plant_cover: [0, 0, 100, 0, 0],
+    edges: :open,
+  }
+
+  var desert = Desert.new(terrain, [Wind { toward: 90, hop: 1 }], random.new(1))
+  desert.run(200)
+  expect desert.sand() == [0, 0, 2, 0, 0]
+}

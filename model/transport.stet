@@ -3,38 +3,55 @@
 import random { Rng }
 import ./grid { Grid }
 import ./ground { Ground }
-import ./wind { Heading, Wind, parts_per_cell }
+import ./wind { Heading, Percent, Wind, parts_per_cell }
 
 // A percentage. It can't be 0, or a slab could circle a wrapping map forever.
 pub type LandingChance = Int where 1 <= it <= 100
 
-// The chances that a hop onto exposed ground is the slab's last.
-pub data Grip { sand: LandingChance, rock: LandingChance }
+// The percentage of a cell that plants cover.
+pub type Cover = u8 where it <= 100
+
+// How firmly exposed ground holds on to slabs.
+pub data Grip {
+  // The chances that a hop onto ground without plants is the slab's last.
+  sand: LandingChance,
+  rock: LandingChance,
+  cover: List<Cover>,
+}
 
 // Blows for one step. All of its slabs leave the ground together, so each of them meets the shelter
 // and the bare rock that the step began with.
 pub fn blow(edit ground: Ground, wind: Wind, shelter: [Bool], grip: Grip, edit rng: Rng) {
-  require shelter.size == ground.sand.size
+  require shelter.size == ground.sand.size, grip.cover.size == ground.sand.size
 
   heading = Heading.new(wind.toward)
   hop = Position { x: heading.east * wind.hop, y: heading.south * wind.hop }
   landing = List.filled_by(shelter.size, cell => {
-    landing_chance(shelter[cell], ground.sand[cell] > 0, grip)
+    open_chance = if ground.sand[cell] > 0 { grip.sand } else { grip.rock }
+    landing_chance(shelter[cell], open_chance, grip.cover[cell])
   })
 
-  for cell in lifted_cells(ground.sand, shelter, wind, edit rng) {
+  for cell in lifted_cells(ground.sand, shelter, grip.cover, wind.strength, edit rng) {
     start = point_in(ground.grid, cell, edit rng)
     ground.carry(cell, fly(ground.grid, start, hop, landing, edit rng))
   }
 }
 
-// Chooses the cells that lose their top slab.
-fn lifted_cells(sand: [Size], shelter: [Bool], wind: Wind, edit rng: Rng) -> List<Size> {
-  require shelter.size == sand.size
+// Chooses the cells that lose their top slab. The wind only gets at the part that plants leave
+// bare.
+fn lifted_cells(
+  sand: [Size],
+  shelter: [Bool],
+  cover: [Cover],
+  strength: Percent,
+  edit rng: Rng,
+) -> List<Size> {
+  require shelter.size == sand.size, cover.size == sand.size
 
   var cells = List<Size>()
   for cell, depth in sand {
-    if depth > 0 and not shelter[cell] and rng.below(100) < wind.strength { cells.push(cell) }
+    if depth == 0 or shelter[cell] { continue }
+    if rng.below(100 * 100) < strength * (100 - Int(cover[cell])) { cells.push(cell) }
   }
 
   cells
@@ -43,8 +60,9 @@ fn lifted_cells(sand: [Size], shelter: [Bool], wind: Wind, edit rng: Rng) -> Lis
 // This is a byte so that a large map's chances fit in the processor's cache.
 type StoredChance = u8 where 1 <= it <= 100
 
-fn landing_chance(is_sheltered: Bool, is_sandy: Bool, grip: Grip) -> StoredChance {
-  u8(if is_sheltered { 100 } else if is_sandy { grip.sand } else { grip.rock })
+// Plants catch their share of the slabs that would otherwise hop on.
+fn landing_chance(is_sheltered: Bool, open_chance: LandingChance, cover: Cover) -> StoredChance {
+  if is_sheltered { 100 } else { u8(open_chance + (100 - open_chance) * Int(cover) / 100) }
 }
 
 // This is in parts of a cell, so that hops can follow any bearing.
