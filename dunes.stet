@@ -150,7 +150,7 @@ pub fn Desert.sand(self) -> [Size] { @ground.sand }
 
 pub fn Desert.bedrock(self) -> [i32] { @ground.bedrock }
 
-// Returns how many slabs the map started with.
+// Returns how many slabs the map started with, plus those that the wind has brought.
 pub fn Desert.supplied(self) -> Int { @ground.supplied }
 
 // Returns how many slabs have left over an open edge.

@@ -49,6 +49,12 @@ pub fn Ground.carry(edit self, from: Size, to: Size?) {
   if to is some(cell) { @sand[cell] += 1 } else { @blown_away += 1 }
 }
 
+// Takes in a new slab, which lands on a cell or blows right across the map.
+pub fn Ground.receive(edit self, to: Size?) {
+  @supplied += 1
+  if to is some(cell) { @sand[cell] += 1 } else { @blown_away += 1 }
+}
+
 // Lets sand slide downhill until no slope under it is too steep.
 pub fn Ground.slump(edit self, edit rng: Rng) {
   var pending = Pending.new(@sand.size)

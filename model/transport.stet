@@ -35,6 +35,11 @@ pub fn blow(edit ground: Ground, wind: Wind, shelter: [Bool], grip: Grip, edit r
     start = point_in(ground.grid, cell, edit rng)
     ground.carry(cell, fly(ground.grid, start, hop, landing, edit rng))
   }
+
+  for _ in 0..wind.supply {
+    start = point_upwind(ground.grid, heading, hop, edit rng)
+    ground.receive(fly(ground.grid, start, hop, landing, edit rng))
+  }
 }
 
 // Chooses the cells that lose their top slab. The wind only gets at the part that plants leave
@@ -72,6 +77,27 @@ fn point_in(grid: Grid, cell: Size, edit rng: Rng) -> Position {
   Position {
     x: cell % grid.width * parts_per_cell + rng.below(parts_per_cell),
     y: cell / grid.width * parts_per_cell + rng.below(parts_per_cell),
+  }
+}
+
+// Returns a point off the map from which one hop crosses an upwind edge. Each of the two edges gets
+// slabs in proportion to how wide it looks to the wind.
+fn point_upwind(grid: Grid, heading: Heading, hop: Position, edit rng: Rng) -> Position {
+  width = grid.width * parts_per_cell
+  height = grid.height * parts_per_cell
+  west_or_east = heading.east.abs() * grid.height
+  north_or_south = heading.south.abs() * grid.width
+  crossing = if rng.below(west_or_east + north_or_south) < west_or_east {
+    Position { x: if heading.east > 0 { 0 } else { width - 1 }, y: rng.below(height) }
+  } else {
+    Position { x: rng.below(width), y: if heading.south > 0 { 0 } else { height - 1 } }
+  }
+
+  // Slabs cross at every stage of a hop, or they'd all come down in one line.
+  share = rng.below(parts_per_cell)
+  Position {
+    x: crossing.x - hop.x * share / parts_per_cell,
+    y: crossing.y - hop.y * share / parts_per_cell,
   }
 }
 

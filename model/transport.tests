@@ -89,3 +89,33 @@ test "hops average the wind's bearing and length" {
 
   expect is_near(east, -17_321) and is_near(south, -10_000)
 }
+
+// Returns an empty map after a wind has brought in 6,000 slabs, which stay where they come down.
+fn supplied(width: Int, height: Int, toward: Int, hop: Int) -> Ground {
+  cells = width * height
+  var ground = level(width, height, :open, List.filled(cells, Size(0))), rng = random.new(4)
+  wind = Wind { toward, hop, supply: 6000 }
+  blow(edit ground, wind, List.filled(cells, false), even_grip(cells, 100), edit rng)
+  ground
+}
+
+test "new slabs come down evenly, within a hop of the upwind edge" {
+  for (width, height, toward) in [(6, 1, 90), (6, 1, 270), (1, 6, 180), (1, 6, 0)] {
+    ground = supplied(width, height, toward, 3)
+    expect ground.supplied == 6000 and ground.blown_away == 0
+    for cell, depth in ground.sand {
+      is_upwind = (cell < 3) == (toward == 90 or toward == 180)
+      expect if is_upwind { is_near(depth, 2000) } else { depth == 0 }
+    }
+  }
+}
+
+test "a slanting wind brings slabs over both upwind edges" {
+  ground = supplied(200, 100, 135, 1)
+  expect is_near(ground.sand[..200].sum(), 4000) and ground.sand.sum() + ground.blown_away == 6000
+}
+
+test "a new slab that hops right over the map is supplied and blown away" {
+  ground = supplied(1, 1, 90, 3)
+  expect ground.supplied == 6000 and is_near(ground.blown_away, 4000)
+}

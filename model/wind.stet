@@ -19,6 +19,9 @@ pub data Wind {
 
   // How many cells a slab travels in one hop.
   hop: Cells = 3,
+
+  // How many new slabs it brings in each step, spread along the map's upwind edges.
+  supply: Size = 0,
 }
 
 // Positions inside a cell are whole numbers of this many parts, so that a run is the same on every
