@@ -6,6 +6,7 @@
 pub module
 
 import random { Rng }
+import ./model/fences as fencing { Fences }
 import ./model/grid as grids { Grid }
 import ./model/ground as grounds { Ground }
 import ./model/shelter as shelters { Airflow }
@@ -13,11 +14,14 @@ import ./model/transport { Cover, Grip }
 import ./model/wind as winds { Heading, Schedule }
 
 pub type Bearing = winds.Bearing
+pub type Cell = fencing.Cell
+pub type Cells = grids.Cells
 pub type Edges = grids.Edges
+pub type Fence = fencing.Fence
+pub type FenceHeight = fencing.FenceHeight
 pub type LandingChance = transport.LandingChance
 pub type Percent = winds.Percent
 pub type ShadowSlope = shelters.ShadowSlope
-pub type Cells = grids.Cells
 pub type SlopeLimit = grounds.SlopeLimit
 pub type Steps = winds.Steps
 pub type Wind = winds.Wind
@@ -34,6 +38,7 @@ pub data Terrain {
 
   // The percentage of each cell that plants cover. Leave it out for bare ground.
   plant_cover: List<Int> = [],
+  fences: List<Fence> = [],
   edges: Edges = :wrap,
 }
 
@@ -56,6 +61,7 @@ pub type Problem =
   | no_wind
   | wrong_size(Layer)         // It doesn't have one number for each cell.
   | out_of_range(Layer, Int)  // This is the first cell whose number is outside the layer's range.
+  | fence_off_map(Int)
 
 Problem is Shown {
   fn text(self) -> Text {
@@ -63,6 +69,7 @@ Problem is Shown {
       :no_wind => "the schedule has no wind in it"
       :wrong_size(layer) => "the {layer.name} layer doesn't have one number for each cell"
       :out_of_range(layer, cell) => "cell {cell} of the {layer.name} layer is out of range"
+      :fence_off_map(fence) => "fence {fence} has an end that's off the map"
     }
   }
 }
@@ -72,6 +79,7 @@ pub type Desert {
   shadow_slope: ShadowSlope,
   ground: Ground,
   grip: Grip,
+  fences: Fences,
   schedule: Schedule,
   airflow: Airflow,  // This is for the schedule's current wind.
   rng: Rng,
@@ -103,19 +111,34 @@ pub fn Desert.new(
     cover = terrain.plant_cover.map(percent => Cover(percent))
   }
 
+  if terrain.fences.find_where(fence => not fencing.fits(fence, grid)) is some(index) {
+    fail :fence_off_map(index)
+  }
+
   var ground = Ground.new(grid, settings.slope_limit, bedrock, sand)
   ground.slump(edit rng)
-  airflow = Airflow.new(grid, Heading.new(schedule[0].toward), settings.shadow_slope)
-  grip = Grip { sand: settings.landing_on_sand, rock: settings.landing_on_rock, cover }
   Desert {
     steps: 0,
     shadow_slope: settings.shadow_slope,
+    fences: put_up_fences(terrain.fences, ground, schedule, settings.shadow_slope),
     ground,
-    grip,
+    grip: Grip { sand: settings.landing_on_sand, rock: settings.landing_on_rock, cover },
     schedule: Schedule.new(schedule),
-    airflow,
+    airflow: Airflow.new(grid, Heading.new(schedule[0].toward), settings.shadow_slope),
     rng,
   }
+}
+
+fn put_up_fences(listed: [Fence], ground: Ground, schedule: [Wind], slope: ShadowSlope) -> Fences {
+  heights = ground.heights()
+  var built = Fences.new(listed, ground.grid, heights)
+  if listed.is_empty() { return built }
+
+  for toward in Set.of(schedule.filter(wind => not wind.is_calm()).map(wind => wind.toward)) {
+    built.mark_lees(Airflow.new(ground.grid, Heading.new(toward), slope), heights)
+  }
+
+  built
 }
 
 fn check_layer(layer: Layer, values: [Int], grid: Grid, low: Int, high: Int) fails Problem {
@@ -156,8 +179,15 @@ pub fn Desert.supplied(self) -> Int { @ground.supplied }
 // Returns how many slabs have left over an open edge.
 pub fn Desert.blown_away(self) -> Int { @ground.blown_away }
 
+// Returns how many slabs each fence holds now, in the order that the fences were given. Those are
+// the slabs that its shadow covers in any of the winds, above the ground that it was put up on.
+pub fn Desert.trapped(self) -> List<Int> { @fences.trapped(@ground.heights()) }
+
 // Returns the wind that will blow in the next step.
 pub fn Desert.wind(self) -> Wind { @schedule.current() }
 
 // Says which cells will be out of the wind in the next step.
-pub fn Desert.shelter(self) -> List<Bool> { @airflow.shelter(@ground.heights()) }
+pub fn Desert.shelter(self) -> List<Bool> {
+  heights = @ground.heights()
+  @airflow.shelter(heights, @fences.skyline(heights))
+}

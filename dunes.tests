@@ -82,3 +82,42 @@ test "a bush gathers the sand that blows into it" {
   desert.run(200)
   expect desert.sand() == [0, 0, 2, 0, 0]
 }
+
+fn north_south_fence(x: Int, length: Int, height: FenceHeight) -> Fence {
+  Fence { from: Cell { x, y: 0 }, to: Cell { x, y: length - 1 }, height }
+}
+
+test "a fence has to be on the map" {
+  fences = [north_south_fence(0, 1, 2), north_south_fence(0, 2, 2)]
+  terrain = Terrain { width: 2, height: 1, sand: [1, 1], fences }
+  expect Desert.new(terrain, eastward, random.new(1)) fails :fence_off_map(1)
+}
+
+test "the sand that fences have trapped is what's left when the supply stops" {
+  fences = [north_south_fence(10, 8, 3), north_south_fence(25, 8, 5)]
+  terrain = Terrain { width: 40, height: 8, sand: List.filled(320, 0), fences, edges: :open }
+  schedule = [Wind { toward: 90, steps: 300, supply: 5 }, Wind { toward: 90, steps: 500 }]
+  var desert = Desert.new(terrain, schedule, random.new(1))
+  expect desert.trapped() == [0, 0]
+
+  // Both drifts fill. The taller loses its top, which slumps back through the fence.
+  desert.run(800)
+  expect desert.trapped() == [8 * (2 + 2 + 1), 8 * (2 + 4 + 3 + 2 + 1)]
+  expect desert.sand().sum() == desert.trapped().sum() and desert.supplied() == 1500
+}
+
+test "a calm gives a fence no lee" {
+  terrain = Terrain {
+    width: 9,
+    height: 1,
+    sand: List.filled(9, 3),
+    fences: [north_south_fence(4, 1, 3)],
+  }
+
+  var desert = Desert.new(
+    terrain,
+    [Wind { toward: 90, steps: 99 }, Wind { toward: 270, strength: 0 }],
+    random.new(1),
+  )
+  expect desert.fences.trapped([99; 9]) == [2 + 2 + 1]
+}

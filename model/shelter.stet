@@ -47,11 +47,11 @@ fn sidestep(at: Int, forward: Int, sideways: Int) -> Int {
     - (traveled * sideways + run / 2).floor_div(run)
 }
 
-// Says which cells are sheltered, given the heights of their surfaces.
-pub fn Airflow.shelter(self, heights: [Int]) -> List<Bool> {
-  require heights.size == @downwind.size
+// Says which cells are sheltered, given the heights of their surfaces and of what stands on them.
+pub fn Airflow.shelter(self, heights: [Int], tops: [Int]) -> List<Bool> {
+  require heights.size == @downwind.size, tops.size == @downwind.size
 
-  var levels = heights.map(height => height * levels_per_slab)
+  var levels = tops.map(top => top * levels_per_slab)
   @sweep(edit levels)
   @finish_shadows(edit levels)
   List.filled_by(heights.size, cell => levels[cell] > heights[cell] * levels_per_slab)

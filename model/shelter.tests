@@ -4,7 +4,7 @@ import ./wind { Bearing }
 
 fn sheltered_cells(grid: Grid, toward: Bearing, heights: [Int]) -> List<Int> {
   var cells = List<Int>()
-  for cell, is_sheltered in Airflow.new(grid, Heading.new(toward), 80).shelter(heights) {
+  for cell, is_sheltered in Airflow.new(grid, Heading.new(toward), 80).shelter(heights, heights) {
     if is_sheltered { cells.push(cell) }
   }
 
@@ -69,5 +69,5 @@ test "the sweep agrees with following every shadow by itself" (
     }
   }
 
-  expect airflow.shelter(heights) == expected
+  expect airflow.shelter(heights, heights) == expected
 }

@@ -24,6 +24,8 @@ pub data Wind {
   supply: Size = 0,
 }
 
+pub fn Wind.is_calm(self) -> Bool { @strength == 0 and @supply == 0 }
+
 // Positions inside a cell are whole numbers of this many parts, so that a run is the same on every
 // machine.
 pub const parts_per_cell = 1 << 16
