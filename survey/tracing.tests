@@ -1,0 +1,50 @@
+import ./shapes { ridge, ridges, sand_field }
+
+fn lines_of(ground: Ground, survey: Survey = Survey {}) -> List<Line> {
+  trace_crests(ground, Heading.new(90), survey).lines
+}
+
+test "a straight ridge has one crest, through the centers of its highest cells" {
+  [line] = lines_of(sand_field(:open, (x, _) => ridge(x - 12))) else panic("one line")
+  expect line.points == List.filled_by(40, y => Point { x: 12.5, y: F64(y) + 0.5 })
+  expect not line.is_loop
+}
+
+test "a ridge that lies along the wind is traced too" {
+  [line] = lines_of(sand_field(:open, (_, y) => ridge(y - 12))) else panic("one line")
+  expect line.points == List.filled_by(40, x => Point { x: F64(x) + 0.5, y: 12.5 })
+}
+
+test "ridges that go around a wrapping map are loops, even if they slant" {
+  for slant in [0, 1, -1] {
+    lines = lines_of(sand_field(:wrap, (x, y) => ridges(x + slant * y)))
+    expect lines.map(line => (line.points.size, line.is_loop)) == [(40, true), (40, true)]
+  }
+}
+
+test "a crest that crosses a wrapping edge is one line" {
+  ground = sand_field(:wrap, (x, y) => if y < 8 or y >= 32 { ridge(x - 12) } else { 0 })
+  [line] = lines_of(ground) else panic("one line")
+  expect not line.is_loop and line.points[0].y > 30.0 and line.points.size >= 16
+}
+
+test "level sand, a low ridge and a short one have no crests" {
+  expect lines_of(sand_field(:wrap, (_, _) => 5)) == []
+  expect lines_of(sand_field(:wrap, (x, _) => ridges(x)), Survey { min_relief: 6.0 }) == []
+
+  short = sand_field(:open, (x, y) => if 10 <= y < 15 and x == 12 { 2 } else { 0 })
+  expect lines_of(short, Survey { smoothing: 0 }) == []
+  expect lines_of(short, Survey { smoothing: 0, min_length: 5 }).size == 1
+}
+
+test "a ridge of rock has no crest, even under a dusting of sand" {
+  grid = Grid { width: 40, height: 40, edges: :open }
+  bedrock = List.filled_by(1600, cell => i32(ridge(cell % 40 - 12)))
+  expect lines_of(Ground.new(grid, 2, bedrock, List.filled(1600, Size(1)))) == []
+}
+
+test "on a map of one row, a crest is one point" {
+  grid = Grid { width: 20, height: 1, edges: :open }
+  ground = Ground.new(grid, 2, List.filled(20, i32(0)), List.filled_by(20, x => Size(ridge(x - 9))))
+  expect lines_of(ground) == [Line { points: [Point { x: 9.5, y: 0.5 }], is_loop: false }]
+}
