@@ -3,6 +3,10 @@
 // A position on a line is in cells from its start, so the first cell's center is at 0.5.
 pub data Span { cells: Size, wraps: Bool }
 
+pub fn whole_cells(position: F64) -> Int {
+  position.floor().to_int() else panic("a position is on or near the map")
+}
+
 // Returns the signed distance between two positions, going over a wrapping edge if that's shorter.
 pub fn Span.gap(self, from: F64, to: F64) -> F64 {
   direct = to - from

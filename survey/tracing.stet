@@ -4,7 +4,7 @@
 import ../model/grid { Cells, Grid }
 import ../model/ground { Ground }
 import ../model/wind { Heading }
-import ./profile { Span }
+import ./profile { Span, whole_cells }
 
 pub type Relief = F64 where 0.01 <= it <= 1e12
 
@@ -45,6 +45,17 @@ pub fn Transects.point(self, along: F64, across: F64) -> Point {
   if @are_rows { Point { x: along, y: across } } else { Point { x: across, y: along } }
 }
 
+// Returns how far a point is along the transects, and how far across them.
+pub fn Transects.coordinates(self, point: Point) -> (F64, F64) {
+  if @are_rows { (point.x, point.y) } else { (point.y, point.x) }
+}
+
+// Returns the same for the shortest way from one point to another.
+pub fn Transects.gaps(self, from: Point, to: Point) -> (F64, F64) {
+  (start, end) = (@coordinates(from), @coordinates(to))
+  (@along().gap(start.0, end.0), @across().gap(start.1, end.1))
+}
+
 // Returns the value in the next or the previous cell, or the cell's own at an open edge.
 fn Transects.beside(self, values: [F64], transect: Int, at: Int, offset: Int) -> F64 {
   span = @along()
@@ -65,7 +76,7 @@ pub fn trace_crests(ground: Ground, wind: Heading, survey: Survey) -> Tracing {
 
     // A ridge of rock isn't a dune, even if there's a drift against it.
     span.peaks(heights, survey.min_relief).filter(position => {
-      cell = transects.cell(transect, position.floor().to_int() else panic("a peak is on the map"))
+      cell = transects.cell(transect, whole_cells(position))
       ground.sand[cell] > 0 and depths[cell] >= survey.min_relief
     })
   })
