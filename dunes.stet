@@ -12,18 +12,25 @@ import ./model/ground as grounds { Ground }
 import ./model/shelter as shelters { Airflow }
 import ./model/transport { Cover, Grip }
 import ./model/wind as winds { Heading, Schedule }
+import ./survey/tracing
+import ./survey/tracking { Tracker }
 
 pub type Bearing = winds.Bearing
 pub type Cell = fencing.Cell
 pub type Cells = grids.Cells
+pub type Crest = tracking.Crest
 pub type Edges = grids.Edges
 pub type Fence = fencing.Fence
 pub type FenceHeight = fencing.FenceHeight
 pub type LandingChance = transport.LandingChance
+pub type Migration = tracking.Migration
 pub type Percent = winds.Percent
+pub type Point = tracing.Point
+pub type Relief = tracing.Relief
 pub type ShadowSlope = shelters.ShadowSlope
 pub type SlopeLimit = grounds.SlopeLimit
 pub type Steps = winds.Steps
+pub type Survey = tracing.Survey
 pub type Wind = winds.Wind
 
 pub data Terrain {
@@ -83,6 +90,7 @@ pub type Desert {
   schedule: Schedule,
   airflow: Airflow,  // This is for the schedule's current wind.
   rng: Rng,
+  tracker: Tracker,
 }
 
 // Sets up a desert, and lets any sand that's piled too steeply slump. Depths and heights have to
@@ -126,6 +134,7 @@ pub fn Desert.new(
     schedule: Schedule.new(schedule),
     airflow: Airflow.new(grid, Heading.new(schedule[0].toward), settings.shadow_slope),
     rng,
+    tracker: Tracker.new(),
   }
 }
 
@@ -163,6 +172,39 @@ pub fn Desert.step(edit self) {
 
 pub fn Desert.run(edit self, steps: Size) {
   for _ in 0..steps { @step() }
+}
+
+pub data Report {
+  steps: Int,
+  heights: List<Int>,
+  crests: List<Crest>,
+
+  // The ids of the last report's crests that have since faded, merged into another or left the map.
+  ended_crests: List<Int>,
+
+  // The slabs that each fence holds, in the order that the fences were given.
+  trapped: List<Int>,
+
+  // The first two add up to the third.
+  on_map: Int,
+  blown_away: Int,
+  supplied: Int,
+}
+
+// Traces the crests, and matches them with the last report's. A crest is matched with the nearest
+// one, so report before any has moved half of the way to the next, or `survey.max_shift` cells.
+pub fn Desert.report(edit self, survey: Survey = Survey {}) -> Report {
+  @tracker.update(tracing.trace_crests(@ground, @airflow.heading, survey), @steps, survey.max_shift)
+  Report {
+    steps: @steps,
+    heights: @heights(),
+    crests: @tracker.crests,
+    ended_crests: @tracker.ended,
+    trapped: @trapped(),
+    on_map: @ground.sand.sum(),
+    blown_away: @ground.blown_away,
+    supplied: @ground.supplied,
+  }
 }
 
 // Returns the height of each cell's surface, which is its bedrock plus its sand.

@@ -58,14 +58,14 @@ pub fn Fences.mark_lees(edit self, airflow: Airflow, heights: [Int]) {
     var cell = post.cell, level = post.top * levels_per_slab
 
     // A line that's any longer has wrapped around to cells that it has already been over.
-    for _ in 0..heights.size {
+    for distance in 0..heights.size {
       if level <= heights[cell] * levels_per_slab { break }
       lee = Lee { fence: post.fence, level, floor: heights[cell] }
       edit best = @lees.get_or_insert(cell, lee)
       if (level, -post.fence) > (best.level, -best.fence) { best = lee }
 
       cell = airflow.downwind[cell] else break
-      level -= airflow.fall
+      level -= if distance == 0 { airflow.first_fall } else { airflow.fall }
     }
   }
 }

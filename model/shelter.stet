@@ -20,12 +20,16 @@ pub type Airflow {
 
   // How many levels a shadow falls from one cell to the next.
   pub readonly fall: Int,
+
+  // The same, from the cell that casts it. That's less in a slanting wind, whose cells are farther
+  // apart. Otherwise a single slab would shelter nothing there, and no ripple could start.
+  pub readonly first_fall: ShadowSlope,
 } where downwind.size == grid.size() and fall >= 1
 
 pub fn Airflow.new(grid: Grid, heading: Heading, slope: ShadowSlope) -> Airflow {
   downwind = List.filled_by(grid.size(), cell => next_cell(grid, heading, cell))
   fall = slope * parts_per_cell / max(heading.east.abs(), heading.south.abs())
-  Airflow { grid, heading, downwind, fall }
+  Airflow { grid, heading, downwind, fall, first_fall: slope }
 }
 
 // A line moves one cell at a time along the axis that's nearest to the wind. All lines step
@@ -52,9 +56,17 @@ pub fn Airflow.shelter(self, heights: [Int], tops: [Int]) -> List<Bool> {
   require heights.size == @downwind.size, tops.size == @downwind.size
 
   var levels = tops.map(top => top * levels_per_slab)
+  @start_shadows(tops, edit levels)
   @sweep(edit levels)
   @finish_shadows(edit levels)
   List.filled_by(heights.size, cell => levels[cell] > heights[cell] * levels_per_slab)
+}
+
+fn Airflow.start_shadows(self, tops: [Int], edit levels: [Int]) {
+  for cell, top in tops {
+    next = @downwind[cell] else continue
+    levels[next] = max(levels[next], top * levels_per_slab - @first_fall)
+  }
 }
 
 // Hands each cell's shadow on to the next, starting from the upwind corner. That completes every

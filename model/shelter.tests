@@ -43,6 +43,13 @@ test "a pillar's shadow has the wind's bearing and the right length" {
   }
 }
 
+test "a single slab shelters one cell, whatever the wind's bearing" {
+  grid = Grid { width: 3, height: 3, edges: :open }
+  for toward in 0..360 {
+    expect sheltered_cells(grid, toward, [0, 0, 0, 0, 1, 0, 0, 0, 0]).size == 1
+  }
+}
+
 type SmallSide = Int where 1 <= it <= 9
 
 test "the sweep agrees with following every shadow by itself" (
@@ -65,7 +72,9 @@ test "the sweep agrees with following every shadow by itself" (
     var cell = start
     for distance in 1..60 {
       cell = airflow.downwind[cell] else break
-      if (heights[start] - heights[cell]) * 100 > distance * airflow.fall { expected[cell] = true }
+      if (heights[start] - heights[cell]) * 100 > 80 + (distance - 1) * airflow.fall {
+        expected[cell] = true
+      }
     }
   }
 

@@ -8,7 +8,7 @@ import ./profile { Span, whole_cells }
 
 pub type Relief = F64 where 0.01 <= it <= 1e12
 
-// What counts as a crest.
+// What counts as a crest, and as the same crest.
 pub data Survey {
   // How many slabs the smoothed surface has to fall on both sides. The sand has to be as deep.
   min_relief: Relief = 1.5,
@@ -18,6 +18,9 @@ pub data Survey {
 
   // How many times the surface is blurred with its neighbors first, to hide single slabs.
   smoothing: Size = 3,
+
+  // How far it may move between two reports, and still be matched.
+  max_shift: Cells = 12,
 }
 
 // A place on the map, in cells from its northwest corner. The first cell's center is (0.5, 0.5).

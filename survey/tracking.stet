@@ -42,11 +42,11 @@ pub fn Tracker.new() -> Tracker { Tracker {} }
 
 // Replaces the crests with newly traced ones. When a crest splits, or two merge, the id stays with
 // the part that has the most length in common.
-pub fn Tracker.update(edit self, tracing: Tracing, step: Int, max_shift: F64) {
+pub fn Tracker.update(edit self, tracing: Tracing, step: Int, max_shift: Int) {
   var crests = List<Crest>()
   var matched = List<Overlap?>.filled(tracing.lines.size, none)
   var is_taken = List.filled(@crests.size, false)
-  for overlap in @overlaps(tracing, max_shift) {
+  for overlap in @overlaps(tracing, F64(max_shift)) {
     if is_taken[overlap.crest] or matched[overlap.line] is not none { continue }
     is_taken[overlap.crest] = true
     matched[overlap.line] = overlap

@@ -4,7 +4,7 @@ import ./shapes { ridge, ridges, sand_field }
 import ./tracing { Survey, trace_crests }
 
 fn Tracker.see(edit self, ground: Ground, toward: Int = 90) {
-  @update(trace_crests(ground, Heading.new(toward), Survey {}), @step + 10, 8.0)
+  @update(trace_crests(ground, Heading.new(toward), Survey {}), @step + 10, 8)
 }
 
 fn Tracker.ids(self) -> List<Int> { @crests.map(crest => crest.id) }

@@ -1,0 +1,95 @@
+// Checks that the wind builds what it does in a real desert.
+
+import dunes { Desert, Report, Terrain, Wind }
+import random
+
+fn sheet(width: Int, height: Int, depth: Int, winds: [Wind]) -> Desert {
+  Desert.new(
+    Terrain { width, height, sand: List.filled(width * height, depth) },
+    winds,
+    random.new(1),
+  )
+}
+
+fn crest_length(report: Report) -> Int { report.crests.sum(crest => crest.points.size) }
+
+fn relief(report: Report) -> Int {
+  (report.heights.max() else 0) - (report.heights.min() else 0)
+}
+
+// Returns the migration per step of all the matched crests, weighted by their length.
+fn velocity(report: Report) -> (F64, F64) {
+  var east = 0.0, south = 0.0, weight = 0.0
+  for crest in report.crests {
+    moved = crest.migration else continue
+    east += moved.east * F64(crest.points.size)
+    south += moved.south * F64(crest.points.size)
+    weight += F64(crest.points.size * moved.steps)
+  }
+
+  (east / weight, south / weight)
+}
+
+test "level sand forms ripples, which merge into fewer, taller and slower dunes" {
+  set_time_limit(120s)
+  var desert = sheet(96, 16, 10, [Wind { toward: 90, hop: 1 }])
+  expect desert.report().crests == []
+
+  desert.run(200)
+  _ = desert.report()
+  desert.run(10)
+  ripples = desert.report()
+  expect crest_length(ripples) >= 5 * 16
+
+  desert.run(1500)
+  _ = desert.report()
+  desert.run(10)
+  dunes = desert.report()
+  expect 16 <= crest_length(dunes) < crest_length(ripples)
+  expect relief(dunes) > relief(ripples) and 0.0 < velocity(dunes).0 < velocity(ripples).0
+}
+
+test "crests migrate downwind, whatever its bearing" {
+  set_time_limit(120s)
+  toward = each(0, 45, 120, 200, 270)
+  var desert = sheet(48, 48, 10, [Wind { toward, hop: 2 }])
+  desert.run(300)
+  _ = desert.report()
+  desert.run(10)
+  report = desert.report()
+
+  (east, south) = velocity(report)
+  angle = F64(toward).to_radians()
+  downwind = east * angle.sin() - south * angle.cos()
+  sideways = east * angle.cos() + south * angle.sin()
+  expect downwind > 0.05 and sideways.abs() < downwind / 2.0
+
+  matched = report.crests.filter(crest => crest.migration is not none)
+  expect matched.sum(crest => crest.points.size) * 10 >= crest_length(report) * 8
+}
+
+test "the measured migration agrees with how far the dune's sand has moved" {
+  sand = List.filled_by(80 * 12, cell => max(14 - (cell % 80 - 20).abs(), 0))
+  terrain = Terrain { width: 80, height: 12, sand, edges: :open }
+  var desert = Desert.new(terrain, [Wind { toward: 90, hop: 1 }], random.new(1))
+  desert.run(150)
+  _ = desert.report()
+  start = center_of_sand(desert)
+
+  var measured = 0.0
+  for _ in 0..20 {
+    desert.run(20)
+    [crest] = desert.report().crests else panic("one dune")
+    expect crest.id == 1
+    measured += crest.migration?.east else panic("it's matched")
+  }
+
+  actual = center_of_sand(desert) - start
+  expect actual > 10.0 and (measured - actual).abs() < actual / 10.0
+}
+
+fn center_of_sand(desert: Desert) -> F64 {
+  var moment = 0
+  for cell, depth in desert.sand() { moment += cell % 80 * depth }
+  F64(moment) / F64(desert.sand().sum())
+}

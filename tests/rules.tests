@@ -1,0 +1,128 @@
+// Checks the rules in NOTES.md on small, rough, random worlds, from outside the package.
+
+import dunes { Cell, Desert, Edges, Fence, Settings, Terrain, Wind }
+import random { Rng }
+
+type Small = Int where 1 <= it <= 12
+
+data World { width: Small, height: Small, edges: Edges, slope_limit: Small, seed: u32 }
+
+fn World.terrain(self, edit rng: Rng) -> Terrain {
+  var terrain = Terrain { width: @width, height: @height, sand: [], edges: @edges }
+  for _ in 0..@width * @height {
+    terrain.sand.push(rng.below(if rng.chance(0.1) { 60 } else { 4 }))
+    terrain.bedrock.push(if rng.chance(0.2) { rng.between(-20, 20) } else { 0 })
+    terrain.plant_cover.push(if rng.chance(0.3) { rng.between(0, 100) } else { 0 })
+  }
+
+  for _ in 0..rng.below(4) {
+    terrain.fences.push(Fence {
+      from: @any_cell(edit rng),
+      to: @any_cell(edit rng),
+      height: rng.between(1, 30),
+    })
+  }
+
+  terrain
+}
+
+fn World.any_cell(self, edit rng: Rng) -> Cell {
+  Cell { x: rng.below(@width), y: rng.below(@height) }
+}
+
+fn World.build(self) -> (Terrain, Desert) {
+  var rng = random.new(@seed), winds = List<Wind>()
+  for _ in 0..=rng.below(3) {
+    winds.push(Wind {
+      toward: rng.below(360),
+      steps: rng.between(1, 3),
+      strength: rng.between(0, 100),
+      hop: rng.between(1, 7),
+      supply: rng.below(3) * rng.below(9),
+    })
+  }
+
+  settings = Settings {
+    slope_limit: @slope_limit,
+    shadow_slope: rng.between(1, 300),
+    landing_on_sand: rng.between(1, 100),
+    landing_on_rock: rng.between(1, 100),
+  }
+
+  terrain = @terrain(edit rng)
+  (terrain, Desert.new(terrain, winds, rng, settings))
+}
+
+// Compares squares, to measure each slope as a drop over a true distance.
+fn World.is_at_rest(self, desert: Desert) -> Bool {
+  heights = desert.heights()
+  for cell, depth in desert.sand() {
+    for dy in -1..=1 {
+      for dx in -1..=1 {
+        (x, y) = (cell % @width + dx, cell / @width + dy)
+        if @edges is :open and not (0 <= x < @width and 0 <= y < @height) { continue }
+        drop = heights[cell] - heights[y.floor_mod(@height) * @width + x.floor_mod(@width)]
+        is_steep = drop > 0 and drop * drop > @slope_limit * @slope_limit * (dx * dx + dy * dy)
+        if depth > 0 and is_steep { return false }
+      }
+    }
+  }
+
+  true
+}
+
+test "every step keeps the sand, the bedrock and the slope limit" (world: World) {
+  (terrain, start) = world.build()
+  var desert = start, supplied = terrain.sand.sum()
+  for _ in 0..8 {
+    expect world.is_at_rest(desert)
+    report = desert.report()
+    above_rock =
+      List.filled_by(report.heights.size, cell => report.heights[cell] - terrain.bedrock[cell])
+    expect above_rock == desert.sand().map(depth => Int(depth))
+    expect report.on_map == above_rock.sum() and report.on_map + report.blown_away == supplied
+    expect report.supplied == supplied and (world.edges is :open or report.blown_away == 0)
+    expect report.trapped.size == terrain.fences.size and report.trapped.sum() <= report.on_map
+
+    supplied += desert.wind().supply
+    desert.step()
+  }
+}
+
+test "where nothing slumps, a sheltered cell never loses a slab" (world: World) {
+  var rng = random.new(world.seed)
+  winds = [Wind { toward: rng.below(360), strength: 100 }, Wind { toward: rng.below(360) }]
+  terrain = world.terrain(edit rng)
+  var desert = Desert.new(terrain, winds, rng, Settings { slope_limit: 1 << 30 })
+  for _ in 0..8 {
+    before = copy desert.sand()
+    shelter = desert.shelter()
+    desert.step()
+    for cell, depth in desert.sand() { expect depth >= before[cell] - Int(not shelter[cell]) }
+  }
+}
+
+test "reports don't disturb a run, and their ids are never shared or brought back" (world: World) {
+  (_, start) = world.build()
+  var watched = start, last_ids = Set<Int>(), highest = 0
+  for _ in 0..8 {
+    watched.step()
+    report = watched.report(dunes.Survey { min_relief: 0.5, min_length: 2, smoothing: 1 })
+    ids = Set.of(report.crests.map(crest => crest.id))
+    expect ids.size == report.crests.size
+    expect Set.of(report.ended_crests) == last_ids.difference(ids)
+    for crest in report.crests {
+      expect if crest.migration is none { crest.id > highest } else { last_ids.has(crest.id) }
+      expect crest.points.all(point => {
+        0.0 <= point.x < F64(world.width) and 0.0 <= point.y < F64(world.height)
+      })
+    }
+
+    highest = max(highest, ids.keys().max() else 0)
+    last_ids = ids
+  }
+
+  var unwatched = world.build().1
+  unwatched.run(8)
+  expect watched.heights() == unwatched.heights()
+}
