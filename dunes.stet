@@ -92,6 +92,7 @@ pub type Desert {
   rng: Rng,
   tracker: Tracker,
 }
+  claim every method { @bedrock() == (old self).bedrock() }
 
 // Sets up a desert, and lets any sand that's piled too steeply slump. Depths and heights have to
 // fit in 32 bits with a sign, and a depth can't be negative.
@@ -101,6 +102,14 @@ pub fn Desert.new(
   take rng: Rng,
   settings: Settings = Settings {},
 ) -> Desert fails Problem {
+  claim if succeeds {
+    result.supplied() == terrain.sand.sum() and result.blown_away() == 0
+  }
+
+  claim if succeeds {
+    every cell, height in result.bedrock() { height == (terrain.bedrock.get(cell) else 0) }
+  }
+
   if schedule.is_empty() { fail :no_wind }
 
   grid = Grid { width: terrain.width, height: terrain.height, edges: terrain.edges }
@@ -159,6 +168,10 @@ fn check_layer(layer: Layer, values: [Int], grid: Grid, low: Int, high: Int) fai
 
 // Lets the wind blow for one step, and then lets steep faces slump.
 pub fn Desert.step(edit self) {
+  claim @sand().sum() + @blown_away() == @supplied()
+  claim @supplied() == (old self).supplied() + (old self).wind().supply
+  claim if @ground.grid.edges is :wrap { @blown_away() == (old self).blown_away() }
+
   wind = @wind()
   transport.blow(edit @ground, wind, @shelter(), @grip, edit @rng)
   @ground.slump(edit @rng)
@@ -194,6 +207,11 @@ pub data Report {
 // Traces the crests, and matches them with the last report's. A crest is matched with the nearest
 // one, so report before any has moved half of the way to the next, or `survey.max_shift` cells.
 pub fn Desert.report(edit self, survey: Survey = Survey {}) -> Report {
+  claim result.on_map == @sand().sum() and result.on_map + result.blown_away == result.supplied
+  claim result.supplied == @supplied() and identical(@ground, old @ground)
+  claim result.heights.size == @sand().size
+  claim every cell, height in result.heights { height == @bedrock()[cell] + @sand()[cell] }
+
   @tracker.update(tracing.trace_crests(@ground, @airflow.heading, survey), @steps, survey.max_shift)
   Report {
     steps: @steps,

@@ -27,6 +27,13 @@ pub type Ground {
   pub readonly supplied: Int,
   pub readonly blown_away: Int,
 } where bedrock.size == grid.size() and sand.size == grid.size()
+  claim @sand.sum() + @blown_away == @supplied
+  claim every method { @has_floor_of(old self) }
+
+// Only the sand differs.
+pub spec fn Ground.has_floor_of(self, other: Ground) -> Bool {
+  @bedrock == other.bedrock and @grid == other.grid and @repose == other.repose
+}
 
 pub fn Ground.new(
   grid: Grid,
@@ -35,6 +42,8 @@ pub fn Ground.new(
   take sand: List<Size>,
 ) -> Ground {
   require bedrock.size == grid.size(), sand.size == grid.size()
+  claim result.grid == grid and result.repose.straight == limit
+  claim result.bedrock == old bedrock and result.sand == old sand and result.blown_away == 0
 
   Ground { grid, repose: Repose.new(limit), bedrock, sand, supplied: sand.sum(), blown_away: 0 }
 }
@@ -45,18 +54,26 @@ pub fn Ground.heights(self) -> List<Int> { List.filled_by(@sand.size, cell => @h
 
 // Moves a cell's top slab to another cell, or off the map.
 pub fn Ground.carry(edit self, from: Size, to: Size?) {
+  claim @supplied == old @supplied
+  claim @blown_away == old @blown_away + Int(to is none)
+
   @sand[from] -= 1
   if to is some(cell) { @sand[cell] += 1 } else { @blown_away += 1 }
 }
 
 // Takes in a new slab, which lands on a cell or blows right across the map.
 pub fn Ground.receive(edit self, to: Size?) {
+  claim @supplied == old @supplied + 1
+  claim @blown_away == old @blown_away + Int(to is none)
+
   @supplied += 1
   if to is some(cell) { @sand[cell] += 1 } else { @blown_away += 1 }
 }
 
 // Lets sand slide downhill until no slope under it is too steep.
 pub fn Ground.slump(edit self, edit rng: Rng) {
+  claim @supplied == old @supplied and @blown_away == old @blown_away
+
   var pending = Pending.new(@sand.size)
   for cell in 0..@sand.size {
     if @is_too_steep(cell) { pending.add(cell) }

@@ -23,6 +23,9 @@ pub data Grip {
 // and the bare rock that the step began with.
 pub fn blow(edit ground: Ground, wind: Wind, shelter: [Bool], grip: Grip, edit rng: Rng) {
   require shelter.size == ground.sand.size, grip.cover.size == ground.sand.size
+  claim ground.has_floor_of(old ground)
+  claim ground.supplied == old ground.supplied + wind.supply
+  claim if ground.grid.edges is :wrap { ground.blown_away == old ground.blown_away }
 
   heading = Heading.new(wind.toward)
   hop = Position { x: heading.east * wind.hop, y: heading.south * wind.hop }
@@ -112,6 +115,8 @@ fn fly(
   landing: [StoredChance],
   edit rng: Rng,
 ) -> Size? {
+  claim if grid.edges is :wrap { result is not none }
+
   var aloft = 1 << 32, at = start
   draw = rng.below(aloft)
   loop {
