@@ -92,7 +92,8 @@ pub type Desert {
   rng: Rng,
   tracker: Tracker,
 }
-  claim every method { @bedrock() == (old self).bedrock() }
+  claim @ground.is_at_rest()
+  claim every method { @ground.has_floor_of((old self).ground) }
 
 // Sets up a desert, and lets any sand that's piled too steeply slump. Depths and heights have to
 // fit in 32 bits with a sign, and a depth can't be negative.
@@ -104,6 +105,10 @@ pub fn Desert.new(
 ) -> Desert fails Problem {
   claim if succeeds {
     result.supplied() == terrain.sand.sum() and result.blown_away() == 0
+  }
+
+  claim if succeeds {
+    result.ground.repose == grounds.Repose.new(settings.slope_limit)
   }
 
   claim if succeeds {

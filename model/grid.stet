@@ -30,9 +30,48 @@ pub inline fn Grid.cell_at(self, x: Int, y: Int) -> Size? {
   }
 }
 
+// The cell on one side of another, or that cell itself at an open edge.
+pub spec fn Grid.beside(self, cell: Int, side: Int) -> Int {
+  opaque
+
+  require 0 <= side < 8
+  claim if 0 <= cell < @size() { 0 <= result < @size() }
+
+  x = cell % @width + side_dx[side]
+  y = cell / @width + side_dy[side]
+  if @edges is :open and not (0 <= x < @width and 0 <= y < @height) { return cell }
+  wrapped(y, @height) * @width + wrapped(x, @width)
+}
+
+spec fn wrapped(at: Int, size: Int) -> Int {
+  if at == -1 { size - 1 } else if at == size { 0 } else { at }
+}
+
+pub proof fn neighbors_are_mutual(grid: Grid, cell: Int, side: Int) {
+  require 0 <= cell < grid.size(), 0 <= side < 8
+  claim grid.beside(cell, side) == cell
+    or grid.beside(grid.beside(cell, side), (side + 4) % 8) == cell
+
+  x = cell % grid.width
+  y = cell / grid.width
+  prove 0 <= y < grid.height and cell == y * grid.width + x
+  next_x = wrapped(x + side_dx[side], grid.width)
+  next_y = wrapped(y + side_dy[side], grid.height)
+  index_splits(next_y, next_x, grid.width)
+  prove side_dx[(side + 4) % 8] == -side_dx[side] and side_dy[(side + 4) % 8] == -side_dy[side] by {
+    cases side
+  }
+
+  prove wrapped(next_x - side_dx[side], grid.width) == x
+  prove wrapped(next_y - side_dy[side], grid.height) == y
+}
+
 // Returns the eight cells around one. The cell stands in for any that's
 // beyond an open edge, as if the ground there were level with it.
 pub inline fn Grid.neighbors(self, cell: Size) -> [Int; 8] {
+  require cell < @size()
+  claim every side in 0..8 { result[side] == @beside(cell, side) }
+
   x = cell % @width
   y = cell / @width
   if 0 < x < @width - 1 and 0 < y < @height - 1 {
@@ -45,8 +84,13 @@ pub inline fn Grid.neighbors(self, cell: Size) -> [Int; 8] {
 }
 
 fn Grid.neighbors_at_edge(self, cell: Size) -> [Int; 8] {
+  require cell < @size()
+  claim every side in 0..8 { result[side] == @beside(cell, side) }
+
   var cells = [0; 8]
   for side in 0..8 {
+    invariant every done in 0..side { cells[done] == @beside(cell, done) }
+
     cells[side] = @cell_at(cell % @width + side_dx[side], cell / @width + side_dy[side]) else cell
   }
 

@@ -1,7 +1,7 @@
 // Loose sand on bedrock, and how it slumps.
 
 import random { Rng }
-import ./grid { Grid, is_diagonal }
+import ./grid { Grid, is_diagonal, neighbors_are_mutual }
 
 // The most slabs by which sand may stand above the cell beside it. With a limit of 0, a single slab
 // would never come to rest.
@@ -11,6 +11,9 @@ pub type SlopeLimit = Int where 1 <= it <= 1 << 30
 pub data Repose { straight: SlopeLimit, diagonal: Int } where diagonal >= straight
 
 pub fn Repose.new(limit: SlopeLimit) -> Repose {
+  claim result.straight == limit
+  claim result.diagonal * result.diagonal <= 2 * limit * limit
+
   Repose { straight: limit, diagonal: (2 * limit * limit).isqrt() }
 }
 
@@ -42,7 +45,7 @@ pub fn Ground.new(
   take sand: List<Size>,
 ) -> Ground {
   require bedrock.size == grid.size(), sand.size == grid.size()
-  claim result.grid == grid and result.repose.straight == limit
+  claim result.grid == grid and result.repose == Repose.new(limit)
   claim result.bedrock == old bedrock and result.sand == old sand and result.blown_away == 0
 
   Ground { grid, repose: Repose.new(limit), bedrock, sand, supplied: sand.sum(), blown_away: 0 }
@@ -70,25 +73,91 @@ pub fn Ground.receive(edit self, to: Size?) {
   if to is some(cell) { @sand[cell] += 1 } else { @blown_away += 1 }
 }
 
+// No loose slab stands higher above any of its eight neighbors than the limit allows.
+pub spec fn Ground.is_at_rest(self) -> Bool {
+  every cell in 0..@sand.size { @rests(cell) }
+}
+
+spec fn Ground.rests(self, cell: Int) -> Bool {
+  require 0 <= cell < @sand.size
+
+  every side in 0..8 { @is_held(cell, @grid.beside(cell, side), side) }
+}
+
+spec fn Ground.is_held(self, high: Int, low: Int, side: Int) -> Bool {
+  require 0 <= high < @sand.size, 0 <= low < @sand.size
+
+  drop = @bedrock[high] + @sand[high] - @bedrock[low] - @sand[low]
+  @sand[high] == 0 or drop <= if side % 2 == 0 { @repose.straight } else { @repose.diagonal }
+}
+
 // Lets sand slide downhill until no slope under it is too steep.
 pub fn Ground.slump(edit self, edit rng: Rng) {
+  claim @is_at_rest()
   claim @supplied == old @supplied and @blown_away == old @blown_away
 
   var pending = Pending.new(@sand.size)
   for cell in 0..@sand.size {
+    invariant pending.is_queued.size == @sand.size
+    invariant every done in 0..cell { @rests(done) or pending.is_queued[done] }
+
     if @is_too_steep(cell) { pending.add(cell) }
   }
 
   while pending.next() is some(cell) {
-    slide = @steepest_slide(cell, edit rng) else continue
-    @sand[cell] -= slide.slabs
-    @sand[slide.to] += slide.slabs
+    invariant @is_at_rest_apart_from(pending)
 
-    // This cell may have more to shed, its neighbors have lost support, and one of them has grown.
-    pending.add(cell)
-    for side, other in @grid.neighbors(cell) {
-      if other == slide.to or @overhangs(other, cell, side) { pending.add(other) }
+    slide = @steepest_slide(cell, edit rng) else continue
+    @slide(cell, slide, edit pending)
+  }
+}
+
+spec fn Ground.is_at_rest_apart_from(self, pending: Pending) -> Bool {
+  pending.is_queued.size == @sand.size
+    and every cell in 0..@sand.size { @rests(cell) or pending.is_queued[cell] }
+}
+
+// Moves sand downhill, and queues the cells that this may have left too steep.
+fn Ground.slide(edit self, cell: Size, slide: Slide, edit pending: Pending) {
+  proved require cell < @sand.size
+    and slide.to < @sand.size
+    and pending.is_queued.size == @sand.size
+  proved require every other in 0..@sand.size {
+    other == cell or @rests(other) or pending.is_queued[other]
+  }
+
+  claim @is_at_rest_apart_from(pending)
+  claim @supplied == old @supplied and @blown_away == old @blown_away
+
+  spec before = self
+  @sand[cell] -= slide.slabs
+  @sand[slide.to] += slide.slabs
+
+  // This cell may have more to shed, the one below has grown, and the others have lost support.
+  pending.add(cell)
+  pending.add(slide.to)
+  for side, other in @grid.neighbors(cell) {
+    invariant pending.is_queued.size == @sand.size
+      and pending.is_queued[cell]
+      and pending.is_queued[slide.to]
+    invariant every any_cell in 0..@sand.size {
+      before.rests(any_cell) or pending.is_queued[any_cell]
     }
+
+    invariant every done in 0..side {
+      @is_held(@grid.beside(cell, done), cell, done) or pending.is_queued[@grid.beside(cell, done)]
+    }
+
+    if @overhangs(other, cell, side) { pending.add(other) }
+  }
+
+  prove every other in 0..@sand.size {
+    every side in 0..8 {
+      pending.is_queued[other] or @is_held(other, @grid.beside(other, side), side)
+    }
+  } by {
+    neighbors_are_mutual(@grid, other, side)
+    prove pending.is_queued[other] or before.is_held(other, @grid.beside(other, side), side)
   }
 }
 
@@ -97,6 +166,9 @@ fn Ground.overhangs(self, high: Size, low: Size, side: Int) -> Bool {
 }
 
 fn Ground.is_too_steep(self, cell: Size) -> Bool {
+  require cell < @sand.size
+  claim result or @rests(cell)
+
   if @sand[cell] == 0 { return false }
   for side, other in @grid.neighbors(cell) {
     if @overhangs(cell, other, side) { return true }
@@ -110,10 +182,17 @@ data Slide { to: Size, slabs: Size }
 // Returns the slide that would ease a cell's steepest face, or none if the cell is at rest. A tie
 // is settled by lot, since always preferring one side would make dunes drift across the wind.
 fn Ground.steepest_slide(self, cell: Size, edit rng: Rng) -> Slide? {
+  require cell < @sand.size
+  claim if result is some(slide) { slide.to < @sand.size } else { @rests(cell) }
+
   if @sand[cell] == 0 { return none }
 
   var slide: Slide? = none, steepest = 0, ties = 0
   for side, other in @grid.neighbors(cell) {
+    invariant if slide is some(chosen) { chosen.to < @sand.size } else { steepest == 0 }
+    invariant slide is not none
+      or every done in 0..side { @is_held(cell, @grid.beside(cell, done), done) }
+
     drop = @height(cell) - @height(other)
     excess = drop - @repose.toward(side)
     if excess <= 0 { continue }
@@ -133,18 +212,29 @@ fn Ground.steepest_slide(self, cell: Size, edit rng: Rng) -> Slide? {
 
 // The cells that are waiting to be looked at, in order of arrival and each at most once.
 type Pending { queue: Deque<Size>, is_queued: List<Bool> }
+  claim every cell, is_queued in @is_queued {
+    if is_queued { @queue.has(cell) }
+  }
 
 fn Pending.new(cells: Size) -> Pending {
   Pending { queue: Deque(), is_queued: List.filled(cells, false) }
 }
 
 fn Pending.add(edit self, cell: Size) {
+  claim @is_queued == (old @is_queued).with_item_at(cell, true)
+
   if @is_queued[cell] { return }
   @is_queued[cell] = true
   @queue.push_back(cell)
 }
 
 fn Pending.next(edit self) -> Size? {
+  claim if result is some(cell) {
+    cell < @is_queued.size and @is_queued == (old @is_queued).with_item_at(cell, false)
+  } else {
+    @is_queued == old @is_queued and not @is_queued.has(true)
+  }
+
   cell = try @queue.pop_front()
   @is_queued[cell] = false
   cell
