@@ -93,6 +93,7 @@ pub type Desert {
   tracker: Tracker,
 }
   claim @ground.is_at_rest()
+  claim @airflow.heading == Heading.new(@schedule.current().toward)
   claim every method { @ground.has_floor_of((old self).ground) }
 
 // Sets up a desert, and lets any sand that's piled too steeply slump. Depths and heights have to
@@ -173,6 +174,7 @@ fn check_layer(layer: Layer, values: [Int], grid: Grid, low: Int, high: Int) fai
 
 // Lets the wind blow for one step, and then lets steep faces slump.
 pub fn Desert.step(edit self) {
+  claim before Ground.carry(_, from, _) { not (old self).shelter()[from] }
   claim @sand().sum() + @blown_away() == @supplied()
   claim @supplied() == (old self).supplied() + (old self).wind().supply
   claim if @ground.grid.edges is :wrap { @blown_away() == (old self).blown_away() }
@@ -183,8 +185,9 @@ pub fn Desert.step(edit self) {
 
   @steps += 1
   @schedule.advance()
-  if @wind().toward != wind.toward {
-    @airflow = Airflow.new(@ground.grid, Heading.new(@wind().toward), @shadow_slope)
+  toward = @schedule.current().toward
+  if toward != wind.toward {
+    @airflow = Airflow.new(@ground.grid, Heading.new(toward), @shadow_slope)
   }
 }
 
@@ -253,6 +256,8 @@ pub fn Desert.wind(self) -> Wind { @schedule.current() }
 
 // Says which cells will be out of the wind in the next step.
 pub fn Desert.shelter(self) -> List<Bool> {
+  claim @airflow.marks_every_shadow(@heights(), @fences.skyline(@heights()), result)
+
   heights = @ground.heights()
   @airflow.shelter(heights, @fences.skyline(heights))
 }

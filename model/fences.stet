@@ -72,6 +72,8 @@ pub fn Fences.mark_lees(edit self, airflow: Airflow, heights: [Int]) {
 
 // Returns the height of whatever stands highest on each cell, whether ground or fence.
 pub fn Fences.skyline(self, heights: [Int]) -> List<Int> {
+  claim result.size == heights.size and every cell, height in heights { result[cell] >= height }
+
   var tops = copy heights
   for post in @posts { tops[post.cell] = max(tops[post.cell], post.top) }
   tops

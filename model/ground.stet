@@ -57,6 +57,7 @@ pub fn Ground.heights(self) -> List<Int> { List.filled_by(@sand.size, cell => @h
 
 // Moves a cell's top slab to another cell, or off the map.
 pub fn Ground.carry(edit self, from: Size, to: Size?) {
+  claim every cell, depth in @sand { cell == from or depth >= old @sand[cell] }
   claim @supplied == old @supplied
   claim @blown_away == old @blown_away + Int(to is none)
 
@@ -66,6 +67,7 @@ pub fn Ground.carry(edit self, from: Size, to: Size?) {
 
 // Takes in a new slab, which lands on a cell or blows right across the map.
 pub fn Ground.receive(edit self, to: Size?) {
+  claim every cell, depth in @sand { depth >= old @sand[cell] }
   claim @supplied == old @supplied + 1
   claim @blown_away == old @blown_away + Int(to is none)
 

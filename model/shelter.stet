@@ -25,8 +25,13 @@ pub type Airflow {
   // apart. Otherwise a single slab would shelter nothing there, and no ripple could start.
   pub readonly first_fall: ShadowSlope,
 } where downwind.size == grid.size() and fall >= 1
+  claim every next in @downwind {
+    if next is some(cell) { cell < @downwind.size }
+  }
 
 pub fn Airflow.new(grid: Grid, heading: Heading, slope: ShadowSlope) -> Airflow {
+  claim result.heading == heading
+
   downwind = List.filled_by(grid.size(), cell => next_cell(grid, heading, cell))
   fall = slope * parts_per_cell / max(heading.east.abs(), heading.south.abs())
   Airflow { grid, heading, downwind, fall, first_fall: slope }
@@ -51,19 +56,69 @@ fn sidestep(at: Int, forward: Int, sideways: Int) -> Int {
     - (traveled * sideways + run / 2).floor_div(run)
 }
 
+// The cell that's some number of cells down the line from another, or none past an open edge.
+pub spec fn Airflow.down_the_line(self, start: Int, distance: Int) -> Int? {
+  claim if result is some(cell) { 0 <= cell < @downwind.size }
+  decreases distance
+
+  if distance <= 0 {
+    return if 0 <= start < @downwind.size { start } else { none }
+  }
+
+  Int(try @downwind[try @down_the_line(start, distance - 1)])
+}
+
+// The level of the top of a shadow, at some distance from what casts it.
+pub spec fn Airflow.shadow_level(self, top: Int, distance: Int) -> Int {
+  top * levels_per_slab - if distance <= 0 { 0 } else { @first_fall + (distance - 1) * @fall }
+}
+
+// Every surface that's under a shadow is marked, however far away the shadow starts.
+pub spec fn Airflow.marks_every_shadow(self, heights: [Int], tops: [Int], marks: [Bool]) -> Bool {
+  heights.size == @downwind.size and marks.size == @downwind.size and every start, top in tops {
+    every distance: Int {
+      if @down_the_line(start, distance) is some(cell) {
+        marks[cell] or heights[cell] * levels_per_slab >= @shadow_level(top, distance)
+      }
+    }
+  }
+}
+
 // Says which cells are sheltered, given the heights of their surfaces and of what stands on them.
 pub fn Airflow.shelter(self, heights: [Int], tops: [Int]) -> List<Bool> {
   require heights.size == @downwind.size, tops.size == @downwind.size
+  claim @marks_every_shadow(heights, tops, result)
 
   var levels = tops.map(top => top * levels_per_slab)
   @start_shadows(tops, edit levels)
   @sweep(edit levels)
   @finish_shadows(edit levels)
+  prove every start, top in tops {
+    every distance: Int {
+      if @down_the_line(start, distance) is some(cell) {
+        levels[cell] >= @shadow_level(top, distance)
+      }
+    }
+  } by {
+    shadows_reach(self, tops, levels, start, distance)
+  }
+
   List.filled_by(heights.size, cell => levels[cell] > heights[cell] * levels_per_slab)
 }
 
 fn Airflow.start_shadows(self, tops: [Int], edit levels: [Int]) {
+  require tops.size == @downwind.size, levels.size == @downwind.size
+  claim only_rose(old levels, levels)
+  claim every cell, top in tops {
+    @next_reaches(levels, cell, top * levels_per_slab - @first_fall)
+  }
+
   for cell, top in tops {
+    invariant only_rose(old levels, levels)
+    invariant every done in 0..cell {
+      @next_reaches(levels, done, tops[done] * levels_per_slab - @first_fall)
+    }
+
     next = @downwind[cell] else continue
     levels[next] = max(levels[next], top * levels_per_slab - @first_fall)
   }
@@ -72,9 +127,15 @@ fn Airflow.start_shadows(self, tops: [Int], edit levels: [Int]) {
 // Hands each cell's shadow on to the next, starting from the upwind corner. That completes every
 // shadow that doesn't cross a wrapping edge.
 fn Airflow.sweep(self, edit levels: [Int]) {
+  claim only_rose(old levels, levels)
+
   for row in 0..@grid.height {
+    invariant only_rose(old levels, levels)
+
     y = if @heading.south >= 0 { row } else { @grid.height - 1 - row }
     for column in 0..@grid.width {
+      invariant only_rose(old levels, levels)
+
       x = if @heading.east >= 0 { column } else { @grid.width - 1 - column }
       cell = y * @grid.width + x
       next = @downwind[cell] else continue
@@ -86,11 +147,49 @@ fn Airflow.sweep(self, edit levels: [Int]) {
 // Follows each shadow that stops short to its end. This alone would give the same answer, but could
 // go over a long shadow once for each of its cells.
 fn Airflow.finish_shadows(self, edit levels: [Int]) {
+  require levels.size == @downwind.size
+  claim only_rose(old levels, levels)
+  claim every cell, level in levels { @next_reaches(levels, cell, level - @fall) }
+
   for start in 0..levels.size {
+    invariant only_rose(old levels, levels)
+    invariant every done in 0..start { @next_reaches(levels, done, levels[done] - @fall) }
+
     var cell = start
     while @downwind[cell] is some(next) and levels[cell] - @fall > levels[next] {
+      invariant only_rose(old levels, levels) and 0 <= cell < levels.size
+      invariant every done in 0..start + 1 {
+        done == cell or @next_reaches(levels, done, levels[done] - @fall)
+      }
+
       levels[next] = levels[cell] - @fall
       cell = next
     }
   }
+}
+
+spec fn only_rose(before: [Int], after: [Int]) -> Bool {
+  after.size == before.size and every cell, level in before { after[cell] >= level }
+}
+
+// The shadow on the next cell downwind is at least this high.
+spec fn Airflow.next_reaches(self, levels: [Int], cell: Int, level: Int) -> Bool {
+  require 0 <= cell < @downwind.size, levels.size == @downwind.size
+
+  if @downwind[cell] is some(next) { levels[next] >= level } else { true }
+}
+
+// If each cell hands its shadow on to the next, then every shadow reaches all the way.
+proof fn shadows_reach(airflow: Airflow, tops: [Int], levels: [Int], start: Int, distance: Int) {
+  require tops.size == airflow.downwind.size, levels.size == tops.size, 0 <= start < tops.size
+  require levels[start] >= tops[start] * levels_per_slab
+  require airflow.next_reaches(levels, start, tops[start] * levels_per_slab - airflow.first_fall)
+  require every cell, level in levels { airflow.next_reaches(levels, cell, level - airflow.fall) }
+  claim if airflow.down_the_line(start, distance) is some(cell) {
+    levels[cell] >= airflow.shadow_level(tops[start], distance)
+  }
+
+  decreases distance
+
+  if distance > 0 { shadows_reach(airflow, tops, levels, start, distance - 1) }
 }

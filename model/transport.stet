@@ -23,6 +23,11 @@ pub data Grip {
 // and the bare rock that the step began with.
 pub fn blow(edit ground: Ground, wind: Wind, shelter: [Bool], grip: Grip, edit rng: Rng) {
   require shelter.size == ground.sand.size, grip.cover.size == ground.sand.size
+  claim before Ground.carry(_, from, _) { not shelter[from] }
+  claim every cell, is_sheltered in shelter {
+    if is_sheltered { ground.sand[cell] >= old ground.sand[cell] }
+  }
+
   claim ground.has_floor_of(old ground)
   claim ground.supplied == old ground.supplied + wind.supply
   claim if ground.grid.edges is :wrap { ground.blown_away == old ground.blown_away }
@@ -55,6 +60,7 @@ fn lifted_cells(
   edit rng: Rng,
 ) -> List<Size> {
   require shelter.size == sand.size, cover.size == sand.size
+  claim every cell in result { cell < sand.size and not shelter[cell] }
 
   var cells = List<Size>()
   for cell, depth in sand {
