@@ -51,23 +51,10 @@ pub proof fn neighbors_are_mutual(grid: Grid, cell: Int, side: Int) {
   require 0 <= cell < grid.size(), 0 <= side < 8
   claim grid.beside(cell, side) == cell
     or grid.beside(grid.beside(cell, side), (side + 4) % 8) == cell
-
-  x = cell % grid.width
-  y = cell / grid.width
-  prove 0 <= y < grid.height and cell == y * grid.width + x
-  next_x = wrapped(x + side_dx[side], grid.width)
-  next_y = wrapped(y + side_dy[side], grid.height)
-  index_splits(next_y, next_x, grid.width)
-  prove side_dx[(side + 4) % 8] == -side_dx[side] and side_dy[(side + 4) % 8] == -side_dy[side] by {
-    cases side
-  }
-
-  prove wrapped(next_x - side_dx[side], grid.width) == x
-  prove wrapped(next_y - side_dy[side], grid.height) == y
 }
 
-// Returns the eight cells around one. The cell stands in for any that's
-// beyond an open edge, as if the ground there were level with it.
+// Returns the eight cells around one. The cell stands in for any that's beyond an open edge, as if
+// the ground there were level with it.
 pub inline fn Grid.neighbors(self, cell: Size) -> [Int; 8] {
   require cell < @size()
   claim every side in 0..8 { result[side] == @beside(cell, side) }

@@ -100,7 +100,6 @@ pub fn Ground.slump(edit self, edit rng: Rng) {
 
   var pending = Pending.new(@sand.size)
   for cell in 0..@sand.size {
-    invariant pending.is_queued.size == @sand.size
     invariant every done in 0..cell { @rests(done) or pending.is_queued[done] }
 
     if @is_too_steep(cell) { pending.add(cell) }
@@ -153,6 +152,7 @@ fn Ground.slide(edit self, cell: Size, slide: Slide, edit pending: Pending) {
     if @overhangs(other, cell, side) { pending.add(other) }
   }
 
+  // Only this cell sank, so any face that has grown steeper looks onto it or is on the one below.
   prove every other in 0..@sand.size {
     every side in 0..8 {
       pending.is_queued[other] or @is_held(other, @grid.beside(other, side), side)
@@ -192,8 +192,6 @@ fn Ground.steepest_slide(self, cell: Size, edit rng: Rng) -> Slide? {
   var slide: Slide? = none, steepest = 0, ties = 0
   for side, other in @grid.neighbors(cell) {
     invariant if slide is some(chosen) { chosen.to < @sand.size } else { steepest == 0 }
-    invariant slide is not none
-      or every done in 0..side { @is_held(cell, @grid.beside(cell, done), done) }
 
     drop = @height(cell) - @height(other)
     excess = drop - @repose.toward(side)

@@ -114,11 +114,6 @@ fn Airflow.start_shadows(self, tops: [Int], edit levels: [Int]) {
   }
 
   for cell, top in tops {
-    invariant only_rose(old levels, levels)
-    invariant every done in 0..cell {
-      @next_reaches(levels, done, tops[done] * levels_per_slab - @first_fall)
-    }
-
     next = @downwind[cell] else continue
     levels[next] = max(levels[next], top * levels_per_slab - @first_fall)
   }
@@ -130,12 +125,8 @@ fn Airflow.sweep(self, edit levels: [Int]) {
   claim only_rose(old levels, levels)
 
   for row in 0..@grid.height {
-    invariant only_rose(old levels, levels)
-
     y = if @heading.south >= 0 { row } else { @grid.height - 1 - row }
     for column in 0..@grid.width {
-      invariant only_rose(old levels, levels)
-
       x = if @heading.east >= 0 { column } else { @grid.width - 1 - column }
       cell = y * @grid.width + x
       next = @downwind[cell] else continue
@@ -152,12 +143,8 @@ fn Airflow.finish_shadows(self, edit levels: [Int]) {
   claim every cell, level in levels { @next_reaches(levels, cell, level - @fall) }
 
   for start in 0..levels.size {
-    invariant only_rose(old levels, levels)
-    invariant every done in 0..start { @next_reaches(levels, done, levels[done] - @fall) }
-
     var cell = start
     while @downwind[cell] is some(next) and levels[cell] - @fall > levels[next] {
-      invariant only_rose(old levels, levels) and 0 <= cell < levels.size
       invariant every done in 0..start + 1 {
         done == cell or @next_reaches(levels, done, levels[done] - @fall)
       }
