@@ -104,17 +104,8 @@ pub fn Desert.new(
   take rng: Rng,
   settings: Settings = Settings {},
 ) -> Desert fails Problem {
-  claim if succeeds {
-    result.supplied() == terrain.sand.sum() and result.blown_away() == 0
-  }
-
-  claim if succeeds {
-    result.ground.repose == grounds.Repose.new(settings.slope_limit)
-  }
-
-  claim if succeeds {
-    every cell, height in result.bedrock() { height == (terrain.bedrock.get(cell) else 0) }
-  }
+  claim succeeds == (schedule.size > 0 and is_valid(terrain))
+  claim if succeeds { result.starts_from(terrain, settings) }
 
   if schedule.is_empty() { fail :no_wind }
 
@@ -151,6 +142,31 @@ pub fn Desert.new(
     rng,
     tracker: Tracker.new(),
   }
+}
+
+spec fn is_valid(terrain: Terrain) -> Bool {
+  cells = terrain.width * terrain.height
+  terrain.sand.size == cells
+    and (terrain.bedrock.size == 0 or terrain.bedrock.size == cells)
+    and (terrain.plant_cover.size == 0 or terrain.plant_cover.size == cells)
+    and terrain.sand.all(depth => 0 <= depth < 1 << 31)
+    and terrain.bedrock.all(height => -(1 << 31) <= height < 1 << 31)
+    and terrain.plant_cover.all(percent => 0 <= percent <= 100)
+    and terrain.fences.all(fence => is_on(terrain, fence.from) and is_on(terrain, fence.to))
+}
+
+spec fn is_on(terrain: Terrain, cell: Cell) -> Bool {
+  0 <= cell.x < terrain.width and 0 <= cell.y < terrain.height
+}
+
+spec fn Desert.starts_from(self, terrain: Terrain, settings: Settings) -> Bool {
+  @ground.grid == Grid { width: terrain.width, height: terrain.height, edges: terrain.edges }
+    and @ground.supplied == terrain.sand.sum()
+    and @ground.blown_away == 0
+    and @ground.repose.straight == settings.slope_limit
+    and @ground.repose.diagonal * @ground.repose.diagonal
+      <= 2 * settings.slope_limit * settings.slope_limit
+    and every cell, height in @ground.bedrock { height == (terrain.bedrock.get(cell) else 0) }
 }
 
 fn put_up_fences(listed: [Fence], ground: Ground, schedule: [Wind], slope: ShadowSlope) -> Fences {
