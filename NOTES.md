@@ -15,3 +15,23 @@
 5. The same inputs and random numbers give the same desert, however often I ask for a report.
 6. No slab is credited to two fences.
 7. No two crests in a report share an id, and an id that has ended never comes back.
+
+## Other rules that a user would notice
+- Sand that's given too steep slumps when the desert is made, before the fences go up.
+- The slope limit is measured over true distance: a diagonal drop may be √2 times it, rounded down.
+- Sand never slumps over an open edge. Only the wind takes it off the map.
+- A slab only meets the cells where its hops come down, so it can hop over a wall or a narrow drift.
+- Slabs slump back through a fence, so a tall fence's drift doesn't fill to its top.
+- A fence's top stays where it was put up. A buried fence gives no shelter, but keeps its count.
+- A slab is trapped if its top is below the fence's shadow, so a fence of height 1 traps none.
+- A fence has a lee for every wind in the schedule but a calm, whether or not it has blown yet.
+- Where two lees overlap, the higher shadow gets the sand, or on a tie the fence that's listed first.
+- Plants never grow, die or get buried, and they don't hold up a steep face.
+- A wind's supply comes in along the upwind edges, even on a wrapping map.
+- Ridges lean toward the grid's axes, by up to about 15° in a wind that's between an axis and a
+  diagonal.
+- A report traces crests across rows or across columns, never both. A stretch of crest that lies
+  within 22° of those lines is left out.
+- When a crest splits, or two merge, the id stays with the part that has the most length in common.
+  A match needs a third of the shorter line in common.
+- Migration is measured square to the crest's overall direction, so it leaves out any slide along it.
