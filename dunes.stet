@@ -169,6 +169,12 @@ spec fn Desert.starts_from(self, terrain: Terrain, settings: Settings) -> Bool {
     and every cell, height in @ground.bedrock { height == (terrain.bedrock.get(cell) else 0) }
 }
 
+internal spec fn Desert.has_ground_of(self, other: Desert) -> Bool {
+  @ground.grid == other.ground.grid
+    and @ground.bedrock == other.ground.bedrock
+    and @ground.sand == other.ground.sand
+}
+
 fn put_up_fences(listed: [Fence], ground: Ground, schedule: [Wind], slope: ShadowSlope) -> Fences {
   heights = ground.heights()
   var built = Fences.new(listed, ground.grid, heights)

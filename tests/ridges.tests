@@ -12,8 +12,10 @@ pub fn distance_to_line(point: Point, line: [Point]) -> F64 {
   for at in 1..line.size {
     (from, to) = (line[at - 1], line[at])
     (dx, dy) = (to.x - from.x, to.y - from.y)
-    share = (((point.x - from.x) * dx + (point.y - from.y) * dy) / (dx * dx + dy * dy)).clamp(0.0, 1.0)
-    nearest = min(nearest, distance(point, Point { x: from.x + share * dx, y: from.y + share * dy }))
+    share =
+      (((point.x - from.x) * dx + (point.y - from.y) * dy) / (dx * dx + dy * dy)).clamp(0.0, 1.0)
+    nearest =
+      min(nearest, distance(point, Point { x: from.x + share * dx, y: from.y + share * dy }))
   }
 
   nearest
@@ -21,7 +23,8 @@ pub fn distance_to_line(point: Point, line: [Point]) -> F64 {
 
 // Returns an open map of 64 by 64, with a ridge that's 8 slabs deep where `away` is 0.
 pub fn ridged(away: fn(Point) -> F64) -> Terrain {
-  sand = List.filled_by(64 * 64, cell => 8 - away(middle(cell % 64, cell / 64)).to_int_clamped(0, 8))
+  sand =
+    List.filled_by(64 * 64, cell => 8 - away(middle(cell % 64, cell / 64)).to_int_clamped(0, 8))
   Terrain { width: 64, height: 64, sand, edges: :open }
 }
 

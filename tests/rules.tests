@@ -1,7 +1,8 @@
 // Checks the rules in NOTES.md on small, rough, random worlds, from outside the package.
 
-import dunes { Cell, Desert, Edges, Fence, Settings, Terrain, Wind }
+import dunes { Cell, Desert, Edges, Fence, Settings, Survey, Terrain, Wind }
 import random { Rng }
+import ./ridges { calm, expect_unchanged }
 
 type Small = Int where 1 <= it <= 12
 
@@ -107,7 +108,7 @@ test "reports don't disturb a run, and their ids are never shared or brought bac
   var watched = start, last_ids = Set<Int>(), highest = 0
   for _ in 0..8 {
     watched.step()
-    report = watched.report(dunes.Survey { min_relief: 0.5, min_length: 2, smoothing: 1 })
+    report = watched.report(Survey { min_relief: 0.5, min_length: 2, smoothing: 1 })
     ids = Set.of(report.crests.map(crest => crest.id))
     expect ids.size == report.crests.size
     expect Set.of(report.ended_crests) == last_ids.difference(ids)
@@ -125,4 +126,44 @@ test "reports don't disturb a run, and their ids are never shared or brought bac
   var unwatched = world.build().1
   unwatched.run(8)
   expect watched.heights() == unwatched.heights()
+}
+
+fn any_survey(edit rng: Rng) -> Survey {
+  Survey {
+    min_relief: F64(rng.between(1, 20)) / 10.0,
+    min_length: rng.between(1, 6),
+    smoothing: rng.below(4),
+    max_shift: rng.between(1, 12),
+  }
+}
+
+test "crests stay as they were while no height changes" (world: World) {
+  var rng = random.new(world.seed)
+  survey = any_survey(edit rng)
+  winds = [Wind { toward: rng.below(360) }] + List.filled_by(3, _ => calm(rng.below(360)))
+  terrain = world.terrain(edit rng)
+  var desert = Desert.new(terrain, winds, rng)
+  for _ in 0..2 {
+    desert.step()
+    blown = desert.report(survey)
+    for _ in 0..3 {
+      desert.step()
+      expect_unchanged(blown, desert.report(survey))
+    }
+  }
+}
+
+test "the same ground has the same crest lines, whatever has blown or will" (world: World) {
+  var rng = random.new(world.seed)
+  survey = any_survey(edit rng)
+  (terrain, start) = world.build()
+  var desert = start
+  for _ in 0..4 {
+    desert.step()
+    copied = Terrain { ..terrain, sand: desert.sand().map(depth => Int(depth)) }
+    winds = [Wind { toward: rng.below(360) }]
+    var twin = Desert.new(copied, winds, rng, Settings { slope_limit: world.slope_limit })
+    expect twin.report(survey).crests.map(crest => (crest.points, crest.is_loop))
+      == desert.report(survey).crests.map(crest => (crest.points, crest.is_loop))
+  }
 }
