@@ -242,7 +242,8 @@ pub fn Desert.report(edit self, survey: Survey = Survey {}) -> Report {
   claim result.heights.size == @sand().size
   claim every cell, height in result.heights { height == @bedrock()[cell] + @sand()[cell] }
 
-  @tracker.update(tracing.trace_crests(@ground, @airflow.heading, survey), @steps, survey.max_shift)
+  lines = tracing.trace_crests(@ground, @airflow.heading, survey)
+  @tracker.update(lines, @ground.grid, @steps, survey.max_shift)
   Report {
     steps: @steps,
     heights: @heights(),

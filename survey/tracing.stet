@@ -66,9 +66,7 @@ fn Transects.beside(self, values: [F64], transect: Int, at: Int, offset: Int) ->
   values[@cell(transect, if span.wraps { (at + offset).floor_mod(span.cells) } else { at })]
 }
 
-pub data Tracing { transects: Transects, lines: List<Line> }
-
-pub fn trace_crests(ground: Ground, wind: Heading, survey: Survey) -> Tracing {
+pub fn trace_crests(ground: Ground, wind: Heading, survey: Survey) -> List<Line> {
   surface = smoothed(ground.heights().map(height => F64(height)), ground.grid, survey.smoothing)
   depths = smoothed(ground.sand.map(depth => F64(depth)), ground.grid, survey.smoothing)
   transects = across_dunes(depths, ground.grid, wind)
@@ -85,10 +83,7 @@ pub fn trace_crests(ground: Ground, wind: Heading, survey: Survey) -> Tracing {
   })
 
   shortest = min(survey.min_length, peaks.size)
-  Tracing {
-    transects,
-    lines: chains(peaks, transects).filter(line => line.points.size >= shortest),
-  }
+  chains(peaks, transects).filter(line => line.points.size >= shortest)
 }
 
 fn smoothed(take values: List<F64>, grid: Grid, passes: Size) -> List<F64> {

@@ -1,7 +1,7 @@
 import ./shapes { ridge, ridges, sand_field }
 
 fn lines_of(ground: Ground, survey: Survey = Survey {}) -> List<Line> {
-  trace_crests(ground, Heading.new(90), survey).lines
+  trace_crests(ground, Heading.new(90), survey)
 }
 
 test "a straight ridge has one crest, through the centers of its highest cells" {

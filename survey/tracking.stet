@@ -1,10 +1,12 @@
 // Matches crest lines with those of the last report, and measures how far they have moved.
 
+import vectors { Vec2, vec2 }
+import ../model/grid { Grid }
 import ./profile { whole_cells }
-import ./tracing { Line, Point, Tracing, Transects }
+import ./tracing { Line, Point, Transects }
 
-// How far a crest has moved since the last report, in cells. It's measured square to the line,
-// since a slide along it can't be seen.
+// How far a crest has moved since the last report, in cells. Unless it bends a long way round,
+// that's measured square to the line, since a slide along it can't be seen.
 pub data Migration { east: F64, south: F64, steps: Int }
 
 pub fn Migration.distance(self) -> F64 { (@east * @east + @south * @south).sqrt() }
@@ -34,7 +36,6 @@ pub type Tracker {
   // The ids that the last update found no crest for.
   pub readonly ended: List<Int> = [],
   step: Int = 0,
-  were_rows: Bool = true,
   next_id: Int = 1,
 }
 
@@ -42,22 +43,22 @@ pub fn Tracker.new() -> Tracker { Tracker {} }
 
 // Replaces the crests with newly traced ones. When a crest splits, or two merge, the id stays with
 // the part that has the most length in common.
-pub fn Tracker.update(edit self, tracing: Tracing, step: Int, max_shift: Int) {
+pub fn Tracker.update(edit self, lines: [Line], grid: Grid, step: Int, max_shift: Int) {
   var crests = List<Crest>()
-  var matched = List<Overlap?>.filled(tracing.lines.size, none)
+  var matched = List<Overlap?>.filled(lines.size, none)
   var is_taken = List.filled(@crests.size, false)
-  for overlap in @overlaps(tracing, F64(max_shift)) {
+  for overlap in overlaps(@crests.map(crest => crest.line()), lines, grid, F64(max_shift)) {
     if is_taken[overlap.crest] or matched[overlap.line] is not none { continue }
     is_taken[overlap.crest] = true
     matched[overlap.line] = overlap
   }
 
-  for index, line in tracing.lines {
+  for index, line in lines {
     var crest = Crest { id: @next_id, points: line.points, is_loop: line.is_loop, migration: none }
     if matched[index] is some(overlap) {
       crest.id = @crests[overlap.crest].id
-      shift = overlap.total_shift / F64(overlap.transects)
-      crest.migration = migration(line, tracing.transects, shift, step - @step)
+      moved = overlap.movement()
+      crest.migration = Migration { east: moved.x, south: moved.y, steps: step - @step }
     } else {
       @next_id += 1
     }
@@ -72,58 +73,110 @@ pub fn Tracker.update(edit self, tracing: Tracing, step: Int, max_shift: Int) {
 
   @crests = crests
   @step = step
-  @were_rows = tracing.transects.are_rows
 }
 
-// The transects on which an old crest and a new line are each other's nearest.
-data Overlap { crest: Size, line: Size, transects: Int = 0, total_shift: F64 = 0.0 }
+fn Crest.line(self) -> Line { Line { points: @points, is_loop: @is_loop } }
+
+// Totals for the stretches where an old crest and a new line are each other's nearest.
+data Overlap {
+  crest: Size,
+  line: Size,
+  length: F64 = 0.0,
+
+  // A stretch only shows the part of a movement that's square to it. These add up what they showed,
+  // and what they would have shown of a move by one cell to the east, or to the south.
+  shown: Vec2<F64> = vec2(0.0, 0.0),
+  if_east: Vec2<F64> = vec2(0.0, 0.0),
+  if_south: Vec2<F64> = vec2(0.0, 0.0),
+}
+
+fn Overlap.add(edit self, length: F64, normal: Vec2<F64>, shift: F64) {
+  @length += length
+  @shown += normal * (length * shift)
+  @if_east += normal * (length * normal.x)
+  @if_south += normal * (length * normal.y)
+}
+
+// Returns the movement that best fits what the stretches showed, by least squares.
+fn Overlap.movement(self) -> Vec2<F64> {
+  // The crest faces most one way, and least at right angles to that.
+  spread = vec2(@if_east.x - @if_south.y, 2.0 * @if_east.y).length()
+  (most, least) = ((@length + spread) / 2.0, (@length - spread) / 2.0)
+
+  // A crest that bends this much, as an arc of 108° does, shows a move in any direction.
+  if least >= @length / 4.0 {
+    return vec2(@shown.cross(@if_south), @if_east.cross(@shown)) / (most * least)
+  }
+
+  // Any other would show more noise than slide, so only the part that's square to it is kept.
+  square = (@if_east * @shown.x + @if_south * @shown.y - @shown * least) / spread
+  square / most
+}
 
 // Returns the overlaps that could be one crest, longest first.
-fn Tracker.overlaps(self, tracing: Tracing, max_shift: F64) -> List<Overlap> {
-  transects = tracing.transects
-  old_lines = @crests.map(crest => Line { points: crest.points, is_loop: crest.is_loop })
-  before = crossings(old_lines, transects, @were_rows != transects.are_rows)
-  after = crossings(tracing.lines, transects, false)
-
+fn overlaps(old_lines: [Line], lines: [Line], grid: Grid, max_shift: F64) -> List<Overlap> {
   var found = Map<(Int, Int), Overlap>()
-  for transect in 0..after.size {
-    from = before[transect].map(crossing => crossing.position)
-    to = after[transect].map(crossing => crossing.position)
-    for (i, j) in transects.along().pairs(from, to, max_shift) {
-      (crest, line) = (before[transect][i].line, after[transect][j].line)
-      edit overlap = found.get_or_insert((crest, line), Overlap { crest, line })
-      overlap.transects += 1
-      overlap.total_shift += transects.along().gap(from[i], to[j])
+  var old_lengths = List.filled(old_lines.size, 0.0), lengths = List.filled(lines.size, 0.0)
+  for are_rows in [true, false] {
+    transects = Transects { grid, are_rows }
+    span = transects.along()
+    before = crossings(old_lines, transects)
+    for transect, after in crossings(lines, transects) {
+      for crossing in before[transect] { old_lengths[crossing.line] += crossing.length() }
+      for crossing in after { lengths[crossing.line] += crossing.length() }
+
+      old_positions = before[transect].map(crossing => crossing.position)
+      positions = after.map(crossing => crossing.position)
+      for (i, j) in span.pairs(old_positions, positions, max_shift / min_squareness) {
+        (from, to) = (before[transect][i], after[j])
+        normal = (from.normal + to.normal).normalize_or_zero()
+        shift = span.gap(from.position, to.position) * normal.x
+        if shift.abs() > max_shift { continue }
+
+        (crest, line) = (from.line, to.line)
+        edit overlap = found.get_or_insert((crest, line), Overlap { crest, line })
+        overlap.add(normal.x, if are_rows { normal } else { vec2(normal.y, normal.x) }, shift)
+      }
     }
   }
 
   // Two crests whose ends only pass each other aren't the same one.
   found.values()
     .filter(overlap => {
-      shorter = min(old_lines[overlap.crest].points.size, tracing.lines[overlap.line].points.size)
-      3 * overlap.transects >= shorter
+      3.0 * overlap.length >= min(old_lengths[overlap.crest], lengths[overlap.line])
     })
-    .sorted_by(overlap => (-overlap.transects, overlap.total_shift.abs()))
+    .sorted_by(overlap => (-overlap.length, overlap.shown.length()))
 }
 
-data Crossing { line: Size, position: F64 }
+// `normal` is square to the line, and one cell long. Its x runs along the transect, and is 1 where
+// the line crosses that squarely.
+data Crossing { line: Size, position: F64, normal: Vec2<F64> }
 
-// Returns where the lines cross each transect, in order. Lines that were traced on the other
-// transects have no points on these, and cross them in between.
-fn crossings(lines: [Line], transects: Transects, are_turned: Bool) -> List<List<Crossing>> {
+// A line that only grazes a transect is left to the transects that run the other way.
+const min_squareness = 0.5
+
+// Weighted like this, a line's crossings of rows and of columns add up to about its length.
+fn Crossing.length(self) -> F64 { @normal.x }
+
+// Returns where the lines cross each transect, in order.
+fn crossings(lines: [Line], transects: Transects) -> List<List<Crossing>> {
   (along, across) = (transects.along(), transects.across())
   var found = List.filled(across.cells, List<Crossing>())
   for index, line in lines {
     for at, point in line.points {
       (position, offset) = transects.coordinates(point)
-      if not are_turned {
-        found[whole_cells(offset)].push(Crossing { line: index, position })
+      if line.points.size == 1 {
+        found[whole_cells(offset)].push(Crossing { line: index, position, normal: vec2(1.0, 0.0) })
       } else if point_after(line, at) is some(next) {
         (run, rise) = transects.gaps(point, next)
+        normal = vec2(rise, -run).normalize_or_zero() * rise.sign()
+        if normal.x < min_squareness { continue }
+
         (low, high) = (min(offset, offset + rise), max(offset, offset + rise))
         for transect in whole_cells(low + 0.5)..whole_cells(high + 0.5) {
           between = along.wrapped(position + run * (F64(transect) + 0.5 - offset) / rise)
-          found[transect.floor_mod(across.cells)].push(Crossing { line: index, position: between })
+          crossing = Crossing { line: index, position: between, normal }
+          found[transect.floor_mod(across.cells)].push(crossing)
         }
       }
     }
@@ -141,20 +194,4 @@ fn point_after(line: Line, at: Size) -> Point? {
   } else {
     none
   }
-}
-
-// Turns a shift along the transects into one that's square to the line's overall direction.
-fn migration(line: Line, transects: Transects, shift: F64, steps: Int) -> Migration {
-  var run = 0.0, rise = 0.0
-  for at, point in line.points {
-    next = point_after(line, at) else break
-    (along, across) = transects.gaps(point, next)
-    run += along
-    rise += across.abs()
-  }
-
-  slant = if rise == 0.0 { 0.0 } else { run / rise }
-  forward = shift / (1.0 + slant * slant)
-  moved = transects.point(forward, -slant * forward)
-  Migration { east: moved.x, south: moved.y, steps }
 }

@@ -4,7 +4,7 @@ import ./shapes { ridge, ridges, sand_field }
 import ./tracing { Survey, trace_crests }
 
 fn Tracker.see(edit self, ground: Ground, toward: Int = 90) {
-  @update(trace_crests(ground, Heading.new(toward), Survey {}), @step + 10, 8)
+  @update(trace_crests(ground, Heading.new(toward), Survey {}), ground.grid, @step + 10, 8)
 }
 
 fn Tracker.ids(self) -> List<Int> { @crests.map(crest => crest.id) }
@@ -70,4 +70,61 @@ test "crests that only overlap at their ends aren't matched" {
   tracker.see(sand_field(:open, (x, y) => if y < 21 { ridge(x - 12) } else { 0 }))
   tracker.see(sand_field(:open, (x, y) => if y >= 19 { ridge(x - 12) } else { 0 }))
   expect tracker.ids() == [2] and tracker.ended == [1]
+}
+
+const wide = Grid { width: 100, height: 100, edges: :open }
+
+// Returns 41 points about a cell apart, whose middle one is at `middle`. It bends by `bend` degrees
+// at each.
+fn drawn(middle: Vec2<F64>, bearing: Int, bend: Int = 0) -> Line {
+  var places = [middle] + List<Vec2<F64>>()
+  for at in 0..20 {
+    places.push(places[places.size - 1] + heading(bearing + bend * at))
+    places.insert(0, places[0] - heading(bearing - bend * (at + 1)))
+  }
+
+  Line { points: places.map(place => Point { x: place.x, y: place.y }), is_loop: false }
+}
+
+fn heading(bearing: Int) -> Vec2<F64> {
+  vec2(F64(bearing).to_radians().sin(), -F64(bearing).to_radians().cos())
+}
+
+test "a straight crest is followed as far as the greatest shift, whichever way it runs" {
+  bearing = 5 * each(0..72)
+  (start, square) = (vec2(50.2, 49.9), heading(bearing + 90))
+  var tracker = Tracker.new()
+  tracker.update([drawn(start, bearing)], wide, 0, 8)
+
+  // It slides along itself too, which isn't counted.
+  tracker.update([drawn(start + square * 7.9 + heading(bearing) * 3.0, bearing)], wide, 10, 8)
+  expect tracker.ids() == [1] and tracker.all_moved(7.9 * square.x, 7.9 * square.y)
+
+  tracker.update([drawn(start - square * 0.2, bearing)], wide, 20, 8)
+  expect tracker.ids() == [2] and tracker.ended == [1]
+}
+
+test "a half circle's whole movement is measured, whichever way it goes" {
+  bearing = 15 * each(0..24)
+  moved = heading(45 * each(0..8)) * 2.0
+  var tracker = Tracker.new()
+  tracker.update([drawn(vec2(50.0, 50.0), bearing, 5)], wide, 0, 8)
+  tracker.update([drawn(vec2(50.0, 50.0) + moved, bearing, 5)], wide, 10, 8)
+  migration = tracker.crests[0].migration else panic("it's matched")
+  expect (vec2(migration.east, migration.south) - moved).length() < 0.05
+}
+
+test "a crest of one point is followed along a map of one row" {
+  grid = Grid { width: 20, height: 1, edges: each(:open, :wrap) }
+  var tracker = Tracker.new()
+  for x in [9.5, 12.0] {
+    tracker.update(
+      [Line { points: [Point { x, y: 0.5 }], is_loop: grid.edges is :wrap }],
+      grid,
+      0,
+      8,
+    )
+  }
+
+  expect tracker.ids() == [1] and tracker.all_moved(2.5, 0.0)
 }
