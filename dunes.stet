@@ -14,6 +14,7 @@ import ./model/transport { Cover, Grip }
 import ./model/wind as winds { Heading, Schedule }
 import ./survey/tracing
 import ./survey/tracking { Tracker }
+import ./survey/transects
 
 pub type Bearing = winds.Bearing
 pub type Cell = fencing.Cell
@@ -25,7 +26,7 @@ pub type FenceHeight = fencing.FenceHeight
 pub type LandingChance = transport.LandingChance
 pub type Migration = tracking.Migration
 pub type Percent = winds.Percent
-pub type Point = tracing.Point
+pub type Point = transects.Point
 pub type Relief = tracing.Relief
 pub type ShadowSlope = shelters.ShadowSlope
 pub type SlopeLimit = grounds.SlopeLimit
@@ -242,7 +243,7 @@ pub fn Desert.report(edit self, survey: Survey = Survey {}) -> Report {
   claim result.heights.size == @sand().size
   claim every cell, height in result.heights { height == @bedrock()[cell] + @sand()[cell] }
 
-  lines = tracing.trace_crests(@ground, @airflow.heading, survey)
+  lines = tracing.trace_crests(@ground.grid, @ground.bedrock, @ground.sand, survey)
   @tracker.update(lines, @ground.grid, @steps, survey.max_shift)
   Report {
     steps: @steps,

@@ -1,7 +1,9 @@
+import ../model/ground { Ground }
 import ./shapes { ridge, ridges, sand_field }
+import ./transects { Point }
 
 fn lines_of(ground: Ground, survey: Survey = Survey {}) -> List<Line> {
-  trace_crests(ground, Heading.new(90), survey)
+  trace_crests(ground.grid, ground.bedrock, ground.sand, survey)
 }
 
 test "a straight ridge has one crest, through the centers of its highest cells" {
@@ -10,7 +12,7 @@ test "a straight ridge has one crest, through the centers of its highest cells" 
   expect not line.is_loop
 }
 
-test "a ridge that lies along the wind is traced too" {
+test "a ridge from west to east is traced too" {
   [line] = lines_of(sand_field(:open, (_, y) => ridge(y - 12))) else panic("one line")
   expect line.points == List.filled_by(40, x => Point { x: F64(x) + 0.5, y: 12.5 })
 }
@@ -47,4 +49,41 @@ test "on a map of one row, a crest is one point" {
   grid = Grid { width: 20, height: 1, edges: :open }
   ground = Ground.new(grid, 2, List.filled(20, i32(0)), List.filled_by(20, x => Size(ridge(x - 9))))
   expect lines_of(ground) == [Line { points: [Point { x: 9.5, y: 0.5 }], is_loop: false }]
+}
+
+test "the least length is measured along the crest" {
+  diagonal = sand_field(:open, (x, y) => if 10 <= y < 20 and x == y { 2 } else { 0 })
+  expect lines_of(diagonal, Survey { smoothing: 0, min_length: 13 }).size == 1
+  expect lines_of(diagonal, Survey { smoothing: 0, min_length: 16 }) == []
+}
+
+test "a crest that spans a narrow map is long enough, and has one point for each row" {
+  grid = Grid { width: 20, height: each(1..=6), edges: each(:open, :wrap) }
+  sand = List.filled_by(grid.size(), cell => Size(ridge(cell % 20 - 9)))
+  [line] =
+    trace_crests(grid, List.filled(grid.size(), i32(0)), sand, Survey {}) else panic("one line")
+  expect line.points.sorted_by(point => point.y)
+    == List.filled_by(grid.height, y => Point { x: 9.5, y: F64(y) + 0.5 })
+  expect line.is_loop == (grid.edges is :wrap)
+}
+
+test "a ridge that runs down a hillside has a crest" {
+  grid = Grid { width: 40, height: 40, edges: :open }
+  bedrock = List.filled_by(1600, cell => i32(cell / 40))
+  sand = List.filled_by(1600, cell => Size(ridge(cell % 40 - 12)))
+  [line] = trace_crests(grid, bedrock, sand, Survey {}) else panic("one line")
+  expect line.points == List.filled_by(40, y => Point { x: 12.5, y: F64(y) + 0.5 })
+}
+
+test "a crest ends where its ridge no longer stands out, or turns to rock" {
+  grid = Grid { width: 40, height: 40, edges: :open }
+  ridge_at = List.filled_by(1600, cell => ridge(cell % 40 - 12))
+  is_buried = each(true, false)
+  sand = List.filled_by(1600, cell => {
+    Size(if cell < 800 { ridge_at[cell] } else if is_buried { max(ridge_at[cell], 4) } else { 0 })
+  })
+
+  bedrock = List.filled_by(1600, cell => i32(max(ridge_at[cell] - sand[cell], 0)))
+  [line] = trace_crests(grid, bedrock, sand, Survey {}) else panic("one line")
+  expect 18 <= line.points.size <= 22 and line.points.all(point => point.y < 22.0)
 }

@@ -1,9 +1,9 @@
 // Matches crest lines with those of the last report, and measures how far they have moved.
 
-import vectors { Vec2, vec2 }
+import vectors { vec2 }
 import ../model/grid { Grid }
 import ./profile { whole_cells }
-import ./tracing { Line, Point, Transects }
+import ./transects { Line, Point, Transects, Vector }
 
 // How far a crest has moved since the last report, in cells. Unless it bends a long way round,
 // that's measured square to the line, since a slide along it can't be seen.
@@ -23,7 +23,7 @@ pub data Crest {
   // These are in order, and all on the map, so a line jumps where it crosses a wrapping edge.
   points: List<Point>,
 
-  // Whether it goes right around a wrapping map, so that its last point leads to its first.
+  // Whether its last point leads to its first, around a ring or right around a wrapping map.
   is_loop: Bool,
 
   // This is none for a crest that's new in this report.
@@ -85,12 +85,12 @@ data Overlap {
 
   // A stretch only shows the part of a movement that's square to it. These add up what they showed,
   // and what they would have shown of a move by one cell to the east, or to the south.
-  shown: Vec2<F64> = vec2(0.0, 0.0),
-  if_east: Vec2<F64> = vec2(0.0, 0.0),
-  if_south: Vec2<F64> = vec2(0.0, 0.0),
+  shown: Vector = vec2(0.0, 0.0),
+  if_east: Vector = vec2(0.0, 0.0),
+  if_south: Vector = vec2(0.0, 0.0),
 }
 
-fn Overlap.add(edit self, length: F64, normal: Vec2<F64>, shift: F64) {
+fn Overlap.add(edit self, length: F64, normal: Vector, shift: F64) {
   @length += length
   @shown += normal * (length * shift)
   @if_east += normal * (length * normal.x)
@@ -98,7 +98,7 @@ fn Overlap.add(edit self, length: F64, normal: Vec2<F64>, shift: F64) {
 }
 
 // Returns the movement that best fits what the stretches showed, by least squares.
-fn Overlap.movement(self) -> Vec2<F64> {
+fn Overlap.movement(self) -> Vector {
   // The crest faces most one way, and least at right angles to that.
   spread = vec2(@if_east.x - @if_south.y, 2.0 * @if_east.y).length()
   (most, least) = ((@length + spread) / 2.0, (@length - spread) / 2.0)
@@ -150,7 +150,7 @@ fn overlaps(old_lines: [Line], lines: [Line], grid: Grid, max_shift: F64) -> Lis
 
 // `normal` is square to the line, and one cell long. Its x runs along the transect, and is 1 where
 // the line crosses that squarely.
-data Crossing { line: Size, position: F64, normal: Vec2<F64> }
+data Crossing { line: Size, position: F64, normal: Vector }
 
 // A line that only grazes a transect is left to the transects that run the other way.
 const min_squareness = 0.5
@@ -165,9 +165,10 @@ fn crossings(lines: [Line], transects: Transects) -> List<List<Crossing>> {
   for index, line in lines {
     for at, point in line.points {
       (position, offset) = transects.coordinates(point)
-      if line.points.size == 1 {
+      if line.points.size <= 2 {
+        // It may be too short to cross any, so its points stand in for crossings.
         found[whole_cells(offset)].push(Crossing { line: index, position, normal: vec2(1.0, 0.0) })
-      } else if point_after(line, at) is some(next) {
+      } else if line.point_after(at) is some(next) {
         (run, rise) = transects.gaps(point, next)
         normal = vec2(rise, -run).normalize_or_zero() * rise.sign()
         if normal.x < min_squareness { continue }
@@ -184,14 +185,4 @@ fn crossings(lines: [Line], transects: Transects) -> List<List<Crossing>> {
 
   for edit list in found { list.sort_by(crossing => crossing.position) }
   found
-}
-
-fn point_after(line: Line, at: Size) -> Point? {
-  if at + 1 < line.points.size {
-    line.points[at + 1]
-  } else if line.is_loop {
-    line.points[0]
-  } else {
-    none
-  }
 }

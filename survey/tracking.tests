@@ -1,10 +1,14 @@
 import ../model/ground { Ground }
-import ../model/wind { Heading }
 import ./shapes { ridge, ridges, sand_field }
 import ./tracing { Survey, trace_crests }
 
-fn Tracker.see(edit self, ground: Ground, toward: Int = 90) {
-  @update(trace_crests(ground, Heading.new(toward), Survey {}), ground.grid, @step + 10, 8)
+fn Tracker.see(edit self, ground: Ground) {
+  @update(
+    trace_crests(ground.grid, ground.bedrock, ground.sand, Survey {}),
+    ground.grid,
+    @step + 10,
+    8,
+  )
 }
 
 fn Tracker.ids(self) -> List<Int> { @crests.map(crest => crest.id) }
@@ -38,13 +42,11 @@ test "crests keep their ids all the way around a wrapping map, in either directi
   }
 }
 
-test "a slanting crest's migration is square to it, even if the transects turn" {
-  for toward in [90, 180] {
-    var tracker = Tracker.new()
-    tracker.see(sand_field(:wrap, (x, y) => ridges(x + y)))
-    tracker.see(sand_field(:wrap, (x, y) => ridges(x + y - 4)), toward)
-    expect tracker.ids().sorted() == [1, 2] and tracker.all_moved(2.0, 2.0)
-  }
+test "a slanting crest's migration is square to it" {
+  var tracker = Tracker.new()
+  tracker.see(sand_field(:wrap, (x, y) => ridges(x + y)))
+  tracker.see(sand_field(:wrap, (x, y) => ridges(x + y - 4)))
+  expect tracker.ids().sorted() == [1, 2] and tracker.all_moved(2.0, 2.0)
 }
 
 test "a crest that's too far from the old one is new, and the old id ends" {
@@ -76,8 +78,8 @@ const wide = Grid { width: 100, height: 100, edges: :open }
 
 // Returns 41 points about a cell apart, whose middle one is at `middle`. It bends by `bend` degrees
 // at each.
-fn drawn(middle: Vec2<F64>, bearing: Int, bend: Int = 0) -> Line {
-  var places = [middle] + List<Vec2<F64>>()
+fn drawn(middle: Vector, bearing: Int, bend: Int = 0) -> Line {
+  var places = [middle] + List<Vector>()
   for at in 0..20 {
     places.push(places[places.size - 1] + heading(bearing + bend * at))
     places.insert(0, places[0] - heading(bearing - bend * (at + 1)))
@@ -86,7 +88,7 @@ fn drawn(middle: Vec2<F64>, bearing: Int, bend: Int = 0) -> Line {
   Line { points: places.map(place => Point { x: place.x, y: place.y }), is_loop: false }
 }
 
-fn heading(bearing: Int) -> Vec2<F64> {
+fn heading(bearing: Int) -> Vector {
   vec2(F64(bearing).to_radians().sin(), -F64(bearing).to_radians().cos())
 }
 

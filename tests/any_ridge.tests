@@ -1,7 +1,8 @@
 // Checks that each ridge has one crest, along its top, however the ridges lie and bend.
 
-import dunes { Bearing, Point }
-import ./ridges { distance, distance_to_line, first_crests, ridges_along }
+import dunes { Bearing, Point, Terrain }
+import math { tau }
+import ./ridges { distance, distance_to_line, first_crests, middle, ridged, ridges_along }
 
 // How many degrees a ridge turns in each cell. At the most, its radius is under 10 cells.
 type Bend = Int where -6 <= it <= 6
@@ -12,10 +13,10 @@ type Tenths = Int where 0 <= it <= 9
 data Ridge { bearing: Bearing, bends: (Bend, Bend), length: Length, east: Tenths, south: Tenths }
 
 fn Ridge.top(self, near: F64) -> List<Point> {
-  center = Point { x: near + F64(@east) / 10.0, y: near + F64(@south) / 10.0 }
-  arm(center, @bearing + 180, @bends.0, @length / 2).reversed()
-    + [center]
-    + arm(center, @bearing, @bends.1, @length - @length / 2)
+  start = Point { x: near + F64(@east) / 10.0, y: near + F64(@south) / 10.0 }
+  arm(start, @bearing + 180, @bends.0, @length / 2).reversed()
+    + [start]
+    + arm(start, @bearing, @bends.1, @length - @length / 2)
 }
 
 fn arm(from: Point, bearing: Int, bend: Int, length: Int) -> List<Point> {
@@ -59,5 +60,108 @@ fn expect_one_crest_each(tops: [List<Point>]) {
 
 test "two ridges have a crest each, whichever ways they run and bend" (one: Ridge, other: Ridge) {
   set_time_limit(120s)
+  (first, second) = (one.top(17.0), other.top(46.0))
+
+  // Any nearer, and their sand would join into one ridge with a saddle.
+  if first.all(point => distance_to_line(point, second) >= 16.0) {
+    expect_one_crest_each([first, second])
+  }
+}
+
+test "a crest doesn't run down its ridge's end and up the next one" {
+  one = Ridge { bearing: 112, bends: (0, 2), length: 25, east: 0, south: 0 }
+  other = Ridge { bearing: 121, bends: (0, 0), length: 26, east: 0, south: 0 }
   expect_one_crest_each([one.top(17.0), other.top(46.0)])
+}
+
+test "a crest that starts at its ridge's round end keeps to the top" {
+  ridge = Ridge { bearing: 2, bends: (2, 0), length: 28, east: 5, south: 1 }
+  expect_one_crest_each([ridge.top(46.0)])
+}
+
+const center = Point { x: 32.5, y: 32.5 }
+
+fn straight(bearing: Int, half: Int) -> List<Point> {
+  arm(center, bearing + 180, 0, half).reversed() + [center] + arm(center, bearing, 0, half)
+}
+
+table Profile | depth: Int | slope: F64 | flat: F64 {
+  low         | 3          | 1.0        | 0.0
+  tall        | 20         | 1.5        | 0.0
+  gentle      | 5          | 0.25       | 0.0
+  mesa        | 6          | 1.0        | 5.0
+}
+
+test "a ridge has one crest, whatever its profile" (bearing: Bearing, profile: Profile) {
+  set_time_limit(120s)
+  top = straight(bearing, 15)
+  sand = List.filled_by(64 * 64, cell => {
+    away = distance_to_line(middle(cell % 64, cell / 64), [top[0], top[30]])
+    profile.depth - ((away - profile.flat) * profile.slope).to_int_clamped(0, profile.depth)
+  })
+
+  [crest] =
+    first_crests(Terrain { width: 64, height: 64, sand, edges: :open }) else panic("one crest")
+  expect top[1..30].all(point => distance_to_line(point, crest.points) <= 1.5)
+  beside = crest.points.filter(point => not is_past_an_end(point, top))
+  expect length_of(beside) <= 1.1 * length_of(top)
+}
+
+test "a ring is one loop" {
+  radius = F64(each(7..=22))
+  [crest] =
+    first_crests(ridged(point => (distance(point, center) - radius).abs())) else panic("one crest")
+  expect crest.is_loop
+    and crest.points.all(point => (distance(point, center) - radius).abs() <= 1.0)
+  expect (length_of(crest.points + [crest.points[0]]) / (tau * radius) - 1.0).abs() < 0.1
+}
+
+type Angle = Int where 60 <= it <= 90
+
+fn expect_one_way_through(bearing: Int, angle: Int, is_crossing: Bool) {
+  var turns: List<Int> = [0, angle, 180]
+  if is_crossing { turns.push(180 + angle) }
+  arms = turns.map(turn => arm(center, bearing + turn, 0, 22))
+  crests = first_crests(ridges_along(arms.map(top => [center] + [top[21]])))
+
+  for top in arms {
+    expect crests.count(crest => distance_to_line(top[14], crest.points) <= 3.0) == 1
+    expect crests.any(
+      crest => top[9..21].all(point => distance_to_line(point, crest.points) <= 1.0)
+    )
+  }
+
+  expect arms.size - 1 <= crests.size <= arms.size
+  for index, crest in crests {
+    for other in crests[..index] {
+      expect crest.points.all(point => distance_to_line(point, other.points) >= 0.75)
+    }
+  }
+}
+
+test "at a fork or a crossing, each arm has a crest, and only one runs through" (
+  bearing: Bearing,
+  angle: Angle,
+  is_crossing: Bool,
+) {
+  set_time_limit(120s)
+  expect_one_way_through(bearing, angle, is_crossing)
+}
+
+test "a crest keeps clear of another that has swerved at a fork" {
+  expect_one_way_through(29, 67, false)
+}
+
+test "where ridges cross, the higher one's crest runs through" (bearing: Bearing, angle: Angle) {
+  set_time_limit(120s)
+  (high, low) = (straight(bearing, 22), straight(bearing + angle, 22))
+  crests = first_crests(ridged(point => {
+    min(
+      distance_to_line(point, [high[0], high[44]]),
+      distance_to_line(point, [low[0], low[44]]) + 3.0,
+    )
+  }))
+
+  expect crests.size == 3
+  expect crests.any(crest => high[1..44].all(point => distance_to_line(point, crest.points) <= 1.0))
 }

@@ -1,0 +1,187 @@
+// Follows a ridge. Each step goes about a cell ahead, cuts a section across the way it's going, and
+// moves over to that section's peak. A crest takes the cells that it passes, so that no other is
+// drawn along it or across it.
+
+import vectors { vec2 }
+import ../model/grid { Grid }
+import ./profile { whole_cells }
+import ./sections { Landscape, Section }
+import ./transects { Line, Point, Vector, shortest_way, to_point }
+
+pub type Follower {
+  grid: Grid,
+  land: Landscape,
+
+  // The sections of all crests are numbered from 1. This is the first to take each cell, or 0.
+  owners: List<Int>,
+  sections_taken: Int = 0,
+}
+
+pub fn Follower.new(take land: Landscape) -> Follower {
+  grid = land.surface.grid
+  Follower { grid, land, owners: List.filled(grid.size(), 0) }
+}
+
+// Returns the crest through a peak, unless that's taken or isn't on a ridge.
+pub fn Follower.follow(edit self, peak: Section) -> Line? {
+  start = try @best_start(peak)
+  first = @take(start, start.center)
+  (ahead, is_loop) = @walk(start, first)
+  behind = if is_loop { List<Section>() } else { @walk(start.reversed(), first).0 }
+  @line_through(behind.reversed() + [start] + ahead, is_loop)
+}
+
+// Fills any gaps, so that the points are all about a cell apart.
+fn Follower.line_through(self, sections: [Section], is_loop: Bool) -> Line {
+  var points = List<Point>()
+  for at, section in sections {
+    next = sections.get(at + 1) else if is_loop { sections[0] } else { section }
+    way = shortest_way(section.center, next.center, @grid)
+    each_place(section.center, way, place => points.push(to_point(place, @grid)))
+  }
+
+  Line { points, is_loop }
+}
+
+// Visits `from`, and then places about a cell apart on the way from it, short of the way's end.
+fn each_place(from: Vector, way: Vector, visit: fn(Vector)) {
+  visit(from)
+  parts = whole_cells(way.max_abs_component() + 0.5)
+  for part in 1..parts { visit(from + way * (F64(part) / F64(parts))) }
+}
+
+const slant = F64(0.5).sqrt()
+const headings = [vec2(0.0, 1.0), vec2(1.0, 0.0), vec2(slant, slant), vec2(-slant, slant)]
+
+// A ridge is narrowest on the section that's square to it.
+fn Follower.best_start(edit self, peak: Section) -> Section? {
+  if @owner(peak.center) != 0 { return none }
+
+  var starts = List<Section>()
+  for heading in headings {
+    starts.push(@land.cut(peak.center, heading, peak.width + 1.0) else continue)
+  }
+
+  narrowest = try starts.min_by(start => start.width)
+  if @owner(narrowest.center) != 0 or not @land.stands_out(narrowest) { return none }
+
+  // A crescent's top is broad and round, and only its horns show which way it runs.
+  starts.retain(start => start.width < 2.0 * narrowest.width)
+  if starts.size < headings.size or narrowest.width < 3.0 { return narrowest }
+
+  // A slanting start adds a little length without finding more ridge, so width counts against it.
+  var best = narrowest, best_score = -F64.infinity()
+  for start in starts {
+    score = @level_length_ahead(start) + @level_length_ahead(start.reversed()) - start.width
+    if score > best_score and @owner(start.center) == 0 and @land.stands_out(start) {
+      (best, best_score) = (start, score)
+    }
+  }
+
+  best
+}
+
+// Tries the next 20 steps without taking them, and leaves out those down a flank.
+fn Follower.level_length_ahead(edit self, start: Section) -> F64 {
+  var last = start, length = 0.0
+  for _ in 0..20 {
+    next = @step(last) else break
+    if @owner(next.center) != 0 { break }
+    if @land.is_level(next, :end) { length += (next.center - last.center).length() }
+    last = next
+  }
+
+  length
+}
+
+// Returns the sections after `start`, which is section number `first`, and whether they lead back
+// to it.
+fn Follower.walk(edit self, start: Section, first: Int) -> (List<Section>, Bool) {
+  // A section takes cells up to three steps ahead, so those of the last three aren't in the way.
+  var sections = List<Section>(), last = start, recent = [first; 3], steep_steps = 0
+  while @step(last) is some(next) {
+    if @owner(next.center) is none { break }
+
+    var blocker = 0
+    each_place(next.center, last.center - next.center, place => {
+      if @owner(place) is some(owner) and owner != 0 and not recent.has(owner) { blocker = owner }
+    })
+
+    if first <= blocker < first + 3 and next.heading.dot(start.heading) > 0.0 {
+      return (sections, true)
+    }
+
+    if blocker != 0 { break }
+
+    // On a wrapping map of a few cells, it's back before its first section is in the way.
+    if recent[0] == first and shortest_way(next.center, start.center, @grid).length() < 0.5 {
+      return (sections, true)
+    }
+
+    // It has run off the ridge's end, and mustn't go on up another whose foot is near.
+    steep_steps = if @land.drops_off(last, next) { steep_steps + 1 } else { 0 }
+    if steep_steps > 2 { break }
+
+    recent = [recent[1], recent[2], @take(next, last.center)]
+    sections.push(next)
+    last = next
+  }
+
+  // Any way down from a ridge's end is as good as another, so a crest only runs on for two steps.
+  last_level = sections.find_last_where(section => @land.is_level(section, :end)) else -1
+  sections.truncate(last_level + 3)
+  (sections, false)
+}
+
+// Returns the next section. A ridge that's one cell wide may turn by 45° at once.
+fn Follower.step(edit self, last: Section) -> Section? {
+  straight_on = @step_toward(last, last.heading)
+  if straight_on is not none or last.width > 2.5 { return straight_on }
+  @step_toward(last, last.heading.rotate(vec2(slant, slant)))
+    else @step_toward(last, last.heading.rotate(vec2(slant, -slant)))
+}
+
+fn Follower.step_toward(edit self, last: Section, heading: Vector) -> Section? {
+  ahead = last.center + heading / heading.max_abs_component()
+  reach = last.width + 2.0
+  found = try @land.cut(ahead, heading, reach)
+
+  // It turns half of the way that the peak has drawn it. On a broad top, turning moves the peak
+  // too. Unless it's cut again, the next step would take that for a bend, and turn further.
+  turned = try (heading + try (found.center - last.center).normalize()).normalize()
+  var next = Section { ..found, heading: turned }
+  if turned.cross(heading).abs() * found.width > 0.5 {
+    next = @land.cut(found.center, turned, reach) else next
+  }
+
+  is_same_ridge = (next.center - ahead).length() <= max(last.width / 2.0, 2.5)
+  if is_same_ridge and @land.stands_out(next) { next } else { none }
+}
+
+// Takes the cells of a section's cap, and those around the way to it. Returns the section's number.
+fn Follower.take(edit self, section: Section, from: Vector) -> Int {
+  @sections_taken += 1
+  reach = whole_cells(section.width / 2.0 + 0.5)
+  for at in -reach..=reach {
+    @take_cell(@cell_at(section.center + section.heading.perpendicular() * F64(at)) else continue)
+  }
+
+  each_place(section.center, from - section.center, place => {
+    if @cell_at(place) is some(cell) {
+      for neighbor in @grid.neighbors(cell) { @take_cell(neighbor) }
+    }
+  })
+
+  @sections_taken
+}
+
+fn Follower.take_cell(edit self, cell: Int) {
+  @owners[cell] = if @owners[cell] == 0 { @sections_taken } else { @owners[cell] }
+}
+
+// This is none for a place that's off the map.
+fn Follower.owner(self, place: Vector) -> Int? { @owners[try @cell_at(place)] }
+
+inline fn Follower.cell_at(self, place: Vector) -> Size? {
+  @grid.cell_at(whole_cells(place.x), whole_cells(place.y))
+}
