@@ -215,6 +215,8 @@ pub fn Desert.step(edit self) {
 }
 
 pub fn Desert.run(edit self, steps: Size) {
+  claim identical(@tracker, old @tracker)
+
   for _ in 0..steps { @step() }
 }
 
@@ -242,6 +244,12 @@ pub fn Desert.report(edit self, survey: Survey = Survey {}) -> Report {
   claim result.supplied == @supplied() and identical(@ground, old @ground)
   claim result.heights.size == @sand().size
   claim every cell, height in result.heights { height == @bedrock()[cell] + @sand()[cell] }
+
+  spec start = old @ground
+  spec traced = tracing.trace_crests(start.grid, start.bedrock, start.sand, survey)
+  claim identical(result.crests, @tracker.crests) and result.ended_crests == @tracker.ended
+  claim @tracker.has_lines(traced)
+  claim if (old @tracker).has_lines(traced) { @tracker.has_stayed_as(old @tracker) }
 
   lines = tracing.trace_crests(@ground.grid, @ground.bedrock, @ground.sand, survey)
   @tracker.update(lines, @ground.grid, @steps, survey.max_shift)

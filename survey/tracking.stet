@@ -41,9 +41,59 @@ pub type Tracker {
 
 pub fn Tracker.new() -> Tracker { Tracker {} }
 
-// Replaces the crests with newly traced ones. When a crest splits, or two merge, the id stays with
-// the part that has the most length in common.
+// Replaces the crests with newly traced ones.
 pub fn Tracker.update(edit self, lines: [Line], grid: Grid, step: Int, max_shift: Int) {
+  claim @has_lines(lines)
+  claim if (old self).has_lines(lines) { @has_stayed_as(old self) }
+
+  // Matching by nearness is a guess, which the same lines don't need.
+  if are_same(@crests, lines) {
+    for edit crest in @crests {
+      crest.migration = Migration { east: 0.0, south: 0.0, steps: step - @step }
+    }
+
+    @ended.clear()
+  } else {
+    @match_lines(lines, grid, step, max_shift)
+  }
+
+  @step = step
+}
+
+pub spec fn Tracker.has_lines(self, lines: [Line]) -> Bool {
+  @crests.size == lines.size and every at, crest in @crests {
+    identical(crest.points, lines[at].points) and crest.is_loop == lines[at].is_loop
+  }
+}
+
+// No crest is new, and none has moved or ended.
+pub spec fn Tracker.has_stayed_as(self, earlier: Tracker) -> Bool {
+  @ended.size == 0 and @crests.size == earlier.crests.size and every at, crest in @crests {
+    crest.id == earlier.crests[at].id
+      and crest.migration is some(moved)
+      and moved.east == 0.0
+      and moved.south == 0.0
+  }
+}
+
+fn are_same(crests: [Crest], lines: [Line]) -> Bool {
+  if crests.size != lines.size { return false }
+  for at, line in lines {
+    crest = crests[at]
+    if crest.is_loop != line.is_loop or crest.points.size != line.points.size { return false }
+    for index, point in line.points {
+      other = crest.points[index]
+      if point.x.bits() != other.x.bits() or point.y.bits() != other.y.bits() { return false }
+    }
+  }
+
+  true
+}
+
+// When a crest splits, or two merge, the id stays with the part that has the most length in common.
+fn Tracker.match_lines(edit self, lines: [Line], grid: Grid, step: Int, max_shift: Int) {
+  claim @has_lines(lines)
+
   var crests = List<Crest>()
   var matched = List<Overlap?>.filled(lines.size, none)
   var is_taken = List.filled(@crests.size, false)
@@ -72,7 +122,6 @@ pub fn Tracker.update(edit self, lines: [Line], grid: Grid, step: Int, max_shift
   }
 
   @crests = crests
-  @step = step
 }
 
 fn Crest.line(self) -> Line { Line { points: @points, is_loop: @is_loop } }

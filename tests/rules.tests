@@ -137,7 +137,7 @@ fn any_survey(edit rng: Rng) -> Survey {
   }
 }
 
-test "crests stay as they were while no height changes" (world: World) {
+fn expect_calms_to_change_nothing(world: World) {
   var rng = random.new(world.seed)
   survey = any_survey(edit rng)
   winds = [Wind { toward: rng.below(360) }] + List.filled_by(3, _ => calm(rng.below(360)))
@@ -151,6 +151,20 @@ test "crests stay as they were while no height changes" (world: World) {
       expect_unchanged(blown, desert.report(survey))
     }
   }
+}
+
+test "crests stay as they were while no height changes" (world: World) {
+  expect_calms_to_change_nothing(world)
+}
+
+test "a crest that crosses no row or column squarely stays as it was too" {
+  expect_calms_to_change_nothing(World {
+    width: 12,
+    height: 2,
+    edges: :wrap,
+    slope_limit: 1,
+    seed: 64,
+  })
 }
 
 test "the same ground has the same crest lines, whatever has blown or will" (world: World) {
