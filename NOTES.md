@@ -1,6 +1,11 @@
 # Notes
 
 ## Open questions about the spec
+- **Does the ticket's limit on a report's time cover every survey?** It allows three times as long as
+  before. Grown dunes take 1 to 2.3 times with the default survey. It isn't met on rough sand with a
+  `smoothing` of 0 or 1 (3 to 8 times), or on a map that's packed with small round heaps (4 times).
+- **Do crests keep their ids across a report with another survey?** Taken as no. A report is matched
+  with the one just before it, and by rule 7 an id that the other survey has ended can't come back.
 - **What counts as trapped by a fence?** Taken as the sand that lies in the fence's lee now, above the
   ground that the fence was put up on. It isn't a running count, so it can go down.
 - **When is a slab sheltered?** Taken as at the start of the step, since all of a step's slabs leave
@@ -15,6 +20,9 @@
 5. The same inputs and random numbers give the same desert, however often I ask for a report.
 6. No slab is credited to two fences.
 7. No two crests in a report share an id, and an id that has ended never comes back.
+8. If no height has changed since the last report, one with the same survey has the same crests, ids
+   and points. None has moved, none is new and none has ended.
+9. The same ground and survey give the same crest lines, whatever the wind schedule.
 
 ## Other rules that a user would notice
 - Sand that's given too steep slumps when the desert is made, before the fences go up.
@@ -30,8 +38,14 @@
 - A wind's supply comes in along the upwind edges, even on a wrapping map.
 - Ridges lean toward the grid's axes, by up to about 15° in a wind that's between an axis and a
   diagonal.
-- A report traces crests across rows or across columns, never both. A stretch of crest that lies
-  within 22° of those lines is left out.
+- No crest is drawn across a ridge, and no stretch of ridge is given twice.
+- A crest runs on for about two cells down a ridge's steep end, and that counts toward its length, as
+  does half a cell at each end. So a round heap may get a short crest, in no particular direction.
+- A crest that spans the whole width or height of the map is long enough, whatever `min_length` is.
+- A ridge that slopes steeply all along its length has no crest, unless that's the rock's slope.
+- A corner that's sharper than a right angle may be taken for a fork.
 - When a crest splits, or two merge, the id stays with the part that has the most length in common.
   A match needs a third of the shorter line in common.
 - Migration is measured square to the crest's overall direction, so it leaves out any slide along it.
+  A crest that bends through more than about 110°, as a crescent does, has its whole movement measured.
+- `max_shift` is measured square to the crest.

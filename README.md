@@ -65,11 +65,22 @@ Short hops on deep sand make ripples, which merge into ridges. A thin sheet brea
 | `heights()`, `sand()`, `bedrock()`, `shelter()` | Return one layer. |
 | `trapped()`, `supplied()`, `blown_away()`, `wind()` | Return the counts, and the next step's wind. |
 
+## Crests
+A ridge of sand gets one crest along its top, whichever way it runs or bends, and a ring gets a loop.
+The lines depend only on the ground and the survey. `min_length` is measured along the crest.
+
+**Where ridges fork or cross, the first crest to get there has the junction, and the others stop
+short of it.** Crests are traced from the highest peak down, so a ridge that's clearly the higher
+runs straight through. Between equal ridges, the first crest may leave by any arm, or end there. Each
+remaining arm gets a crest of its own.
+
 A crest is matched with the nearest one in the last report, so **report before any crest has moved
 halfway to the next**, or it may take its neighbor's id. Every 10 steps suits the defaults.
 
+## Speed
 On one core, a step takes about 5 ms on 256 by 256 cells of deep sand, 80 ms on 1,024 by 1,024, and
-1 s on 4,096 by 4,096. A report takes about as long.
+1 s on 4,096 by 4,096. A report takes one to three times as long, and up to about five times
+on rough sand that isn't smoothed.
 
 ## What's proved
 These hold for every call that returns.
@@ -82,12 +93,17 @@ These hold for every call that returns.
 - The wind never lifts a slab from a cell that `shelter()` marked before the step, and that marks
   every cell in the shadow of higher ground, however far upwind it is. That shadows have the right
   bearing and length, that fences cast them too, and that nothing else is marked, is only tested.
+- Two deserts with the same size, edges, bedrock and sand give the same crest lines for the same
+  survey, whatever their winds.
+- If a report has the same heights and survey as the one before it, it has the same crests, with the
+  same ids and points. Each has a migration of 0, and none has ended.
 - `Desert.new` fails only for an empty schedule, a layer of the wrong size or with a number out of
   range, or a fence that's off the map, and always does for those.
 
 ## What's only tested
 - The chances of lifting and landing, the direction of hops, plants, and the count for each fence.
-- Tracing and matching crests, their ids and their migration, on made-up ridges and on grown dunes.
+- That crests lie along the ridges, the rule for forks, and the ids and migration of crests on ground
+  that has changed. Those are tried on made-up ridges and on grown dunes.
 - That ripples form, grow and move downwind, that slumping ends, and that a seed repeats its run.
 
 The ranges of single numbers, such as a bearing from 0 to 359, are in their types. They're checked
