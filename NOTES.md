@@ -2,7 +2,7 @@
 
 ## Open questions about the spec
 - **Does the ticket's limit on a report's time cover every survey?** It allows three times as long as
-  before. Grown dunes take 1 to 2.3 times with the default survey. It isn't met on rough sand with a
+  before. Grown dunes take 1 to 2.6 times with the default survey. It isn't met on rough sand with a
   `smoothing` of 0 or 1 (3 to 8 times), or on a map that's packed with small round heaps (4 times).
 - **Do crests keep their ids across a report with another survey?** Taken as no. A report is matched
   with the one just before it, and by rule 7 an id that the other survey has ended can't come back.

@@ -79,8 +79,8 @@ halfway to the next**, or it may take its neighbor's id. Every 10 steps suits th
 
 ## Speed
 On one core, a step takes about 5 ms on 256 by 256 cells of deep sand, 80 ms on 1,024 by 1,024, and
-1 s on 4,096 by 4,096. A report takes one to three times as long, and up to about five times
-on rough sand that isn't smoothed.
+1 s on 4,096 by 4,096. A report takes one to three times as long, and longer on rough sand
+with little or no smoothing.
 
 ## What's proved
 These hold for every call that returns.
