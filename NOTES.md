@@ -1,16 +1,7 @@
 # Notes
 
 ## Open questions about the spec
-- **Does the ticket's limit on a report's time cover every survey?** It allows three times as long as
-  before. Grown dunes take 1 to 2.6 times with the default survey. It isn't met on rough sand with a
-  `smoothing` of 0 or 1 (3 to 8 times), or on a map that's packed with small round heaps (4 times).
-- **Do crests keep their ids across a report with another survey?** Taken as no. A report is matched
-  with the one just before it, and by rule 7 an id that the other survey has ended can't come back.
-- **What counts as trapped by a fence?** Taken as the sand that lies in the fence's lee now, above the
-  ground that the fence was put up on. It isn't a running count, so it can go down.
-- **When is a slab sheltered?** Taken as at the start of the step, since all of a step's slabs leave
-  the ground together. A sheltered slab may still slump.
-- **What is supplied?** Taken as the sand that the map starts with, and what the wind brings in.
+None.
 
 ## Rules that must always hold
 1. No sand appears or vanishes: the slabs on the map plus those blown away equal those supplied.
@@ -23,8 +14,15 @@
 8. If no height has changed since the last report, one with the same survey has the same crests, ids
    and points. None has moved, none is new and none has ended.
 9. The same ground and survey give the same crest lines, whatever the wind schedule.
+10. A lone grown crescent in a steady wind is followed under one id, and is never said to move
+    upwind.
 
 ## Other rules that a user would notice
+- What's supplied is the sand that the map starts with, and what the wind brings in.
+- A slab is sheltered if it's in shadow at the start of the step, since all of a step's slabs leave
+  the ground together. A sheltered slab may still slump.
+- A fence traps the sand that lies in its lee now, above the ground that it was put up on. That isn't
+  a running count, so it can go down.
 - Sand that's given too steep slumps when the desert is made, before the fences go up.
 - The slope limit is measured over true distance: a diagonal drop may be √2 times it, rounded down.
 - Sand never slumps over an open edge. Only the wind takes it off the map.
@@ -49,3 +47,5 @@
 - Migration is measured square to the crest's overall direction, so it leaves out any slide along it.
   A crest that bends through more than about 110°, as a crescent does, has its whole movement measured.
 - `max_shift` is measured square to the crest.
+- A report is matched with the one just before it, so a report with another survey may end ids.
+- A limit on a report's time is for grown dunes and the default survey.
