@@ -165,3 +165,55 @@ test "where ridges cross, the higher one's crest runs through" (bearing: Bearing
   expect crests.size == 3
   expect crests.any(crest => high[1..44].all(point => distance_to_line(point, crest.points) <= 1.0))
 }
+
+type Height = Int where 2 <= it <= 12
+type Turn = Int where -40 <= it <= 40
+
+// Returns the sand of a straight ridge on 64 by 64 cells, whose sides slope by a slab a cell.
+fn sand_along(from: Point, to: Point, height: Int) -> List<Int> {
+  List.filled_by(64 * 64, cell => {
+    height - distance_to_line(middle(cell % 64, cell / 64), [from, to]).to_int_clamped(0, height)
+  })
+}
+
+fn expect_no_shared_crest(one: [Int], other: [Int]) {
+  sand = List.filled_by(64 * 64, cell => one[cell] + other[cell])
+  for crest in first_crests(Terrain { width: 64, height: 64, sand, edges: :open }) {
+    cells =
+      crest.points.map(point => point.y.to_int_clamped(0, 63) * 64 + point.x.to_int_clamped(0, 63))
+    expect cells.all(cell => one[cell] == 0) or cells.all(cell => other[cell] == 0)
+  }
+}
+
+test "ridges that end a cell or two apart don't share a crest" (
+  bearing: Bearing,
+  turn: Turn,
+  heights: (Height, Height),
+) {
+  set_time_limit(120s)
+  behind = arm(center, bearing + 180, 0, heights.0 + 8)
+  one = sand_along(behind[heights.0 - 1], behind[heights.0 + 7], heights.0)
+
+  // The other is moved away until its sand no longer touches.
+  ahead = arm(center, bearing + turn, 0, 30)
+  for near in heights.1 - 1..20 {
+    other = sand_along(ahead[near], ahead[near + 8], heights.1)
+    is_touching = List.filled_by(64 * 62 - 2, at => at + 65).any(cell => {
+      other[cell] > 0 and [-65, -64, -63, -1, 0, 1, 63, 64, 65].any(side => one[cell + side] > 0)
+    })
+
+    if not is_touching { return expect_no_shared_crest(one, other) }
+  }
+}
+
+test "a crest doesn't curl round its ridge's end and over a gap to a higher one" {
+  expect_no_shared_crest(
+    sand_along(Point { x: 24.45, y: 29.06 }, Point { x: 16.98, y: 26.19 }, 9),
+    sand_along(Point { x: 38.84, y: 32.7 }, Point { x: 49.74, y: 39.78 }, 5),
+  )
+}
+
+test "a crest doesn't lean into the side arm of a fork that it's passing" {
+  expect_one_way_through(22, 60, false)
+  expect_one_way_through(285, 65, false)
+}
