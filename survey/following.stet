@@ -5,7 +5,7 @@
 import vectors { vec2 }
 import ../model/grid { Grid }
 import ./profile { whole_cells }
-import ./sections { Landscape, Section }
+import ./sections { Landscape, Section, half_left, half_right }
 import ./transects { Line, Point, Vector, shortest_way, to_point }
 
 pub type Follower {
@@ -50,8 +50,7 @@ fn each_place(from: Vector, way: Vector, visit: fn(Vector)) {
   for part in 1..parts { visit(from + way * (F64(part) / F64(parts))) }
 }
 
-const slant = F64(0.5).sqrt()
-const headings = [vec2(0.0, 1.0), vec2(1.0, 0.0), vec2(slant, slant), vec2(-slant, slant)]
+const headings = [vec2(0.0, 1.0), vec2(1.0, 0.0), half_right, -half_left]
 
 // A ridge is narrowest on the section that's square to it.
 fn Follower.best_start(edit self, peak: Section) -> Section? {
@@ -59,39 +58,19 @@ fn Follower.best_start(edit self, peak: Section) -> Section? {
 
   var starts = List<Section>()
   for heading in headings {
-    starts.push(@land.cut(peak.center, heading, peak.width + 1.0) else continue)
+    starts.push(@land.cut(peak.center, heading, 2.0 * peak.width) else continue)
   }
 
   narrowest = try starts.min_by(start => start.width)
   if @owner(narrowest.center) != 0 or not @land.stands_out(narrowest) { return none }
 
   // A crescent's top is broad and round, and only its horns show which way it runs.
-  starts.retain(start => start.width < 2.0 * narrowest.width)
-  if starts.size < headings.size or narrowest.width < 3.0 { return narrowest }
+  is_broad = starts.count(start => start.width < 2.0 * narrowest.width) == headings.size
+  if not is_broad or narrowest.width < 3.0 { return narrowest }
 
-  // A slanting start adds a little length without finding more ridge, so width counts against it.
-  var best = narrowest, best_score = -F64.infinity()
-  for start in starts {
-    score = @level_length_ahead(start) + @level_length_ahead(start.reversed()) - start.width
-    if score > best_score and @owner(start.center) == 0 and @land.stands_out(start) {
-      (best, best_score) = (start, score)
-    }
-  }
-
-  best
-}
-
-// Tries the next 20 steps without taking them, and leaves out those down a flank.
-fn Follower.level_length_ahead(edit self, start: Section) -> F64 {
-  var last = start, length = 0.0
-  for _ in 0..20 {
-    next = @step(last) else break
-    if @owner(next.center) != 0 { break }
-    if @land.is_level(next, :end) { length += (next.center - last.center).length() }
-    last = next
-  }
-
-  length
+  heading = @land.heading_through(narrowest) else return narrowest
+  start = @land.cut(peak.center, heading, 2.0 * narrowest.width) else return narrowest
+  if @owner(start.center) == 0 and @land.stands_out(start) { start } else { narrowest }
 }
 
 // Returns the sections after `start`, which is section number `first`, and whether they lead back
@@ -112,6 +91,10 @@ fn Follower.walk(edit self, start: Section, first: Int) -> (List<Section>, Bool)
     }
 
     if blocker != 0 { break }
+
+    // Smoothing fills a narrow gap between two dunes. A ridge that's one cell wide is let off,
+    // since its crest cuts the corners of bare cells.
+    if next.width > 2.5 and not @land.has_sand_between(last.center, next.center) { break }
 
     // On a wrapping map of a few cells, it's back before its first section is in the way.
     if recent[0] == first and shortest_way(next.center, start.center, @grid).length() < 0.5 {
@@ -137,8 +120,8 @@ fn Follower.walk(edit self, start: Section, first: Int) -> (List<Section>, Bool)
 fn Follower.step(edit self, last: Section) -> Section? {
   straight_on = @step_toward(last, last.heading)
   if straight_on is not none or last.width > 2.5 { return straight_on }
-  @step_toward(last, last.heading.rotate(vec2(slant, slant)))
-    else @step_toward(last, last.heading.rotate(vec2(slant, -slant)))
+  @step_toward(last, last.heading.rotate(half_right))
+    else @step_toward(last, last.heading.rotate(half_left))
 }
 
 fn Follower.step_toward(edit self, last: Section, heading: Vector) -> Section? {
@@ -148,10 +131,13 @@ fn Follower.step_toward(edit self, last: Section, heading: Vector) -> Section? {
 
   // It turns half of the way that the peak has drawn it. On a broad top, turning moves the peak
   // too. Unless it's cut again, the next step would take that for a bend, and turn further.
-  turned = try (heading + try (found.center - last.center).normalize()).normalize()
-  var next = Section { ..found, heading: turned }
-  if turned.cross(heading).abs() * found.width > 0.5 {
-    next = @land.cut(found.center, turned, reach) else next
+  drawn = try (heading + try (found.center - last.center).normalize()).normalize()
+  var next = Section { ..found, heading: drawn }
+
+  // A cap that's suddenly much wider lies along another ridge, at a fork.
+  if 2.5 < next.width < 1.5 * last.width { next.heading = @land.heading_after(next) }
+  if next.heading.cross(heading).abs() * found.width > 0.5 {
+    next = @land.cut(found.center, next.heading, reach) else next
   }
 
   is_same_ridge = (next.center - ahead).length() <= max(last.width / 2.0, 2.5)

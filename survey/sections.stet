@@ -1,7 +1,9 @@
 // Cuts sections across the ground in any direction, and judges whether they cross a ridge of sand.
 
+import math { tau }
+import vectors { vec2 }
 import ../model/grid { Grid }
-import ./profile { Peak, peak_at, whole_cells }
+import ./profile { Peak, Span, peak_at, whole_cells }
 import ./surface { Surface }
 import ./transects { Vector }
 
@@ -34,6 +36,11 @@ pub fn Landscape.new(
 // The peak on a cut that's square to `heading`, which is one cell long. The center isn't wrapped,
 // so it may be beyond an edge.
 pub data Section { center: Vector, heading: Vector, width: F64, height: F64 }
+
+// A heading is turned by 45° when it's rotated by one of these.
+const slant = F64(0.5).sqrt()
+pub const half_left = vec2(slant, -slant)
+pub const half_right = vec2(slant, slant)
 
 pub fn Section.reversed(self) -> Section { Section { ..self, heading: -@heading } }
 
@@ -73,9 +80,82 @@ pub fn Landscape.cut(edit self, origin: Vector, heading: Vector, reach: F64) -> 
   none
 }
 
+// On a broad top, a section looks much the same whichever way it's cut. The ground that's this far
+// away shows where the ridge goes on.
+fn Section.outlook(self) -> F64 { 2.0 * @width }
+
+// Returns the height at the end of a way, or of any lower ground before that, so that another dune
+// beyond a hollow isn't taken for more of this one.
+fn Landscape.lowest_along(self, from: Vector, way: Vector) -> F64 {
+  var lowest = @surface.at(from + way)
+  for share in [0.5, 0.75] { lowest = min(lowest, @surface.at(from + way * share)) }
+  lowest
+}
+
+const ring = Span { cells: 16, wraps: true }
+
+fn toward_ring(position: F64) -> Vector {
+  angle = tau * position / F64(ring.cells)
+  vec2(angle.cos(), angle.sin())
+}
+
+// A ridge comes onto a top and leaves it at two peaks of a ring around it. Returns the heading from
+// one to the other, or none if there aren't two. A crescent may have a spur on its upwind side, so
+// if there are more, the ring is widened to see which reach furthest.
+pub fn Landscape.heading_through(self, top: Section) -> Vector? {
+  var heading: Vector? = none
+  for (scale, share) in [(1.0, 0.25), (1.5, 0.5), (2.0, 1.0)] {
+    heights = List.filled_by(ring.cells, at => {
+      @lowest_along(top.center, toward_ring(F64(at) + 0.5) * (scale * top.outlook()))
+    })
+
+    // A wide ring may be off the dune, where low peaks are only scattered slabs.
+    peaks = ring.peaks(heights, share * @relief).sorted_by(peak => -peak.height)
+    [first, second, ..] = peaks else break
+    chord = toward_ring(first.center) - toward_ring(second.center)
+    heading = (if chord.dot(top.heading) < 0.0 { -chord } else { chord }).normalize()
+    if peaks.size == 2 { break }
+  }
+
+  heading
+}
+
+// The most that a heading leans in one step, in cells aside for each cell ahead.
+const max_lean = 0.25
+
+// Returns the heading for the next step. Where the sand falls away ahead, that leans to the side
+// where it falls less, so that a crest goes along a horn and not down the flank beside it.
+pub fn Landscape.heading_after(self, last: Section) -> Vector {
+  ahead = last.heading * last.outlook()
+  fall = last.height - @surface.at(last.center + ahead)
+  if fall < @relief or @depths.at(last.center) - @depths.at(last.center + ahead) < @relief {
+    return last.heading
+  }
+
+  left = @lowest_along(last.center, ahead.rotate(half_left))
+  right = @lowest_along(last.center, ahead.rotate(half_right))
+  lean = ((right - left) / fall).clamp(-max_lean, max_lean)
+  last.heading.rotate(vec2(1.0, lean).normalize_or_zero())
+}
+
 // A ridge of rock isn't a dune, even if there's a drift against it.
 pub fn Landscape.is_sandy(self, cell: Int) -> Bool {
   @sand[cell] > 0 and @depths.values[cell] >= @relief
+}
+
+pub fn Landscape.is_bare(self, place: Vector) -> Bool {
+  cell = @surface.grid.cell_at(whole_cells(place.x), whole_cells(place.y)) else return true
+  @sand[cell] == 0
+}
+
+// The places that it looks at are at most a cell apart, so their cells touch.
+pub fn Landscape.has_sand_between(self, from: Vector, to: Vector) -> Bool {
+  parts = whole_cells((to - from).max_abs_component()) + 1
+  for part in 0..=parts {
+    if @is_bare(from + (to - from) * (F64(part) / F64(parts))) { return false }
+  }
+
+  true
 }
 
 // Says whether the top is sand, and the ground falls from it by the relief on both sides before it
