@@ -87,3 +87,8 @@ test "two crescents side by side have a crest each" {
 
   expect with_two >= 200
 }
+
+test "a tall crescent's crest goes down both of its steep horns" {
+  scene = Scene { ..eastward(40), width: 140, height: 100, heaps: [(45, 50)] }
+  expect scene.is_whole(scene.reports(1, 220, 220)[0], 30.0)
+}
