@@ -72,3 +72,11 @@ test "a crest turns onto the shorter horn of a lopsided crescent" {
   scene = scene_for(15, Wind { toward: 214 })
   expect_followed(scene, scene.reports(100, 150, 170))
 }
+
+// A taller heap takes longer to grow horns, and they're steepest when they're new.
+test "a young crescent's steep horns are part of its crest, whatever its size and the wind" {
+  set_time_limit(120s)
+  (depth, step) = each((18, 100), (24, 130), (30, 200))
+  scene = scene_for(depth, Wind { toward: 10 + 35 * each(0..10) })
+  expect_followed(scene, scene.reports(1, step, step + 10))
+}
