@@ -101,19 +101,45 @@ fn Follower.walk(edit self, start: Section, first: Int) -> (List<Section>, Bool)
       return (sections, true)
     }
 
-    // It has run off the ridge's end, and mustn't go on up another whose foot is near.
+    // Unless it's going down a horn, it has run off the ridge's end, and mustn't go on up another
+    // whose foot is near.
     steep_steps = if @land.drops_off(last, next) { steep_steps + 1 } else { 0 }
-    if steep_steps > 2 { break }
+    if steep_steps > 2 {
+      if not @leads_down_horn(next, sections.get(@last_level(sections)) else start) { break }
+      steep_steps = 0
+    }
 
     recent = [recent[1], recent[2], @take(next, last.center)]
     sections.push(next)
     last = next
   }
 
-  // Any way down from a ridge's end is as good as another, so a crest only runs on for two steps.
-  last_level = sections.find_last_where(section => @land.is_level(section, :end)) else -1
-  sections.truncate(last_level + 3)
+  // A ridge ends with its last level section, or with the tip of a horn that slopes down from that.
+  level = @last_level(sections)
+  top = sections.get(level) else start
+  horn = sections[level + 1..].find_last_where(section => @land.is_horn(section, top))
+  end = if horn is some(at) { level + 1 + at } else { level }
+
+  // Any way down from there is as good as another, so a crest only runs on for two steps.
+  sections.truncate(end + 3)
   (sections, false)
+}
+
+// This is -1 if none is level.
+fn Follower.last_level(self, sections: [Section]) -> Int {
+  sections.find_last_where(section => @land.is_level(section, :end)) else -1
+}
+
+// Tries the steps after `first` without taking them, for as long as they go down.
+fn Follower.leads_down_horn(edit self, first: Section, top: Section) -> Bool {
+  var last = first
+  while not @land.is_horn(last, top) {
+    next = @step(last) else return false
+    if next.height >= last.height { return false }
+    last = next
+  }
+
+  true
 }
 
 // Returns the next section. A ridge that's one cell wide may turn by 45° at once.

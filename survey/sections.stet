@@ -193,6 +193,14 @@ pub fn Landscape.is_level(self, section: Section, part: Part) -> Bool {
   section.is_level_on(@surface, part.max_pitch) or section.is_level_on(@depths, part.max_pitch)
 }
 
+// Says whether a section that's downhill from `top` is on a horn, and not on a round end. A cone's
+// cap gets wider on the way down, and a horn's is less than 0.7 times as wide as that.
+pub fn Landscape.is_horn(self, section: Section, top: Section) -> Bool {
+  run = (section.center - top.center).length()
+  drop = top.height - section.height
+  drop > 0.0 and section.width < 0.7 * 2.0 * run * (@relief / drop).sqrt()
+}
+
 // Says whether a step goes down too steeply for a crest. The first test spares most steps the
 // second.
 pub fn Landscape.drops_off(self, from: Section, to: Section) -> Bool {
