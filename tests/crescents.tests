@@ -92,3 +92,8 @@ test "a tall crescent's crest goes down both of its steep horns" {
   scene = Scene { ..eastward(40), width: 140, height: 100, heaps: [(45, 50)] }
   expect scene.is_whole(scene.reports(1, 220, 220)[0], 30.0)
 }
+
+test "the sand that trails from a horn isn't a second crest" {
+  scene = eastward(24)
+  expect scene.is_whole(scene.reports(2, 290, 290)[0], 14.0)
+}
