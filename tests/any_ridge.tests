@@ -217,3 +217,30 @@ test "a crest doesn't lean into the side arm of a fork that it's passing" {
   expect_one_way_through(22, 60, false)
   expect_one_way_through(285, 65, false)
 }
+
+type Gap = Int where 3 <= it <= 6
+
+// A ridge tapers to the center, and a streak that's one slab deep leads on to a patch.
+fn crests_with_patch(bearing: Int, gap: Int, depth: Int) -> List<dunes.Crest> {
+  horn = arm(center, bearing + 180, 0, 22)
+  trail = arm(center, bearing, 0, gap + 9)
+  sand = List.filled_by(64 * 64, cell => {
+    point = middle(cell % 64, cell / 64)
+    top = min(2.0 + distance(point, center) / 3.0, 8.0)
+    away = distance_to_line(point, [center, horn[21]])
+    tapered = if away < 2.0 + top { (top - max(away - 2.0, 0.0)).to_int_clamped(0, 8) } else { 0 }
+    if distance_to_line(point, [trail[gap + 2], trail[gap + 8]]) < 2.0 { return depth }
+    max(tapered, if distance_to_line(point, [center, trail[gap + 8]]) < 2.0 { 1 } else { 0 })
+  })
+
+  first_crests(Terrain { width: 64, height: 64, sand, edges: :open })
+}
+
+test "a thin patch beyond a horn is part of its crest, and a deep one isn't" (
+  bearing: Bearing,
+  gap: Gap,
+) {
+  set_time_limit(120s)
+  expect crests_with_patch(bearing, gap, 2).size == 1
+  expect crests_with_patch(bearing, gap + 3, 5).size == 2
+}
