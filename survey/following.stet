@@ -78,7 +78,7 @@ fn Follower.best_start(edit self, peak: Section) -> Section? {
 fn Follower.walk(edit self, start: Section, first: Int) -> (List<Section>, Bool) {
   // A section takes cells up to three steps ahead, so those of the last three aren't in the way.
   var sections = List<Section>(), last = start, recent = [first; 3], steep_steps = 0
-  while @step(last) is some(next) {
+  while (@step(last) else @step_onto_trail(start, last)) is some(next) {
     if @owner(next.center) is none { break }
 
     var blocker = 0
@@ -168,6 +168,37 @@ fn Follower.step_toward(edit self, last: Section, heading: Vector) -> Section? {
 
   is_same_ridge = (next.center - ahead).length() <= max(last.width / 2.0, 2.5)
   if is_same_ridge and @land.stands_out(next) { next } else { none }
+}
+
+// How many cells beyond a horn's tip its trail may begin, and for how many it may run.
+const trail_gap = 8
+const trail_length = 20
+
+// A dune sheds a thin trail of sand from each horn, and a patch of that may stand out again beyond
+// the tip. Returns the patch's first section, so that it doesn't get a crest of its own.
+fn Follower.step_onto_trail(edit self, start: Section, tip: Section) -> Section? {
+  if @land.is_thin(start) or not @land.is_thin(tip) { return none }
+  for heading in [tip.heading, tip.heading.rotate(half_left), tip.heading.rotate(half_right)] {
+    for gap in 1..trail_gap {
+      beyond = Section { ..tip, center: tip.center + heading * F64(gap) }
+      if @land.is_bare(beyond.center) { break }
+      next = @step_toward(beyond, heading) else continue
+      if @land.has_sand_between(tip.center, next.center) and @peters_out(next) { return next }
+    }
+  }
+
+  none
+}
+
+// A ridge that gets deeper, or runs on and on, is another dune and not a trail.
+fn Follower.peters_out(edit self, first: Section) -> Bool {
+  var last = first
+  for _ in 0..trail_length {
+    if not @land.is_thin(last) { return false }
+    last = @step(last) else return true
+  }
+
+  false
 }
 
 // Takes the cells of a section's cap, and those around the way to it. Returns the section's number.

@@ -158,6 +158,11 @@ pub fn Landscape.has_sand_between(self, from: Vector, to: Vector) -> Bool {
   true
 }
 
+// Sand that's this thin only stands out here and there.
+pub fn Landscape.is_thin(self, section: Section) -> Bool {
+  @depths.at(section.center) < 2.0 * @relief
+}
+
 // Says whether the top is sand, and the ground falls from it by the relief on both sides before it
 // gets any higher.
 pub fn Landscape.stands_out(self, section: Section) -> Bool {
