@@ -97,3 +97,11 @@ test "the sand that trails from a horn isn't a second crest" {
   scene = eastward(24)
   expect scene.is_whole(scene.reports(2, 290, 290)[0], 14.0)
 }
+
+test "a crescent with long horns moves downwind in a strong wind" {
+  wind = Wind { toward: 135, strength: 80 }
+  scene = Scene { width: 128, height: 128, depth: 18, heaps: [(30, 30)], wind }
+  for seed in 1..=4 {
+    expect scene.reports(seed)[1..].all(report => scene.is_on_course(longest(report)))
+  }
+}
