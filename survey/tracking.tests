@@ -1,3 +1,4 @@
+import ../model/wind { Bearing }
 import ../model/ground { Ground }
 import ./shapes { ridge, ridges, sand_field }
 import ./tracing { Survey, trace_crests }
@@ -129,4 +130,30 @@ test "a crest of one point is followed along a map of one row" {
   }
 
   expect tracker.ids() == [1] and tracker.all_moved(2.5, 0.0)
+}
+
+// How many degrees each horn is from straight ahead. At the most, the crest bends by a right angle.
+type Spread = Int where 12 <= it <= 45
+
+test "a crescent's whole movement is measured, however narrow it is" (
+  bearing: Bearing,
+  spread: Spread,
+  toward: Bearing,
+) {
+  moved = heading(toward) * 1.5
+  var tracker = Tracker.new()
+  for nose in [vec2(50.2, 49.9), vec2(50.2, 49.9) + moved] {
+    // The horns begin 3 cells to each side of the nose.
+    places = List.filled_by(61, at => {
+      across = heading(bearing + 90) * F64((at - 30).clamp(-3, 3))
+      along = heading(bearing + spread * (at - 30).sign()) * F64(max((at - 30).abs() - 3, 0))
+      nose + across + along
+    })
+
+    line = Line { points: places.map(place => Point { x: place.x, y: place.y }), is_loop: false }
+    tracker.update([line], wide, 0, 8)
+  }
+
+  migration = tracker.crests[0].migration else panic("it's matched")
+  expect (vec2(migration.east, migration.south) - moved).length() < 0.3
 }
