@@ -3,7 +3,7 @@
 import vectors { vec2 }
 import ../model/grid { Grid }
 import ./profile { whole_cells }
-import ./transects { Line, Point, Transects, Vector }
+import ./transects { Line, Point, Transects, Vector, to_vector }
 
 // How far a crest has moved since the last report, in cells. Unless it bends a long way round,
 // that's measured square to the line, since a slide along it can't be seen.
@@ -132,6 +132,9 @@ data Overlap {
   line: Size,
   length: F64 = 0.0,
 
+  // Where the stretches would lead, if they were laid end to end.
+  chord: Vector = vec2(0.0, 0.0),
+
   // A stretch only shows the part of a movement that's square to it. These add up what they showed,
   // and what they would have shown of a move by one cell to the east, or to the south.
   shown: Vector = vec2(0.0, 0.0),
@@ -139,8 +142,9 @@ data Overlap {
   if_south: Vector = vec2(0.0, 0.0),
 }
 
-fn Overlap.add(edit self, length: F64, normal: Vector, shift: F64) {
+fn Overlap.add(edit self, length: F64, heading: Vector, normal: Vector, shift: F64) {
   @length += length
+  @chord += heading * length
   @shown += normal * (length * shift)
   @if_east += normal * (length * normal.x)
   @if_south += normal * (length * normal.y)
@@ -152,8 +156,10 @@ fn Overlap.movement(self) -> Vector {
   spread = vec2(@if_east.x - @if_south.y, 2.0 * @if_east.y).length()
   (most, least) = ((@length + spread) / 2.0, (@length - spread) / 2.0)
 
-  // A crest that bends this much, as an arc of 108° does, shows a move in any direction.
-  if least >= @length / 4.0 {
+  // A crest that bends this much, as an arc of 108° does, shows a move in any direction. So does
+  // one that doubles back between long horns, though it faces mostly to their sides.
+  doubles_back = @chord.length() < 0.75 * @length
+  if least >= @length / 4.0 or (doubles_back and least >= @length / 32.0) {
     return vec2(@shown.cross(@if_south), @if_east.cross(@shown)) / (most * least)
   }
 
@@ -184,7 +190,12 @@ fn overlaps(old_lines: [Line], lines: [Line], grid: Grid, max_shift: F64) -> Lis
 
         (crest, line) = (from.line, to.line)
         edit overlap = found.get_or_insert((crest, line), Overlap { crest, line })
-        overlap.add(normal.x, if are_rows { normal } else { vec2(normal.y, normal.x) }, shift)
+        overlap.add(
+          normal.x,
+          to.heading,
+          if are_rows { normal } else { vec2(normal.y, normal.x) },
+          shift,
+        )
       }
     }
   }
@@ -198,8 +209,8 @@ fn overlaps(old_lines: [Line], lines: [Line], grid: Grid, max_shift: F64) -> Lis
 }
 
 // `normal` is square to the line, and one cell long. Its x runs along the transect, and is 1 where
-// the line crosses that squarely.
-data Crossing { line: Size, position: F64, normal: Vector }
+// the line crosses that squarely. `heading` is the way that the line runs on the map.
+data Crossing { line: Size, position: F64, normal: Vector, heading: Vector }
 
 // A line that only grazes a transect is left to the transects that run the other way.
 const min_squareness = 0.5
@@ -216,16 +227,19 @@ fn crossings(lines: [Line], transects: Transects) -> List<List<Crossing>> {
       (position, offset) = transects.coordinates(point)
       if line.points.size <= 2 {
         // It may be too short to cross any, so its points stand in for crossings.
-        found[whole_cells(offset)].push(Crossing { line: index, position, normal: vec2(1.0, 0.0) })
+        heading = to_vector(transects.point(0.0, 1.0))
+        crossing = Crossing { line: index, position, normal: vec2(1.0, 0.0), heading }
+        found[whole_cells(offset)].push(crossing)
       } else if line.point_after(at) is some(next) {
         (run, rise) = transects.gaps(point, next)
         normal = vec2(rise, -run).normalize_or_zero() * rise.sign()
         if normal.x < min_squareness { continue }
 
+        heading = to_vector(transects.point(run, rise)).normalize_or_zero()
         (low, high) = (min(offset, offset + rise), max(offset, offset + rise))
         for transect in whole_cells(low + 0.5)..whole_cells(high + 0.5) {
           between = along.wrapped(position + run * (F64(transect) + 0.5 - offset) / rise)
-          crossing = Crossing { line: index, position: between, normal }
+          crossing = Crossing { line: index, position: between, normal, heading }
           found[transect.floor_mod(across.cells)].push(crossing)
         }
       }
