@@ -1,7 +1,15 @@
 # Notes
 
 ## Open questions about the spec
-None.
+- **Does rule 10 cover reports between which the dune has hardly moved?** Taken as no. A crest
+  wavers by a tenth or two of a cell. With a report on every step, a crescent from a heap of 24 or 32 is
+  said to move upwind in about 1 report in 400, by a tenth of a cell at most.
+- **Which dunes count as grown crescents?** Taken as those whose two horns are their longest arms.
+  A hop of 5 or a strength of 100 wears a small one into an arrowhead, whose upwind spur is as long as
+  a horn. Its crest may take the spur, as at a fork, and may then lose its id or be said to move upwind.
+- **Is a patch of sand that has come away from a horn a dune?** Taken as yes, if bare rock parts them
+  and it meets the survey. So a lone crescent's report has a second, tiny crest about 1 time in 300
+  for a heap of 18 to 24, and 1 in 17 for one of 28 to 40. The crescent keeps its id.
 
 ## Rules that must always hold
 1. No sand appears or vanishes: the slabs on the map plus those blown away equal those supplied.
@@ -40,6 +48,11 @@ None.
 - A crest runs on for about two cells down a ridge's steep end, and that counts toward its length, as
   does half a cell at each end. So a round heap may get a short crest, in no particular direction.
 - A crest that spans the whole width or height of the map is long enough, whatever `min_length` is.
+- A steep end that stays much narrower than a cone would is a horn, and the crest runs to its tip.
+- A crest goes on from a horn's tip to a thin patch of sand that begins within about 8 cells, if there's
+  sand all the way. Thin is under twice `min_relief` deep, and the patch has to end within 20 cells.
+- A crest stops at bare rock, so dunes that don't touch keep separate crests. A ridge that's only a
+  cell or two wide is the exception, since its crest may cut across a bare cell.
 - A ridge that slopes steeply all along its length has no crest, unless that's the rock's slope.
 - A corner that's sharper than a right angle may be taken for a fork.
 - When a crest splits, or two merge, the id stays with the part that has the most length in common.

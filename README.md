@@ -67,7 +67,8 @@ Short hops on deep sand make ripples, which merge into ridges. A thin sheet brea
 
 ## Crests
 A ridge of sand gets one crest along its top, whichever way it runs or bends, and a ring gets a loop.
-The lines depend only on the ground and the survey. `min_length` is measured along the crest.
+A crescent's crest runs from horn to horn, and its migration is the whole dune's movement. The lines
+depend only on the ground and the survey. `min_length` is measured along the crest.
 
 **Where ridges fork or cross, the first crest to get there has the junction, and the others stop
 short of it.** Crests are traced from the highest peak down, so a ridge that's clearly the higher
@@ -76,6 +77,7 @@ remaining arm gets a crest of its own.
 
 A crest is matched with the nearest one in the last report, so **report before any crest has moved
 halfway to the next**, or it may take its neighbor's id. Every 10 steps suits the defaults.
+A crest wavers by a tenth or two of a cell, so a migration that small says little about direction.
 
 ## Speed
 On one core, a step takes about 5 ms on 256 by 256 cells of deep sand, 80 ms on 1,024 by 1,024, and
@@ -104,6 +106,9 @@ These hold for every call that returns.
 - The chances of lifting and landing, the direction of hops, plants, and the count for each fence.
 - That crests lie along the ridges, the rule for forks, and the ids and migration of crests on ground
   that has changed. Those are tried on made-up ridges and on grown dunes.
+- That a lone crescent has one crest from horn to horn, keeps its id and is never said to move upwind,
+  and that dunes that don't touch keep separate crests. Crescents are grown from heaps of many sizes,
+  in winds from all sides, with a report every 10 steps. NOTES.md says where this falls short.
 - That ripples form, grow and move downwind, that slumping ends, and that a seed repeats its run.
 
 The ranges of single numbers, such as a bearing from 0 to 359, are in their types. They're checked
