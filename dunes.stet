@@ -96,6 +96,11 @@ pub type Desert {
   claim @ground.is_at_rest()
   claim @airflow.heading == Heading.new(@schedule.current().toward)
   claim every method { @ground.has_floor_of((old self).ground) }
+  claim every method {
+    every id: Int {
+      if (old self).has_retired(id) { @has_retired(id) }
+    }
+  }
 
 // Sets up a desert, and lets any sand that's piled too steeply slump. Depths and heights have to
 // fit in 32 bits with a sign, and a depth can't be negative.
@@ -176,6 +181,8 @@ internal spec fn Desert.has_ground_of(self, other: Desert) -> Bool {
     and @ground.sand == other.ground.sand
 }
 
+internal spec fn Desert.has_retired(self, id: Int) -> Bool { @tracker.has_retired(id) }
+
 fn put_up_fences(listed: [Fence], ground: Ground, schedule: [Wind], slope: ShadowSlope) -> Fences {
   heights = ground.heights()
   var built = Fences.new(listed, ground.grid, heights)
@@ -250,6 +257,7 @@ pub fn Desert.report(edit self, survey: Survey = Survey {}) -> Report {
   claim identical(result.crests, @tracker.crests) and result.ended_crests == @tracker.ended
   claim @tracker.has_lines(traced)
   claim if (old @tracker).has_lines(traced) { @tracker.has_stayed_as(old @tracker) }
+  claim tracking.have_unique_ids(result.crests) and @tracker.accounts_for(old @tracker.crests)
 
   lines = tracing.trace_crests(@ground.grid, @ground.bedrock, @ground.sand, survey)
   @tracker.update(lines, @ground.grid, @steps, survey.max_shift)

@@ -1,4 +1,4 @@
-// Rules about two reports. Each function makes the real calls, and claims that its rule held.
+// Rules about several calls. Each function makes the real calls, and claims that its rule held.
 
 import ./dunes { Crest, Desert, Survey }
 
@@ -43,6 +43,35 @@ pub fn still_ground_keeps_its_crests(
             and moved.east == 0.0
             and moved.south == 0.0
         }
+    }
+  )
+}
+
+// Some steps, and then a report.
+pub data Visit { steps: Size, survey: Survey }
+
+// However many reports come after the one that ends an id, none has that id or ends it again.
+pub fn ended_ids_never_come_back(
+  edit desert: Desert,
+  survey: Survey,
+  between: [Visit],
+  last: Visit,
+) -> ProofOnly<Bool> {
+  claim result
+
+  ended = desert.report(survey).ended_crests
+  for visit in between {
+    invariant every id in ended { desert.has_retired(id) }
+
+    desert.run(visit.steps)
+    _ = desert.report(visit.survey)
+  }
+
+  desert.run(last.steps)
+  later = desert.report(last.survey)
+  proof_only(
+    every id in ended {
+      not later.ended_crests.has(id) and every crest in later.crests { crest.id != id }
     }
   )
 }

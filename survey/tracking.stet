@@ -38,6 +38,27 @@ pub type Tracker {
   step: Int = 0,
   next_id: Int = 1,
 }
+  claim have_unique_ids(@crests)
+  claim every crest in @crests { crest.id < @next_id }
+  claim every id in @ended { @has_retired(id) }
+  claim every method {
+    every id: Int {
+      if (old self).has_retired(id) { @has_retired(id) }
+    }
+  }
+
+pub spec fn have_unique_ids(crests: [Crest]) -> Bool {
+  every at, crest in crests {
+    every earlier in 0..at { crests[earlier].id != crest.id }
+  }
+}
+
+pub spec fn has_id(crests: [Crest], id: Int) -> Bool {
+  any crest in crests { crest.id == id }
+}
+
+// No crest has this id now, and no new one can be given it.
+pub spec fn Tracker.has_retired(self, id: Int) -> Bool { id < @next_id and not has_id(@crests, id) }
 
 pub fn Tracker.new() -> Tracker { Tracker {} }
 
@@ -45,6 +66,7 @@ pub fn Tracker.new() -> Tracker { Tracker {} }
 pub fn Tracker.update(edit self, lines: [Line], grid: Grid, step: Int, max_shift: Int) {
   claim @has_lines(lines)
   claim if (old self).has_lines(lines) { @has_stayed_as(old self) }
+  claim @accounts_for(old @crests)
 
   // Matching by nearness is a guess, which the same lines don't need.
   if are_same(@crests, lines) {
@@ -64,6 +86,13 @@ pub spec fn Tracker.has_lines(self, lines: [Line]) -> Bool {
   @crests.size == lines.size and every at, crest in @crests {
     identical(crest.points, lines[at].points) and crest.is_loop == lines[at].is_loop
   }
+}
+
+// The ended ids are exactly those that have gone, and a crest has a migration unless its id is new.
+pub spec fn Tracker.accounts_for(self, earlier: [Crest]) -> Bool {
+  (every crest in earlier { @ended.has(crest.id) != has_id(@crests, crest.id) })
+    and (every id in @ended { has_id(earlier, id) })
+    and every crest in @crests { (crest.migration is not none) == has_id(earlier, crest.id) }
 }
 
 // No crest is new, and none has moved or ended.
@@ -93,17 +122,30 @@ fn are_same(crests: [Crest], lines: [Line]) -> Bool {
 // When a crest splits, or two merge, the id stays with the part that has the most length in common.
 fn Tracker.match_lines(edit self, lines: [Line], grid: Grid, step: Int, max_shift: Int) {
   claim @has_lines(lines)
+  claim @accounts_for(old @crests)
 
   var crests = List<Crest>()
   var matched = List<Overlap?>.filled(lines.size, none)
   var is_taken = List.filled(@crests.size, false)
   for overlap in overlaps(@crests.map(crest => crest.line()), lines, grid, F64(max_shift)) {
+    invariant is_one_to_one(matched, is_taken)
+
     if is_taken[overlap.crest] or matched[overlap.line] is not none { continue }
     is_taken[overlap.crest] = true
     matched[overlap.line] = overlap
   }
 
   for index, line in lines {
+    invariant @next_id >= old @next_id and crests.size == index
+    invariant have_unique_ids(crests)
+    invariant every at, crest in crests {
+      if matched[at] is some(overlap) {
+        crest.id == @crests[overlap.crest].id and crest.migration is not none
+      } else {
+        old @next_id <= crest.id < @next_id and crest.migration is none
+      }
+    }
+
     var crest = Crest { id: @next_id, points: line.points, is_loop: line.is_loop, migration: none }
     if matched[index] is some(overlap) {
       crest.id = @crests[overlap.crest].id
@@ -118,10 +160,31 @@ fn Tracker.match_lines(edit self, lines: [Line], grid: Grid, step: Int, max_shif
 
   @ended.clear()
   for index, crest in @crests {
+    invariant every done in 0..index { is_taken[done] or @ended.has(@crests[done].id) }
+    invariant every id in @ended {
+      any done in 0..index { @crests[done].id == id and not is_taken[done] }
+    }
+
     if not is_taken[index] { @ended.push(crest.id) }
   }
 
   @crests = crests
+}
+
+// Each old crest that's taken is matched with exactly one line, and the others with none.
+spec fn is_one_to_one(matched: [Overlap?], is_taken: [Bool]) -> Bool {
+  (every line, found in matched {
+    if found is some(overlap) {
+      overlap.crest < is_taken.size
+        and is_taken[overlap.crest]
+        and every other in 0..line { matched[other]?.crest != overlap.crest }
+    }
+  })
+    and every crest, was_taken in is_taken {
+      if was_taken {
+        any found in matched { found?.crest == crest }
+      }
+    }
 }
 
 fn Crest.line(self) -> Line { Line { points: @points, is_loop: @is_loop } }
