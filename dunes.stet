@@ -181,6 +181,11 @@ internal spec fn Desert.has_ground_of(self, other: Desert) -> Bool {
     and @ground.sand == other.ground.sand
 }
 
+// Nothing differs but the memory of past reports.
+internal spec fn Desert.is_twin_of(self, other: Desert) -> Bool {
+  identical(self, Desert { ..other, tracker: @tracker })
+}
+
 internal spec fn Desert.has_retired(self, id: Int) -> Bool { @tracker.has_retired(id) }
 
 fn put_up_fences(listed: [Fence], ground: Ground, schedule: [Wind], slope: ShadowSlope) -> Fences {
@@ -223,8 +228,27 @@ pub fn Desert.step(edit self) {
 
 pub fn Desert.run(edit self, steps: Size) {
   claim identical(@tracker, old @tracker)
+  claim (old self).after(steps) is some(expected) and identical(self, expected)
 
-  for _ in 0..steps { @step() }
+  for done in 0..steps {
+    invariant (old self).after(done) is some(expected) and identical(self, expected)
+
+    @step()
+  }
+}
+
+// The desert after some calls of `step`, or none if one of them wouldn't return.
+internal spec fn Desert.after(self, steps: Int) -> Desert? {
+  decreases steps
+
+  if steps <= 0 { self } else { (try @after(steps - 1)).stepped() }
+}
+
+// This is only for claims, which can't call a method that edits.
+internal fn Desert.stepped(self) -> Desert? {
+  var next = copy self
+  next.step()
+  next
 }
 
 pub data Report {
@@ -248,7 +272,8 @@ pub data Report {
 // one, so report before any has moved half of the way to the next, or `survey.max_shift` cells.
 pub fn Desert.report(edit self, survey: Survey = Survey {}) -> Report {
   claim result.on_map == @sand().sum() and result.on_map + result.blown_away == result.supplied
-  claim result.supplied == @supplied() and identical(@ground, old @ground)
+  claim result.supplied == @supplied() and result.steps == @steps
+  claim @is_twin_of(old self)
   claim result.heights.size == @sand().size
   claim every cell, height in result.heights { height == @bedrock()[cell] + @sand()[cell] }
 

@@ -1,6 +1,7 @@
 // Rules about several calls. Each function makes the real calls, and claims that its rule held.
 
-import ./dunes { Crest, Desert, Survey }
+import random { Rng }
+import ./dunes { Crest, Desert, Problem, Settings, Survey, Terrain, Wind }
 
 spec fn has_line_of(crest: Crest, other: Crest) -> Bool {
   identical(crest.points, other.points) and crest.is_loop == other.is_loop
@@ -74,4 +75,42 @@ pub fn ended_ids_never_come_back(
       not later.ended_crests.has(id) and every crest in later.crests { crest.id != id }
     }
   )
+}
+
+// One desert stops for any number of reports, and the other takes all of its steps in one run.
+pub fn reports_dont_change_a_run(
+  terrain: Terrain,
+  schedule: [Wind],
+  rng: Rng,
+  settings: Settings,
+  visits: [Visit],
+) -> ProofOnly<Bool> fails Problem {
+  claim if succeeds { result }
+
+  var watched = Desert.new(terrain, schedule, rng, settings)
+  var unwatched = Desert.new(terrain, schedule, rng, settings)
+  var steps: Size = 0
+  for visit in visits {
+    invariant if unwatched.after(steps) is some(twin) { watched.is_twin_of(twin) }
+
+    proof twins_stay_twins(unwatched, steps, watched, visit.steps)
+    watched.run(visit.steps)
+    _ = watched.report(visit.survey)
+    steps += visit.steps
+  }
+
+  unwatched.run(steps)
+  proof_only(watched.is_twin_of(unwatched))
+}
+
+proof fn twins_stay_twins(start: Desert, lead: Int, other: Desert, steps: Int) {
+  require lead >= 0, steps >= 0
+  require if start.after(lead) is some(twin) { other.is_twin_of(twin) }
+  claim if start.after(lead + steps) is some(twin) and other.after(steps) is some(later) {
+    later.is_twin_of(twin)
+  }
+
+  decreases steps
+
+  if steps > 0 { twins_stay_twins(start, lead, other, steps - 1) }
 }

@@ -125,7 +125,8 @@ test "reports don't disturb a run, and their ids are never shared or brought bac
 
   var unwatched = world.build().1
   unwatched.run(8)
-  expect watched.heights() == unwatched.heights()
+  expect watched.heights() == unwatched.heights() and watched.trapped() == unwatched.trapped()
+  expect watched.wind() == unwatched.wind() and watched.steps == unwatched.steps
 }
 
 fn any_survey(edit rng: Rng) -> Survey {
