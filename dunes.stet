@@ -322,6 +322,7 @@ pub fn Desert.wind(self) -> Wind { @schedule.current() }
 // Says which cells will be out of the wind in the next step.
 pub fn Desert.shelter(self) -> List<Bool> {
   claim @airflow.marks_every_shadow(@heights(), @fences.skyline(@heights()), result)
+  claim @airflow.marks_only_shadows(@heights(), @fences.skyline(@heights()), result)
 
   heights = @ground.heights()
   @airflow.shelter(heights, @fences.skyline(heights))

@@ -25,11 +25,13 @@ pub type Airflow {
   // apart. Otherwise a single slab would shelter nothing there, and no ripple could start.
   pub readonly first_fall: ShadowSlope,
 } where downwind.size == grid.size() and fall >= 1
+  claim @fall >= @first_fall
   claim every next in @downwind {
     if next is some(cell) { cell < @downwind.size }
   }
 
 pub fn Airflow.new(grid: Grid, heading: Heading, slope: ShadowSlope) -> Airflow {
+  require 0 < max(heading.east.abs(), heading.south.abs()) <= parts_per_cell
   claim result.heading == heading
 
   downwind = List.filled_by(grid.size(), cell => next_cell(grid, heading, cell))
@@ -84,15 +86,43 @@ pub spec fn Airflow.marks_every_shadow(self, heights: [Int], tops: [Int], marks:
   }
 }
 
+// Every marked surface is under a shadow.
+pub spec fn Airflow.marks_only_shadows(self, heights: [Int], tops: [Int], marks: [Bool]) -> Bool {
+  heights.size == marks.size and every cell, is_marked in marks {
+    if is_marked {
+      @is_shaded_to(tops, cell, heights[cell] * levels_per_slab + 1)
+    }
+  }
+}
+
+// Where a shadow starts, and how far it has come.
+spec data Ray { start: Int, distance: Int }
+
+// Some shadow on the cell is at least this high.
+spec fn Airflow.is_shaded_to(self, tops: [Int], cell: Int, level: Int) -> Bool {
+  any ray: Ray { @reaches(tops, ray, cell, level) }
+}
+
+spec fn Airflow.reaches(self, tops: [Int], ray: Ray, cell: Int, level: Int) -> Bool {
+  0 <= ray.start < tops.size
+    and ray.distance >= 0
+    and @down_the_line(ray.start, ray.distance) == cell
+    and @shadow_level(tops[ray.start], ray.distance) >= level
+}
+
 // Says which cells are sheltered, given the heights of their surfaces and of what stands on them.
 pub fn Airflow.shelter(self, heights: [Int], tops: [Int]) -> List<Bool> {
   require heights.size == @downwind.size, tops.size == @downwind.size
-  claim @marks_every_shadow(heights, tops, result)
+  claim @marks_every_shadow(heights, tops, result) and @marks_only_shadows(heights, tops, result)
 
   var levels = tops.map(top => top * levels_per_slab)
+  prove every cell, level in levels { @is_shaded_to(tops, cell, level) } by {
+    prove @reaches(tops, Ray { start: cell, distance: 0 }, cell, level)
+  }
+
   @start_shadows(tops, edit levels)
-  @sweep(edit levels)
-  @finish_shadows(edit levels)
+  @sweep(proof_only(tops), edit levels)
+  @finish_shadows(proof_only(tops), edit levels)
   prove every start, top in tops {
     every distance: Int {
       if @down_the_line(start, distance) is some(cell) {
@@ -108,28 +138,43 @@ pub fn Airflow.shelter(self, heights: [Int], tops: [Int]) -> List<Bool> {
 
 fn Airflow.start_shadows(self, tops: [Int], edit levels: [Int]) {
   require tops.size == @downwind.size, levels.size == @downwind.size
-  claim only_rose(old levels, levels)
+  proved require @are_cast(tops, levels)
+  claim only_rose(old levels, levels) and @are_cast(tops, levels)
   claim every cell, top in tops {
     @next_reaches(levels, cell, top * levels_per_slab - @first_fall)
   }
 
   for cell, top in tops {
+    invariant @are_cast(tops, levels)
+
     next = @downwind[cell] else continue
+    prove @reaches(
+      tops,
+      Ray { start: cell, distance: 1 },
+      next,
+      top * levels_per_slab - @first_fall,
+    )
     levels[next] = max(levels[next], top * levels_per_slab - @first_fall)
   }
 }
 
 // Hands each cell's shadow on to the next, starting from the upwind corner. That completes every
 // shadow that doesn't cross a wrapping edge.
-fn Airflow.sweep(self, edit levels: [Int]) {
-  claim only_rose(old levels, levels)
+fn Airflow.sweep(self, tops: ProofOnly<[Int]>, edit levels: [Int]) {
+  proved require levels.size == @downwind.size and @are_cast(tops, levels)
+  claim only_rose(old levels, levels) and @are_cast(tops, levels)
 
   for row in 0..@grid.height {
+    invariant @are_cast(tops, levels)
+
     y = if @heading.south >= 0 { row } else { @grid.height - 1 - row }
     for column in 0..@grid.width {
+      invariant @are_cast(tops, levels)
+
       x = if @heading.east >= 0 { column } else { @grid.width - 1 - column }
       cell = y * @grid.width + x
       next = @downwind[cell] else continue
+      proof shadow_goes_on(self, tops, cell, levels[cell])
       levels[next] = max(levels[next], levels[cell] - @fall)
     }
   }
@@ -137,18 +182,23 @@ fn Airflow.sweep(self, edit levels: [Int]) {
 
 // Follows each shadow that stops short to its end. This alone would give the same answer, but could
 // go over a long shadow once for each of its cells.
-fn Airflow.finish_shadows(self, edit levels: [Int]) {
+fn Airflow.finish_shadows(self, tops: ProofOnly<[Int]>, edit levels: [Int]) {
   require levels.size == @downwind.size
-  claim only_rose(old levels, levels)
+  proved require @are_cast(tops, levels)
+  claim only_rose(old levels, levels) and @are_cast(tops, levels)
   claim every cell, level in levels { @next_reaches(levels, cell, level - @fall) }
 
   for start in 0..levels.size {
+    invariant @are_cast(tops, levels)
+
     var cell = start
     while @downwind[cell] is some(next) and levels[cell] - @fall > levels[next] {
+      invariant @are_cast(tops, levels)
       invariant every done in 0..start + 1 {
         done == cell or @next_reaches(levels, done, levels[done] - @fall)
       }
 
+      proof shadow_goes_on(self, tops, cell, levels[cell])
       levels[next] = levels[cell] - @fall
       cell = next
     }
@@ -157,6 +207,11 @@ fn Airflow.finish_shadows(self, edit levels: [Int]) {
 
 spec fn only_rose(before: [Int], after: [Int]) -> Bool {
   after.size == before.size and every cell, level in before { after[cell] >= level }
+}
+
+// No level is higher than a real shadow.
+spec fn Airflow.are_cast(self, tops: [Int], levels: [Int]) -> Bool {
+  every cell, level in levels { @is_shaded_to(tops, cell, level) }
 }
 
 // The shadow on the next cell downwind is at least this high.
@@ -179,4 +234,22 @@ proof fn shadows_reach(airflow: Airflow, tops: [Int], levels: [Int], start: Int,
   decreases distance
 
   if distance > 0 { shadows_reach(airflow, tops, levels, start, distance - 1) }
+}
+
+proof fn shadow_goes_on(airflow: Airflow, tops: [Int], cell: Int, level: Int) {
+  require 0 <= cell < airflow.downwind.size, airflow.is_shaded_to(tops, cell, level)
+  claim if airflow.downwind[cell] is some(next) {
+    airflow.is_shaded_to(tops, next, level - airflow.fall)
+  }
+
+  if airflow.downwind[cell] is some(next) {
+    prove every ray: Ray {
+      if airflow.reaches(tops, ray, cell, level) {
+        airflow.is_shaded_to(tops, next, level - airflow.fall)
+      }
+    } by {
+      further = Ray { ..ray, distance: ray.distance + 1 }
+      prove airflow.reaches(tops, further, next, level - airflow.fall)
+    }
+  }
 }
