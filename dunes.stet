@@ -94,8 +94,8 @@ pub type Desert {
   tracker: Tracker,
 }
   claim @ground.is_at_rest()
-  claim @airflow.heading == Heading.new(@schedule.current().toward)
-  claim every method { @ground.has_floor_of((old self).ground) }
+  claim @airflow.is_for(@ground.grid, Heading.new(@schedule.current().toward), @shadow_slope)
+  claim every method { @has_setting_of(old self) }
   claim every method {
     every id: Int {
       if (old self).has_retired(id) { @has_retired(id) }
@@ -169,10 +169,20 @@ spec fn Desert.starts_from(self, terrain: Terrain, settings: Settings) -> Bool {
   @ground.grid == Grid { width: terrain.width, height: terrain.height, edges: terrain.edges }
     and @ground.supplied == terrain.sand.sum()
     and @ground.blown_away == 0
+    and @shadow_slope == settings.shadow_slope
     and @ground.repose.straight == settings.slope_limit
     and @ground.repose.diagonal * @ground.repose.diagonal
       <= 2 * settings.slope_limit * settings.slope_limit
     and every cell, height in @ground.bedrock { height == (terrain.bedrock.get(cell) else 0) }
+}
+
+// What the desert was set up with is the same.
+spec fn Desert.has_setting_of(self, other: Desert) -> Bool {
+  @ground.has_floor_of(other.ground)
+    and @shadow_slope == other.shadow_slope
+    and @grip == other.grip
+    and identical(@fences, other.fences)
+    and @schedule.winds == other.schedule.winds
 }
 
 internal spec fn Desert.has_ground_of(self, other: Desert) -> Bool {

@@ -32,16 +32,41 @@ pub type Airflow {
 
 pub fn Airflow.new(grid: Grid, heading: Heading, slope: ShadowSlope) -> Airflow {
   require 0 < max(heading.east.abs(), heading.south.abs()) <= parts_per_cell
-  claim result.heading == heading
+  claim result.is_for(grid, heading, slope)
 
   downwind = List.filled_by(grid.size(), cell => next_cell(grid, heading, cell))
   fall = slope * parts_per_cell / max(heading.east.abs(), heading.south.abs())
   Airflow { grid, heading, downwind, fall, first_fall: slope }
 }
 
+// Its lines run downwind, and its shadows fall at the slope over the distance that they've come.
+pub spec fn Airflow.is_for(self, grid: Grid, heading: Heading, slope: Int) -> Bool {
+  forward = max(heading.east.abs(), heading.south.abs())
+  @heading == heading
+    and @first_fall == slope
+    and @fall * forward <= slope * parts_per_cell < (@fall + 1) * forward
+    and @grid == grid
+    and every cell, next in @downwind { is_downwind(grid, heading, cell, next) }
+}
+
+// `next` is one cell on along the wind's main axis, and at most one cell aside, the way it leans.
+spec fn is_downwind(grid: Grid, heading: Heading, cell: Int, next: Size?) -> Bool {
+  (x, y) = (cell % grid.width, cell / grid.width)
+  (dx, dy) = (heading.east.sign(), heading.south.sign())
+  next == grid.cell_at(x + dx, y + dy)
+    or next
+      == if heading.east.abs() >= heading.south.abs() {
+        grid.cell_at(x + dx, y)
+      } else {
+        grid.cell_at(x, y + dy)
+      }
+}
+
 // A line moves one cell at a time along the axis that's nearest to the wind. All lines step
 // sideways at the same places, so they never cross or leave a gap.
 fn next_cell(grid: Grid, heading: Heading, cell: Size) -> Size? {
+  claim is_downwind(grid, heading, cell, result)
+
   x = cell % grid.width
   y = cell / grid.width
   if heading.east.abs() >= heading.south.abs() {
@@ -52,6 +77,9 @@ fn next_cell(grid: Grid, heading: Heading, cell: Size) -> Size? {
 }
 
 fn sidestep(at: Int, forward: Int, sideways: Int) -> Int {
+  proved require sideways.abs() <= forward.abs()
+  claim result == 0 or result == sideways.sign()
+
   traveled = at * forward.sign()
   run = forward.abs()
   ((traveled + 1) * sideways + run / 2).floor_div(run)
