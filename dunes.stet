@@ -170,6 +170,7 @@ spec fn Desert.starts_from(self, terrain: Terrain, settings: Settings) -> Bool {
     and @ground.supplied == terrain.sand.sum()
     and @ground.blown_away == 0
     and @shadow_slope == settings.shadow_slope
+    and @fences.stand_as(terrain.fences, @ground.grid, @heights())
     and @ground.repose.straight == settings.slope_limit
     and @ground.repose.diagonal * @ground.repose.diagonal
       <= 2 * settings.slope_limit * settings.slope_limit
@@ -199,6 +200,8 @@ internal spec fn Desert.is_twin_of(self, other: Desert) -> Bool {
 internal spec fn Desert.has_retired(self, id: Int) -> Bool { @tracker.has_retired(id) }
 
 fn put_up_fences(listed: [Fence], ground: Ground, schedule: [Wind], slope: ShadowSlope) -> Fences {
+  claim result.stand_as(listed, ground.grid, ground.heights())
+
   heights = ground.heights()
   var built = Fences.new(listed, ground.grid, heights)
   if listed.is_empty() { return built }
@@ -309,7 +312,12 @@ pub fn Desert.report(edit self, survey: Survey = Survey {}) -> Report {
 }
 
 // Returns the height of each cell's surface, which is its bedrock plus its sand.
-pub fn Desert.heights(self) -> List<Int> { @ground.heights() }
+pub fn Desert.heights(self) -> List<Int> {
+  claim result.size == @sand().size
+  claim every cell, height in result { height == @bedrock()[cell] + @sand()[cell] }
+
+  @ground.heights()
+}
 
 // Returns the number of loose slabs on each cell.
 pub fn Desert.sand(self) -> [Size] { @ground.sand }

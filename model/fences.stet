@@ -24,25 +24,77 @@ pub fn fits(fence: Fence, grid: Grid) -> Bool {
   grid.has(fence.from.x, fence.from.y) and grid.has(fence.to.x, fence.to.y)
 }
 
+// The line between the middles of its end cells passes through this one.
+spec fn Fence.covers(self, x: Int, y: Int) -> Bool {
+  min(@from.x, @to.x) <= x <= max(@from.x, @to.x)
+    and min(@from.y, @to.y) <= y <= max(@from.y, @to.y)
+    and is_on_line(gap(@from.x, @to.x), gap(@from.y, @to.y), gap(@from.x, x), gap(@from.y, y))
+}
+
+// Where a line runs exactly through a corner, it takes one of the two cells that it only touches.
+spec fn is_on_line(wide: Int, deep: Int, across: Int, down: Int) -> Bool {
+  0 <= across <= wide
+    and 0 <= down <= deep
+    and (wide + deep == 0 or -(wide + deep) <= 2 * (across * deep - down * wide) < wide + deep)
+}
+
+spec fn gap(from: Int, to: Int) -> Int { max(to - from, from - to) }
+
 // Each cell shares a side with the last, so that a slanting wind can't slip between two of them.
 fn Fence.cells(self) -> List<Cell> {
+  claim every cell: Cell { result.has(cell) == @covers(cell.x, cell.y) }
+
   dx = @to.x - @from.x
   dy = @to.y - @from.y
   var cells: List<Cell> = [@from], across = 0, down = 0
-  for _ in 0..dx.abs() + dy.abs() {
+  for done in 0..dx.abs() + dy.abs() {
+    invariant across + down == done and is_on_line(dx.abs(), dy.abs(), across, down)
+    invariant every cell: Cell {
+      cells.has(cell)
+        == (@covers(cell.x, cell.y) and gap(@from.x, cell.x) + gap(@from.y, cell.y) <= done)
+    }
+
     if (2 * across + 1) * dy.abs() < (2 * down + 1) * dx.abs() { across += 1 } else { down += 1 }
+    prove is_on_line(dx.abs(), dy.abs(), across, down)
+    prove every cell: Cell {
+      if @covers(cell.x, cell.y) and gap(@from.x, cell.x) + gap(@from.y, cell.y) == done + 1 {
+        gap(@from.x, cell.x) == across
+      }
+    } by {
+      one_cell_at_each_step(dx.abs(), dy.abs(), across, down, gap(@from.x, cell.x) - across)
+    }
+
     cells.push(Cell { x: @from.x + across * dx.sign(), y: @from.y + down * dy.sign() })
   }
 
   cells
 }
 
+proof fn one_cell_at_each_step(wide: Int, deep: Int, across: Int, down: Int, shift: Int) {
+  require is_on_line(wide, deep, across, down), is_on_line(wide, deep, across + shift, down - shift)
+  claim shift == 0
+
+  prove if shift >= 1 { shift * (wide + deep) >= wide + deep }
+  prove if shift <= -1 { shift * (wide + deep) <= -(wide + deep) }
+}
+
 pub fn Fences.new(fences: [Fence], grid: Grid, heights: [Int]) -> Fences {
   require fences.all(fence => fits(fence, grid)), heights.size == grid.size()
+  claim result.stand_as(fences, grid, heights)
 
   var posts = List<Post>()
   for index, fence in fences {
-    for Cell { x, y } in fence.cells() {
+    invariant every post in posts { post.is_part_of(fences, grid, heights) }
+    invariant every done in 0..index { is_complete(posts, done, fences[done], grid) }
+
+    cells = fence.cells()
+    for at, Cell { x, y } in cells {
+      invariant every post in posts { post.is_part_of(fences, grid, heights) }
+      invariant every done in 0..index { is_complete(posts, done, fences[done], grid) }
+      invariant every done in 0..at {
+        has_post(posts, index, cells[done].y * grid.width + cells[done].x)
+      }
+
       cell = y * grid.width + x
       posts.push(Post { fence: index, cell, top: heights[cell] + fence.height })
     }
@@ -51,9 +103,35 @@ pub fn Fences.new(fences: [Fence], grid: Grid, heights: [Int]) -> Fences {
   Fences { count: fences.size, posts, lees: Map() }
 }
 
+// Each fence has a post of its height on every cell that it covers, and there are no others.
+pub spec fn Fences.stand_as(self, fences: [Fence], grid: Grid, heights: [Int]) -> Bool {
+  @count == fences.size
+    and (every post in @posts { post.is_part_of(fences, grid, heights) })
+    and every index, fence in fences { is_complete(@posts, index, fence, grid) }
+}
+
+spec fn Post.is_part_of(self, fences: [Fence], grid: Grid, heights: [Int]) -> Bool {
+  @fence < fences.size
+    and @cell < heights.size
+    and fences[@fence].covers(@cell % grid.width, @cell / grid.width)
+    and @top == heights[@cell] + fences[@fence].height
+}
+
+spec fn is_complete(posts: [Post], index: Int, fence: Fence, grid: Grid) -> Bool {
+  every cell: Cell {
+    if fence.covers(cell.x, cell.y) { has_post(posts, index, cell.y * grid.width + cell.x) }
+  }
+}
+
+spec fn has_post(posts: [Post], fence: Int, cell: Int) -> Bool {
+  any post in posts { post.fence == fence and post.cell == cell }
+}
+
 // Adds one wind's shadows to the ground where fences are credited with sand. A cell goes to the
 // fence whose shadow is highest there, or on a tie to the one that's listed first.
 pub fn Fences.mark_lees(edit self, airflow: Airflow, heights: [Int]) {
+  claim @posts == old @posts and @count == old @count
+
   for post in @posts {
     var cell = post.cell, level = post.top * levels_per_slab
 
@@ -73,6 +151,10 @@ pub fn Fences.mark_lees(edit self, airflow: Airflow, heights: [Int]) {
 // Returns the height of whatever stands highest on each cell, whether ground or fence.
 pub fn Fences.skyline(self, heights: [Int]) -> List<Int> {
   claim result.size == heights.size and every cell, height in heights { result[cell] >= height }
+  claim every post in @posts { result[post.cell] >= post.top }
+  claim every cell, top in result {
+    top == heights[cell] or any post in @posts { post.cell == cell and post.top == top }
+  }
 
   var tops = copy heights
   for post in @posts { tops[post.cell] = max(tops[post.cell], post.top) }
