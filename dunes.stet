@@ -94,6 +94,7 @@ pub type Desert {
   tracker: Tracker,
 }
   claim @ground.is_at_rest()
+  claim @fences.stand_on(@ground.bedrock)
   claim @airflow.is_for(@ground.grid, Heading.new(@schedule.current().toward), @shadow_slope)
   claim every method { @has_setting_of(old self) }
   claim every method {
@@ -171,6 +172,7 @@ spec fn Desert.starts_from(self, terrain: Terrain, settings: Settings) -> Bool {
     and @ground.blown_away == 0
     and @shadow_slope == settings.shadow_slope
     and @fences.stand_as(terrain.fences, @ground.grid, @heights())
+    and @fences.start_from(@heights())
     and @ground.repose.straight == settings.slope_limit
     and @ground.repose.diagonal * @ground.repose.diagonal
       <= 2 * settings.slope_limit * settings.slope_limit
@@ -201,6 +203,7 @@ internal spec fn Desert.has_retired(self, id: Int) -> Bool { @tracker.has_retire
 
 fn put_up_fences(listed: [Fence], ground: Ground, schedule: [Wind], slope: ShadowSlope) -> Fences {
   claim result.stand_as(listed, ground.grid, ground.heights())
+  claim result.start_from(ground.heights())
 
   heights = ground.heights()
   var built = Fences.new(listed, ground.grid, heights)
@@ -286,6 +289,7 @@ pub data Report {
 pub fn Desert.report(edit self, survey: Survey = Survey {}) -> Report {
   claim result.on_map == @sand().sum() and result.on_map + result.blown_away == result.supplied
   claim result.supplied == @supplied() and result.steps == @steps
+  claim result.trapped == @trapped()
   claim @is_twin_of(old self)
   claim result.heights.size == @sand().size
   claim every cell, height in result.heights { height == @bedrock()[cell] + @sand()[cell] }
@@ -332,7 +336,14 @@ pub fn Desert.blown_away(self) -> Int { @ground.blown_away }
 
 // Returns how many slabs each fence holds now, in the order that the fences were given. Those are
 // the slabs that its shadow covers in any of the winds, above the ground that it was put up on.
-pub fn Desert.trapped(self) -> List<Int> { @fences.trapped(@ground.heights()) }
+pub fn Desert.trapped(self) -> List<Int> {
+  claim @fences.are_counted_by(@heights(), result)
+  claim result.sum() <= @sand().sum() and every slabs in result { slabs >= 0 } by {
+    fencing.only_sand_is_trapped(@fences, @bedrock(), @sand(), @heights(), result)
+  }
+
+  @fences.trapped(@ground.heights())
+}
 
 // Returns the wind that will blow in the next step.
 pub fn Desert.wind(self) -> Wind { @schedule.current() }

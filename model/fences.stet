@@ -80,7 +80,7 @@ proof fn one_cell_at_each_step(wide: Int, deep: Int, across: Int, down: Int, shi
 
 pub fn Fences.new(fences: [Fence], grid: Grid, heights: [Int]) -> Fences {
   require fences.all(fence => fits(fence, grid)), heights.size == grid.size()
-  claim result.stand_as(fences, grid, heights)
+  claim result.stand_as(fences, grid, heights) and result.start_from(heights)
 
   var posts = List<Post>()
   for index, fence in fences {
@@ -127,10 +127,16 @@ spec fn has_post(posts: [Post], fence: Int, cell: Int) -> Bool {
   any post in posts { post.fence == fence and post.cell == cell }
 }
 
+// Sand is counted from these heights up.
+pub spec fn Fences.start_from(self, heights: [Int]) -> Bool {
+  every cell, lee in @lees { cell < heights.size and lee.floor == heights[cell] }
+}
+
 // Adds one wind's shadows to the ground where fences are credited with sand. A cell goes to the
 // fence whose shadow is highest there, or on a tie to the one that's listed first.
 pub fn Fences.mark_lees(edit self, airflow: Airflow, heights: [Int]) {
   claim @posts == old @posts and @count == old @count
+  claim if (old self).start_from(heights) { @start_from(heights) }
 
   for post in @posts {
     var cell = post.cell, level = post.top * levels_per_slab
@@ -163,11 +169,89 @@ pub fn Fences.skyline(self, heights: [Int]) -> List<Int> {
 
 // Returns how many slabs each fence's shadow covers, above the ground that was there at the start.
 pub fn Fences.trapped(self, heights: [Int]) -> List<Int> {
+  claim @are_counted_by(heights, result)
+
   var slabs = List.filled(@count, 0)
+  spec var counted = range_list(0, heights.size).map(_ => 0)
   for cell, lee in @lees {
-    highest_covered = (lee.level - 1).floor_div(levels_per_slab)
-    slabs[lee.fence] += max(min(heights[cell], highest_covered) - lee.floor, 0)
+    invariant counted.size == heights.size and slabs.size == @count
+    invariant every at, held in counted {
+      held == if _rest.has(at) { 0 } else { @held(at, heights) }
+    }
+
+    invariant slabs.sum() == counted.sum()
+    invariant every fence, total in slabs { total == @share_of(fence, counted) }
+
+    slabs[lee.fence] += lee.slabs_under(heights[cell])
+    spec before = counted
+    spec counted = counted.with_item_at(cell, lee.held(heights[cell]))
+    prove every fence in 0..@count {
+      @share_of(fence, counted)
+        == @share_of(fence, before) + if fence == lee.fence { counted[cell] } else { 0 }
+    } by {
+      sum_differs_at(
+        range_list(0, heights.size),
+        cell,
+        at => @credit(fence, at, before),
+        at => @credit(fence, at, counted),
+      )
+    }
   }
 
   slabs
+}
+
+fn Lee.slabs_under(self, height: Int) -> Int {
+  claim result == @held(height)
+
+  highest_covered = (@level - 1).floor_div(levels_per_slab)
+  max(min(height, highest_covered) - @floor, 0)
+}
+
+// Each fence gets the slabs that are held on its own cells, and the total counts each cell once.
+pub spec fn Fences.are_counted_by(self, heights: [Int], counts: [Int]) -> Bool {
+  held = range_list(0, heights.size).map(cell => @held(cell, heights))
+  counts.size == @count
+    and counts.sum() == held.sum()
+    and every fence, count in counts { count == @share_of(fence, held) }
+}
+
+spec fn Fences.share_of(self, fence: Int, held: [Int]) -> Int {
+  range_list(0, held.size).sum(cell => @credit(fence, cell, held))
+}
+
+spec fn Fences.credit(self, fence: Int, cell: Int, held: [Int]) -> Int {
+  if @lees.get(cell)?.fence == fence { held.get(cell) else 0 } else { 0 }
+}
+
+spec fn Fences.held(self, cell: Int, heights: [Int]) -> Int {
+  lee = @lees.get(cell) else return 0
+  height = heights.get(cell) else return 0
+  lee.held(height)
+}
+
+// Counts the slabs from the first surface up to this height whose tops are below the shadow.
+spec fn Lee.held(self, height: Int) -> Int {
+  claim 0 <= result <= max(height - @floor, 0)
+  decreases height - @floor
+
+  if height <= @floor { 0 } else { @held(height - 1) + Int(height * levels_per_slab < @level) }
+}
+
+// No lee's floor is below the rock.
+pub spec fn Fences.stand_on(self, bedrock: [i32]) -> Bool {
+  every cell, lee in @lees { cell < bedrock.size and lee.floor >= bedrock[cell] }
+}
+
+pub proof fn only_sand_is_trapped(
+  fences: Fences,
+  bedrock: [i32],
+  sand: [Size],
+  heights: [Int],
+  counts: [Int],
+) {
+  require bedrock.size == heights.size, sand.size == heights.size
+  require every cell, height in heights { height == bedrock[cell] + sand[cell] }
+  require fences.stand_on(bedrock), fences.are_counted_by(heights, counts)
+  claim counts.sum() <= sand.sum() and every count in counts { count >= 0 }
 }
