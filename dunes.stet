@@ -113,6 +113,14 @@ pub fn Desert.new(
 ) -> Desert fails Problem {
   claim succeeds == (schedule.size > 0 and is_valid(terrain))
   claim if succeeds { result.starts_from(terrain, settings) }
+  claim if succeeds {
+    result.fences.have_lees_for(
+      schedule,
+      result.ground.grid,
+      settings.shadow_slope,
+      result.ground.heights(),
+    )
+  }
 
   if schedule.is_empty() { fail :no_wind }
 
@@ -204,13 +212,39 @@ internal spec fn Desert.has_retired(self, id: Int) -> Bool { @tracker.has_retire
 fn put_up_fences(listed: [Fence], ground: Ground, schedule: [Wind], slope: ShadowSlope) -> Fences {
   claim result.stand_as(listed, ground.grid, ground.heights())
   claim result.start_from(ground.heights())
+  claim result.have_lees_for(schedule, ground.grid, slope, ground.heights())
 
   heights = ground.heights()
   var built = Fences.new(listed, ground.grid, heights)
   if listed.is_empty() { return built }
 
-  for toward in Set.of(schedule.filter(wind => not wind.is_calm()).map(wind => wind.toward)) {
+  bearings = Set.of(schedule.filter(wind => not wind.is_calm()).map(wind => wind.toward))
+  for toward in bearings {
+    invariant built.only_have_lees_for(schedule, ground.grid, slope, heights)
+    invariant every wind in schedule {
+      wind.is_calm()
+        or _rest.has(wind.toward)
+        or built.has_every_shadow(
+          Airflow.new(ground.grid, Heading.new(wind.toward), slope),
+          heights,
+        )
+    }
+
+    spec before = built
     built.mark_lees(Airflow.new(ground.grid, Heading.new(toward), slope), heights)
+    prove every wind in schedule {
+      airflow = Airflow.new(ground.grid, Heading.new(wind.toward), slope)
+      if not wind.is_calm() and before.has_every_shadow(airflow, heights) {
+        built.has_every_shadow(airflow, heights)
+      }
+    } by {
+      fencing.shadows_are_kept(
+        before,
+        built,
+        Airflow.new(ground.grid, Heading.new(wind.toward), slope),
+        heights,
+      )
+    }
   }
 
   built

@@ -2,7 +2,8 @@
 // ground of its height would.
 
 import ./grid { Grid }
-import ./shelter { Airflow, levels_per_slab }
+import ./shelter { Airflow, ShadowSlope, levels_per_slab }
+import ./wind { Heading, Wind }
 
 pub data Cell { x: Int, y: Int }
 
@@ -80,7 +81,7 @@ proof fn one_cell_at_each_step(wide: Int, deep: Int, across: Int, down: Int, shi
 
 pub fn Fences.new(fences: [Fence], grid: Grid, heights: [Int]) -> Fences {
   require fences.all(fence => fits(fence, grid)), heights.size == grid.size()
-  claim result.stand_as(fences, grid, heights) and result.start_from(heights)
+  claim result.stand_as(fences, grid, heights) and result.have_no_lees()
 
   var posts = List<Post>()
   for index, fence in fences {
@@ -127,6 +128,8 @@ spec fn has_post(posts: [Post], fence: Int, cell: Int) -> Bool {
   any post in posts { post.fence == fence and post.cell == cell }
 }
 
+pub spec fn Fences.have_no_lees(self) -> Bool { @lees.is_empty() }
+
 // Sand is counted from these heights up.
 pub spec fn Fences.start_from(self, heights: [Int]) -> Bool {
   every cell, lee in @lees { cell < heights.size and lee.floor == heights[cell] }
@@ -135,21 +138,145 @@ pub spec fn Fences.start_from(self, heights: [Int]) -> Bool {
 // Adds one wind's shadows to the ground where fences are credited with sand. A cell goes to the
 // fence whose shadow is highest there, or on a tie to the one that's listed first.
 pub fn Fences.mark_lees(edit self, airflow: Airflow, heights: [Int]) {
+  proved require airflow.downwind.size == heights.size
+    and every post in @posts { post.cell < heights.size }
   claim @posts == old @posts and @count == old @count
   claim if (old self).start_from(heights) { @start_from(heights) }
+  claim @outranks(old self) and @only_adds_shadows(old self, airflow, heights)
+  claim @has_every_shadow(airflow, heights)
 
-  for post in @posts {
+  for index, post in @posts {
+    invariant @outranks(old self) and @only_adds_shadows(old self, airflow, heights)
+    invariant every done in 0..index {
+      @has_shadow_of(@posts[done], airflow, heights, heights.size)
+    }
+
+    spec before = self
     var cell = post.cell, level = post.top * levels_per_slab
 
     // A line that's any longer has wrapped around to cells that it has already been over.
     for distance in 0..heights.size {
+      invariant airflow.down_the_line(post.cell, distance) == cell
+      invariant level == airflow.shadow_level(post.top, distance)
+      invariant post.is_clear_for(airflow, heights, distance)
+      invariant @outranks(before) and @only_adds_shadows(old self, airflow, heights)
+      invariant @has_shadow_of(post, airflow, heights, distance)
+
       if level <= heights[cell] * levels_per_slab { break }
       lee = Lee { fence: post.fence, level, floor: heights[cell] }
       edit best = @lees.get_or_insert(cell, lee)
       if (level, -post.fence) > (best.level, -best.fence) { best = lee }
 
+      prove @has_shadow_of(post, airflow, heights, distance + 1)
+      prove if airflow.downwind[cell] is none {
+        airflow.down_the_line(post.cell, distance + 1) is none
+      }
+
       cell = airflow.downwind[cell] else break
       level -= if distance == 0 { airflow.first_fall } else { airflow.fall }
+    }
+
+    prove @has_shadow_of(post, airflow, heights, heights.size)
+    proof shadows_are_kept(before, self, airflow, heights)
+  }
+}
+
+// The post's shadow stays on the map and above the ground for this many cells, counting its own.
+spec fn Post.is_clear_for(self, airflow: Airflow, heights: [Int], cells: Int) -> Bool {
+  every distance in 0..cells {
+    airflow.down_the_line(@cell, distance) is some(cell)
+      and cell < heights.size
+      and airflow.shadow_level(@top, distance) > heights[cell] * levels_per_slab
+  }
+}
+
+// The cell's lee is higher than this, or as high and not a later fence's.
+spec fn Fences.matches(self, cell: Int, level: Int, fence: Int) -> Bool {
+  @lees.get(cell) is some(lee)
+    and (lee.level > level or (lee.level == level and lee.fence <= fence))
+}
+
+pub spec fn Fences.outranks(self, earlier: Fences) -> Bool {
+  every cell, lee in earlier.lees { @matches(cell, lee.level, lee.fence) }
+}
+
+// No cell is left out of a post's shadow in this wind, or given to a lower shadow.
+pub spec fn Fences.has_every_shadow(self, airflow: Airflow, heights: [Int]) -> Bool {
+  every post in @posts { @has_shadow_of(post, airflow, heights, heights.size) }
+}
+
+spec fn Fences.has_shadow_of(
+  self,
+  post: Post,
+  airflow: Airflow,
+  heights: [Int],
+  cells: Int,
+) -> Bool {
+  every distance in 0..cells {
+    if post.is_clear_for(airflow, heights, distance + 1)
+        and airflow.down_the_line(post.cell, distance) is some(cell) {
+      @matches(cell, airflow.shadow_level(post.top, distance), post.fence)
+    }
+  }
+}
+
+// Each lee that has changed is the shadow of one of its own fence's posts, in this wind.
+pub spec fn Fences.only_adds_shadows(
+  self,
+  earlier: Fences,
+  airflow: Airflow,
+  heights: [Int],
+) -> Bool {
+  every cell, lee in @lees {
+    earlier.lees.get(cell) == lee or @casts(cell, lee, airflow, heights)
+  }
+}
+
+spec fn Fences.casts(self, cell: Int, lee: Lee, airflow: Airflow, heights: [Int]) -> Bool {
+  any post in @posts {
+    post.fence == lee.fence and any distance in 0..heights.size {
+      post.is_clear_for(airflow, heights, distance + 1)
+        and airflow.down_the_line(post.cell, distance) == cell
+        and airflow.shadow_level(post.top, distance) == lee.level
+    }
+  }
+}
+
+pub proof fn shadows_are_kept(earlier: Fences, later: Fences, airflow: Airflow, heights: [Int]) {
+  require later.outranks(earlier), later.posts == earlier.posts
+  claim every post in earlier.posts {
+    if earlier.has_shadow_of(post, airflow, heights, heights.size) {
+      later.has_shadow_of(post, airflow, heights, heights.size)
+    }
+  }
+}
+
+// Each cell's lee is the highest shadow that falls on it in any wind but a calm.
+pub spec fn Fences.have_lees_for(
+  self,
+  winds: [Wind],
+  grid: Grid,
+  slope: ShadowSlope,
+  heights: [Int],
+) -> Bool {
+  opaque
+
+  (every wind in winds {
+    wind.is_calm() or @has_every_shadow(Airflow.new(grid, Heading.new(wind.toward), slope), heights)
+  }) and @only_have_lees_for(winds, grid, slope, heights)
+}
+
+pub spec fn Fences.only_have_lees_for(
+  self,
+  winds: [Wind],
+  grid: Grid,
+  slope: ShadowSlope,
+  heights: [Int],
+) -> Bool {
+  every cell, lee in @lees {
+    any wind in winds {
+      not wind.is_calm()
+        and @casts(cell, lee, Airflow.new(grid, Heading.new(wind.toward), slope), heights)
     }
   }
 }

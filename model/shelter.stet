@@ -31,7 +31,6 @@ pub type Airflow {
   }
 
 pub fn Airflow.new(grid: Grid, heading: Heading, slope: ShadowSlope) -> Airflow {
-  require 0 < max(heading.east.abs(), heading.south.abs()) <= parts_per_cell
   claim result.is_for(grid, heading, slope)
 
   downwind = List.filled_by(grid.size(), cell => next_cell(grid, heading, cell))

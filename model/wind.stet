@@ -31,7 +31,9 @@ pub fn Wind.is_calm(self) -> Bool { @strength == 0 and @supply == 0 }
 pub const parts_per_cell = 1 << 16
 
 // A vector that's one cell long, in parts.
-pub data Heading { east: Int, south: Int }
+pub data Heading { east: Component, south: Component } where east != 0 or south != 0
+
+pub type Component = Int where -parts_per_cell <= it <= parts_per_cell
 
 pub fn Heading.new(toward: Bearing) -> Heading {
   angle = F64(toward).to_radians()

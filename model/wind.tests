@@ -5,7 +5,6 @@ expect Heading.new(225) == Heading { east: -46341, south: 46341 }
 test "every heading is a cell long, to the nearest part" {
   for toward in 0..360 {
     Heading { east, south } = Heading.new(toward)
-    expect 0 < max(east.abs(), south.abs()) <= parts_per_cell
     expect (F64(east).hypot(F64(south)) - F64(parts_per_cell)).abs() < 1.0
   }
 }
