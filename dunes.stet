@@ -112,6 +112,7 @@ pub fn Desert.new(
   settings: Settings = Settings {},
 ) -> Desert fails Problem {
   claim succeeds == (schedule.size > 0 and is_valid(terrain))
+  claim terminates
   claim if succeeds { result.starts_from(terrain, settings) }
   claim if succeeds {
     result.fences.have_lees_for(
@@ -263,6 +264,7 @@ pub fn Desert.step(edit self) {
   claim @sand().sum() + @blown_away() == @supplied()
   claim @supplied() == (old self).supplied() + (old self).wind().supply
   claim if @ground.grid.edges is :wrap { @blown_away() == (old self).blown_away() }
+  claim terminates
 
   wind = @wind()
   transport.blow(edit @ground, wind, @shelter(), @grip, edit @rng)
@@ -279,6 +281,7 @@ pub fn Desert.step(edit self) {
 pub fn Desert.run(edit self, steps: Size) {
   claim identical(@tracker, old @tracker)
   claim (old self).after(steps) is some(expected) and identical(self, expected)
+  claim terminates
 
   for done in 0..steps {
     invariant (old self).after(done) is some(expected) and identical(self, expected)

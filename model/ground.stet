@@ -13,6 +13,7 @@ pub data Repose { straight: SlopeLimit, diagonal: Int } where diagonal >= straig
 pub fn Repose.new(limit: SlopeLimit) -> Repose {
   claim result.straight == limit
   claim result.diagonal * result.diagonal <= 2 * limit * limit
+  claim (result.diagonal + 1) * (result.diagonal + 1) > 2 * limit * limit
 
   Repose { straight: limit, diagonal: (2 * limit * limit).isqrt() }
 }
@@ -89,14 +90,23 @@ spec fn Ground.rests(self, cell: Int) -> Bool {
 spec fn Ground.is_held(self, high: Int, low: Int, side: Int) -> Bool {
   require 0 <= high < @sand.size, 0 <= low < @sand.size
 
+  @sand[high] == 0 or @excess(high, low, side) <= 0
+}
+
+// How many slabs more than the limit one cell stands above another.
+spec fn Ground.excess(self, high: Int, low: Int, side: Int) -> Int {
+  require 0 <= high < @sand.size, 0 <= low < @sand.size
+
   drop = @bedrock[high] + @sand[high] - @bedrock[low] - @sand[low]
-  @sand[high] == 0 or drop <= if side % 2 == 0 { @repose.straight } else { @repose.diagonal }
+  drop - if side % 2 == 0 { @repose.straight } else { @repose.diagonal }
 }
 
 // Lets sand slide downhill until no slope under it is too steep.
 pub fn Ground.slump(edit self, edit rng: Rng) {
   claim @is_at_rest()
+  claim if (old self).is_at_rest() { @sand == old @sand and identical(rng, old rng) }
   claim @supplied == old @supplied and @blown_away == old @blown_away
+  claim terminates
 
   var pending = Pending.new(@sand.size)
   for cell in 0..@sand.size {
@@ -107,6 +117,8 @@ pub fn Ground.slump(edit self, edit rng: Rng) {
 
   while pending.next() is some(cell) {
     invariant @is_at_rest_apart_from(pending)
+    invariant if (old self).is_at_rest() { @sand == old @sand and identical(rng, old rng) }
+    decreases (@energy(), pending.queue.size)
 
     slide = @steepest_slide(cell, edit rng) else continue
     @slide(cell, slide, edit pending)
@@ -118,16 +130,39 @@ spec fn Ground.is_at_rest_apart_from(self, pending: Pending) -> Bool {
     and every cell in 0..@sand.size { @rests(cell) or pending.is_queued[cell] }
 }
 
+// A slide goes down a face that's too steep, and takes no more than that face's excess.
+spec fn Ground.may_slide(self, cell: Int, slide: Slide) -> Bool {
+  0 <= cell < @sand.size
+    and slide.to < @sand.size
+    and 1 <= slide.slabs <= @sand[cell]
+    and any side in 0..8 {
+      slide.to == @grid.beside(cell, side) and slide.slabs <= @excess(cell, slide.to, side)
+    }
+}
+
+// This falls whenever sand goes downhill.
+spec fn Ground.energy(self) -> Int {
+  claim result >= 0
+
+  range_list(0, @sand.size).sum(cell => @energy_on(cell))
+}
+
+spec fn Ground.energy_on(self, cell: Int) -> Int {
+  claim result >= 0
+
+  height = (@bedrock.get(cell) else 0) + (@sand.get(cell) else 0)
+  height * height
+}
+
 // Moves sand downhill, and queues the cells that this may have left too steep.
 fn Ground.slide(edit self, cell: Size, slide: Slide, edit pending: Pending) {
-  proved require cell < @sand.size
-    and slide.to < @sand.size
-    and pending.is_queued.size == @sand.size
+  proved require @may_slide(cell, slide) and pending.is_queued.size == @sand.size
   proved require every other in 0..@sand.size {
     other == cell or @rests(other) or pending.is_queued[other]
   }
 
   claim @is_at_rest_apart_from(pending)
+  claim @energy() < (old self).energy() by { sliding_loses_energy(old self, self, cell, slide) }
   claim @supplied == old @supplied and @blown_away == old @blown_away
 
   spec before = self
@@ -185,13 +220,14 @@ data Slide { to: Size, slabs: Size }
 // is settled by lot, since always preferring one side would make dunes drift across the wind.
 fn Ground.steepest_slide(self, cell: Size, edit rng: Rng) -> Slide? {
   require cell < @sand.size
-  claim if result is some(slide) { slide.to < @sand.size } else { @rests(cell) }
+  claim if result is some(slide) { @may_slide(cell, slide) } else { @rests(cell) }
+  claim if @rests(cell) { result is none and identical(rng, old rng) }
 
   if @sand[cell] == 0 { return none }
 
   var slide: Slide? = none, steepest = 0, ties = 0
   for side, other in @grid.neighbors(cell) {
-    invariant if slide is some(chosen) { chosen.to < @sand.size } else { steepest == 0 }
+    invariant if slide is some(chosen) { @may_slide(cell, chosen) } else { steepest == 0 }
 
     drop = @height(cell) - @height(other)
     excess = drop - @repose.toward(side)
@@ -208,6 +244,47 @@ fn Ground.steepest_slide(self, cell: Size, edit rng: Rng) -> Slide? {
   }
 
   slide
+}
+
+spec fn Ground.follows_slide(self, before: Ground, cell: Int, slide: Slide) -> Bool {
+  before.may_slide(cell, slide)
+    and @has_floor_of(before)
+    and @sand.size == before.sand.size
+    and every at, depth in @sand {
+      depth == before.sand[at] + slide.slabs * (Int(at == slide.to) - Int(at == cell))
+    }
+}
+
+proof fn sliding_loses_energy(before: Ground, after: Ground, cell: Int, slide: Slide) {
+  require after.follows_slide(before, cell, slide)
+  claim after.energy() < before.energy()
+
+  cells = range_list(0, before.sand.size)
+  sum_differs_at(
+    cells,
+    cell,
+    at => before.energy_on(at),
+    at => if at == cell { after.energy_on(at) } else { before.energy_on(at) },
+  )
+  sum_differs_at(
+    cells,
+    slide.to,
+    at => if at == cell { after.energy_on(at) } else { before.energy_on(at) },
+    at => after.energy_on(at),
+  )
+  high = before.bedrock[cell] + before.sand[cell]
+  low = before.bedrock[slide.to] + before.sand[slide.to]
+  evening_out_lowers_squares(high, low, slide.slabs)
+  prove before.energy_on(cell) == high * high and before.energy_on(slide.to) == low * low
+  prove after.energy_on(cell) == (high - slide.slabs) * (high - slide.slabs)
+  prove after.energy_on(slide.to) == (low + slide.slabs) * (low + slide.slabs)
+}
+
+proof fn evening_out_lowers_squares(high: Int, low: Int, slabs: Int) {
+  require 0 < slabs < high - low
+  claim (high - slabs) * (high - slabs) + (low + slabs) * (low + slabs) < high * high + low * low
+
+  prove slabs * (high - low - slabs) > 0
 }
 
 // The cells that are waiting to be looked at, in order of arrival and each at most once.
@@ -230,7 +307,9 @@ fn Pending.add(edit self, cell: Size) {
 
 fn Pending.next(edit self) -> Size? {
   claim if result is some(cell) {
-    cell < @is_queued.size and @is_queued == (old @is_queued).with_item_at(cell, false)
+    cell < @is_queued.size
+      and @queue.size < old @queue.size
+      and @is_queued == (old @is_queued).with_item_at(cell, false)
   } else {
     @is_queued == old @is_queued and not @is_queued.has(true)
   }

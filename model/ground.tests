@@ -32,6 +32,11 @@ test "sand slumps over a wrapping edge, and not over an open one" {
   expect slumped(row(3, :open), 2, [9, 9, 0], [1, 0, 0]).sand == [1, 0, 0]
 }
 
+test "the tallest column comes to rest, under the gentlest limit" {
+  ground = slumped(row(3), 1, [0, 0, 0], [(1 << 31) - 1, 0, 0])
+  expect ground.sand == [715_827_883, 715_827_882, 715_827_882]
+}
+
 test "a column spreads evenly to all sides" {
   sand: List<Size> = List.filled_by(41 * 41, cell => if cell == 20 * 41 + 20 { 5000 } else { 0 })
   grid = Grid { width: 41, height: 41, edges: :open }

@@ -225,6 +225,8 @@ fn Airflow.finish_shadows(self, tops: ProofOnly<[Int]>, edit levels: [Int]) {
         done == cell or @next_reaches(levels, done, levels[done] - @fall)
       }
 
+      decreases levels[cell] - Int.min_value()
+
       proof shadow_goes_on(self, tops, cell, levels[cell])
       levels[next] = levels[cell] - @fall
       cell = next
