@@ -114,6 +114,15 @@ pub fn Desert.new(
   claim succeeds == (schedule.size > 0 and is_valid(terrain))
   claim terminates
   claim if succeeds { result.starts_from(terrain, settings) }
+  claim if succeeds { result.ground.has_slumped_from(terrain.sand) }
+  claim if succeeds {
+    every given: Ground {
+      if given.has_floor_of(result.ground) and given.sand == terrain.sand and given.is_at_rest() {
+        result.sand() == terrain.sand
+      }
+    }
+  }
+
   claim if succeeds {
     result.fences.have_lees_for(
       schedule,

@@ -105,10 +105,12 @@ spec fn Ground.excess(self, high: Int, low: Int, side: Int) -> Int {
 pub fn Ground.slump(edit self, edit rng: Rng) {
   claim @is_at_rest()
   claim if (old self).is_at_rest() { @sand == old @sand and identical(rng, old rng) }
+  claim @has_slumped_from(old @sand)
   claim @supplied == old @supplied and @blown_away == old @blown_away
   claim terminates
 
   var pending = Pending.new(@sand.size)
+  spec var slides = Slides { count: 0 }
   for cell in 0..@sand.size {
     invariant every done in 0..cell { @rests(done) or pending.is_queued[done] }
 
@@ -118,10 +120,32 @@ pub fn Ground.slump(edit self, edit rng: Rng) {
   while pending.next() is some(cell) {
     invariant @is_at_rest_apart_from(pending)
     invariant if (old self).is_at_rest() { @sand == old @sand and identical(rng, old rng) }
+    invariant @follows_slides(old @sand, slides)
     decreases (@energy(), pending.queue.size)
 
     slide = @steepest_slide(cell, edit rng) else continue
+    spec before = self
     @slide(cell, slide, edit pending)
+    prove @follows_slide(before, cell, slide)
+    spec slides = Slides { count: slides.count + 1 }
+  }
+}
+
+// The sand got here from `start` by nothing but slides down faces that were too steep.
+pub spec fn Ground.has_slumped_from(self, start: [Int]) -> Bool {
+  any slides: Slides { @follows_slides(start, slides) }
+}
+
+spec data Slides { count: Int }
+
+spec fn Ground.follows_slides(self, start: [Int], slides: Slides) -> Bool {
+  decreases slides.count
+
+  if slides.count <= 0 { return slides.count == 0 and @sand == start }
+  any before: Ground {
+    before.follows_slides(start, Slides { count: slides.count - 1 }) and any cell in 0..@sand.size {
+      any slide: Slide { @follows_slide(before, cell, slide) }
+    }
   }
 }
 
@@ -162,6 +186,7 @@ fn Ground.slide(edit self, cell: Size, slide: Slide, edit pending: Pending) {
   }
 
   claim @is_at_rest_apart_from(pending)
+  claim @follows_slide(old self, cell, slide)
   claim @energy() < (old self).energy() by { sliding_loses_energy(old self, self, cell, slide) }
   claim @supplied == old @supplied and @blown_away == old @blown_away
 
