@@ -189,11 +189,15 @@ spec fn Desert.starts_from(self, terrain: Terrain, settings: Settings) -> Bool {
     and @ground.supplied == terrain.sand.sum()
     and @ground.blown_away == 0
     and @shadow_slope == settings.shadow_slope
+    and @grip.sand == settings.landing_on_sand
+    and @grip.rock == settings.landing_on_rock
+    and (every cell, percent in @grip.cover { percent == (terrain.plant_cover.get(cell) else 0) })
     and @fences.stand_as(terrain.fences, @ground.grid, @heights())
     and @fences.start_from(@heights())
     and @ground.repose.straight == settings.slope_limit
     and @ground.repose.diagonal * @ground.repose.diagonal
       <= 2 * settings.slope_limit * settings.slope_limit
+      < (@ground.repose.diagonal + 1) * (@ground.repose.diagonal + 1)
     and every cell, height in @ground.bedrock { height == (terrain.bedrock.get(cell) else 0) }
 }
 
@@ -273,6 +277,8 @@ pub fn Desert.step(edit self) {
   claim @sand().sum() + @blown_away() == @supplied()
   claim @supplied() == (old self).supplied() + (old self).wind().supply
   claim if @ground.grid.edges is :wrap { @blown_away() == (old self).blown_away() }
+  claim if (old self).wind().is_calm() { @sand() == (old self).sand() }
+  claim @steps == old @steps + 1
   claim terminates
 
   wind = @wind()

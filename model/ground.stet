@@ -58,7 +58,7 @@ pub fn Ground.heights(self) -> List<Int> { List.filled_by(@sand.size, cell => @h
 
 // Moves a cell's top slab to another cell, or off the map.
 pub fn Ground.carry(edit self, from: Size, to: Size?) {
-  claim every cell, depth in @sand { cell == from or depth >= old @sand[cell] }
+  claim every cell, depth in @sand { depth >= old @sand[cell] - Int(cell == from) }
   claim @supplied == old @supplied
   claim @blown_away == old @blown_away + Int(to is none)
 

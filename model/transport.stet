@@ -28,6 +28,8 @@ pub fn blow(edit ground: Ground, wind: Wind, shelter: [Bool], grip: Grip, edit r
     if is_sheltered { ground.sand[cell] >= old ground.sand[cell] }
   }
 
+  claim every cell, depth in ground.sand { depth >= old ground.sand[cell] - 1 }
+  claim if wind.is_calm() { ground.sand == old ground.sand }
   claim ground.has_floor_of(old ground)
   claim ground.supplied == old ground.supplied + wind.supply
   claim if ground.grid.edges is :wrap { ground.blown_away == old ground.blown_away }
@@ -39,7 +41,12 @@ pub fn blow(edit ground: Ground, wind: Wind, shelter: [Bool], grip: Grip, edit r
     landing_chance(shelter[cell], open_chance, grip.cover[cell])
   })
 
-  for cell in lifted_cells(ground.sand, shelter, grip.cover, wind.strength, edit rng) {
+  lifted = lifted_cells(ground.sand, shelter, grip.cover, wind.strength, edit rng)
+  for at, cell in lifted {
+    invariant every other, depth in ground.sand {
+      depth >= old ground.sand[other] - Int(lifted[..at].has(other))
+    }
+
     start = point_in(ground.grid, cell, edit rng)
     ground.carry(cell, fly(ground.grid, start, hop, landing, edit rng))
   }
@@ -61,6 +68,11 @@ fn lifted_cells(
 ) -> List<Size> {
   require shelter.size == sand.size, cover.size == sand.size
   claim every cell in result { cell < sand.size and not shelter[cell] }
+  claim every at, cell in result {
+    every earlier in 0..at { result[earlier] < cell }
+  }
+
+  claim if strength == 0 { result.is_empty() }
 
   var cells = List<Size>()
   for cell, depth in sand {
