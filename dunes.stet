@@ -294,7 +294,7 @@ pub fn Desert.step(edit self) {
 }
 
 pub fn Desert.run(edit self, steps: Size) {
-  claim identical(@tracker, old @tracker)
+  claim identical(@tracker, old @tracker) and @steps == old @steps + steps
   claim (old self).after(steps) is some(expected) and identical(self, expected)
   claim terminates
 
@@ -352,6 +352,7 @@ pub fn Desert.report(edit self, survey: Survey = Survey {}) -> Report {
   claim @tracker.has_lines(traced)
   claim if (old @tracker).has_lines(traced) { @tracker.has_stayed_as(old @tracker) }
   claim tracking.have_unique_ids(result.crests) and @tracker.accounts_for(old @tracker.crests)
+  claim @tracker.step == @steps and tracking.are_timed(result.crests, @steps - old @tracker.step)
 
   lines = tracing.trace_crests(@ground.grid, @ground.bedrock, @ground.sand, survey)
   @tracker.update(lines, @ground.grid, @steps, survey.max_shift)

@@ -121,3 +121,39 @@ test "a calm gives a fence no lee" {
   )
   expect desert.fences.trapped([99; 9]) == [2 + 2 + 1]
 }
+
+// A ridge that's 14 slabs deep, in a wind that moves it by 2 to 8 cells in 100 steps.
+fn lone_ridge(seed: Int) -> Desert {
+  sand = List.filled_by(80 * 12, cell => max(14 - (cell % 80 - 20).abs(), 0))
+  terrain = Terrain { width: 80, height: 12, sand, edges: :open }
+  var desert = Desert.new(terrain, [Wind { toward: 90, hop: 1 }], random.new(seed))
+  desert.run(150)
+  desert
+}
+
+test "the random numbers that are given decide the run" {
+  expect lone_ridge(1).sand() == lone_ridge(1).sand()
+  expect lone_ridge(1).sand() != lone_ridge(2).sand()
+}
+
+test "a speed is for the steps since the last report, and there's none if no step was taken" {
+  var desert = lone_ridge(1)
+  _ = desert.report()
+  desert.run(100)
+  moved = desert.report().crests[0].migration else panic("it's matched")
+  expect moved.steps == 100 and moved.speed() == moved.distance() / 100.0
+
+  again = desert.report().crests[0].migration else panic("it's matched")
+  expect again.steps == 0 and again.speed() is none
+}
+
+test "a crest that has gone further than the survey's greatest shift gets a new id" {
+  var desert = lone_ridge(1)
+  _ = desert.report()
+  desert.run(100)
+
+  var twin = copy desert
+  expect twin.report(Survey { max_shift: 8 }).crests.map(crest => crest.id) == [1]
+  report = desert.report(Survey { max_shift: 2 })
+  expect report.crests.map(crest => crest.id) == [2] and report.ended_crests == [1]
+}

@@ -35,7 +35,9 @@ pub type Tracker {
 
   // The ids that the last update found no crest for.
   pub readonly ended: List<Int> = [],
-  step: Int = 0,
+
+  // The step of the last update.
+  pub readonly step: Int = 0,
   next_id: Int = 1,
 }
   claim have_unique_ids(@crests)
@@ -67,6 +69,7 @@ pub fn Tracker.update(edit self, lines: [Line], grid: Grid, step: Int, max_shift
   claim @has_lines(lines)
   claim if (old self).has_lines(lines) { @has_stayed_as(old self) }
   claim @accounts_for(old @crests)
+  claim @step == step and are_timed(@crests, step - old @step)
 
   // Matching by nearness is a guess, which the same lines don't need.
   if are_same(@crests, lines) {
@@ -93,6 +96,13 @@ pub spec fn Tracker.accounts_for(self, earlier: [Crest]) -> Bool {
   (every crest in earlier { @ended.has(crest.id) != has_id(@crests, crest.id) })
     and (every id in @ended { has_id(earlier, id) })
     and every crest in @crests { (crest.migration is not none) == has_id(earlier, crest.id) }
+}
+
+// Every migration took this many steps.
+pub spec fn are_timed(crests: [Crest], steps: Int) -> Bool {
+  every crest in crests {
+    if crest.migration is some(moved) { moved.steps == steps }
+  }
 }
 
 // No crest is new, and none has moved or ended.
@@ -122,7 +132,7 @@ fn are_same(crests: [Crest], lines: [Line]) -> Bool {
 // When a crest splits, or two merge, the id stays with the part that has the most length in common.
 fn Tracker.match_lines(edit self, lines: [Line], grid: Grid, step: Int, max_shift: Int) {
   claim @has_lines(lines)
-  claim @accounts_for(old @crests)
+  claim @accounts_for(old @crests) and are_timed(@crests, step - old @step)
 
   var crests = List<Crest>()
   var matched = List<Overlap?>.filled(lines.size, none)
