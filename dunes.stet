@@ -251,13 +251,6 @@ fn put_up_fences(listed: [Fence], ground: Ground, schedule: [Wind], slope: Shado
       if not wind.is_calm() and before.has_every_shadow(airflow, heights) {
         built.has_every_shadow(airflow, heights)
       }
-    } by {
-      fencing.shadows_are_kept(
-        before,
-        built,
-        Airflow.new(ground.grid, Heading.new(wind.toward), slope),
-        heights,
-      )
     }
   }
 

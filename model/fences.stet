@@ -56,7 +56,6 @@ fn Fence.cells(self) -> List<Cell> {
     }
 
     if (2 * across + 1) * dy.abs() < (2 * down + 1) * dx.abs() { across += 1 } else { down += 1 }
-    prove is_on_line(dx.abs(), dy.abs(), across, down)
     prove every cell: Cell {
       if @covers(cell.x, cell.y) and gap(@from.x, cell.x) + gap(@from.y, cell.y) == done + 1 {
         gap(@from.x, cell.x) == across
@@ -74,9 +73,6 @@ fn Fence.cells(self) -> List<Cell> {
 proof fn one_cell_at_each_step(wide: Int, deep: Int, across: Int, down: Int, shift: Int) {
   require is_on_line(wide, deep, across, down), is_on_line(wide, deep, across + shift, down - shift)
   claim shift == 0
-
-  prove if shift >= 1 { shift * (wide + deep) >= wide + deep }
-  prove if shift <= -1 { shift * (wide + deep) <= -(wide + deep) }
 }
 
 pub fn Fences.new(fences: [Fence], grid: Grid, heights: [Int]) -> Fences {

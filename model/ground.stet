@@ -119,14 +119,11 @@ pub fn Ground.slump(edit self, edit rng: Rng) {
 
   while pending.next() is some(cell) {
     invariant @is_at_rest_apart_from(pending)
-    invariant if (old self).is_at_rest() { @sand == old @sand and identical(rng, old rng) }
     invariant @follows_slides(old @sand, slides)
     decreases (@energy(), pending.queue.size)
 
     slide = @steepest_slide(cell, edit rng) else continue
-    spec before = self
     @slide(cell, slide, edit pending)
-    prove @follows_slide(before, cell, slide)
     spec slides = Slides { count: slides.count + 1 }
   }
 }
@@ -308,8 +305,6 @@ proof fn sliding_loses_energy(before: Ground, after: Ground, cell: Int, slide: S
 proof fn evening_out_lowers_squares(high: Int, low: Int, slabs: Int) {
   require 0 < slabs < high - low
   claim (high - slabs) * (high - slabs) + (low + slabs) * (low + slabs) < high * high + low * low
-
-  prove slabs * (high - low - slabs) > 0
 }
 
 // The cells that are waiting to be looked at, in order of arrival and each at most once.

@@ -172,8 +172,6 @@ fn Airflow.start_shadows(self, tops: [Int], edit levels: [Int]) {
   }
 
   for cell, top in tops {
-    invariant @are_cast(tops, levels)
-
     next = @downwind[cell] else continue
     prove @reaches(
       tops,
@@ -196,8 +194,6 @@ fn Airflow.sweep(self, tops: ProofOnly<[Int]>, edit levels: [Int]) {
 
     y = if @heading.south >= 0 { row } else { @grid.height - 1 - row }
     for column in 0..@grid.width {
-      invariant @are_cast(tops, levels)
-
       x = if @heading.east >= 0 { column } else { @grid.width - 1 - column }
       cell = y * @grid.width + x
       next = @downwind[cell] else continue
@@ -220,7 +216,6 @@ fn Airflow.finish_shadows(self, tops: ProofOnly<[Int]>, edit levels: [Int]) {
 
     var cell = start
     while @downwind[cell] is some(next) and levels[cell] - @fall > levels[next] {
-      invariant @are_cast(tops, levels)
       invariant every done in 0..start + 1 {
         done == cell or @next_reaches(levels, done, levels[done] - @fall)
       }

@@ -147,7 +147,6 @@ fn Tracker.match_lines(edit self, lines: [Line], grid: Grid, step: Int, max_shif
 
   for index, line in lines {
     invariant @next_id >= old @next_id and crests.size == index
-    invariant have_unique_ids(crests)
     invariant every at, crest in crests {
       if matched[at] is some(overlap) {
         crest.id == @crests[overlap.crest].id and crest.migration is not none
