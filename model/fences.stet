@@ -5,6 +5,8 @@ import ./grid { Grid }
 import ./shelter { Airflow, ShadowSlope, levels_per_slab }
 import ./wind { Heading, Wind }
 
+part proofs/fences
+
 pub data Cell { x: Int, y: Int }
 
 pub type FenceHeight = Int where 1 <= it < 1 << 31
@@ -68,11 +70,6 @@ fn Fence.cells(self) -> List<Cell> {
   }
 
   cells
-}
-
-proof fn one_cell_at_each_step(wide: Int, deep: Int, across: Int, down: Int, shift: Int) {
-  require is_on_line(wide, deep, across, down), is_on_line(wide, deep, across + shift, down - shift)
-  claim shift == 0
 }
 
 pub fn Fences.new(fences: [Fence], grid: Grid, heights: [Int]) -> Fences {
@@ -238,15 +235,6 @@ spec fn Fences.casts(self, cell: Int, lee: Lee, airflow: Airflow, heights: [Int]
   }
 }
 
-pub proof fn shadows_are_kept(earlier: Fences, later: Fences, airflow: Airflow, heights: [Int]) {
-  require later.outranks(earlier), later.posts == earlier.posts
-  claim every post in earlier.posts {
-    if earlier.has_shadow_of(post, airflow, heights, heights.size) {
-      later.has_shadow_of(post, airflow, heights, heights.size)
-    }
-  }
-}
-
 // Each cell's lee is the highest shadow that falls on it in any wind but a calm.
 pub spec fn Fences.have_lees_for(
   self,
@@ -364,17 +352,4 @@ spec fn Lee.held(self, height: Int) -> Int {
 // No lee's floor is below the rock.
 pub spec fn Fences.stand_on(self, bedrock: [i32]) -> Bool {
   every cell, lee in @lees { cell < bedrock.size and lee.floor >= bedrock[cell] }
-}
-
-pub proof fn only_sand_is_trapped(
-  fences: Fences,
-  bedrock: [i32],
-  sand: [Size],
-  heights: [Int],
-  counts: [Int],
-) {
-  require bedrock.size == heights.size, sand.size == heights.size
-  require every cell, height in heights { height == bedrock[cell] + sand[cell] }
-  require fences.stand_on(bedrock), fences.are_counted_by(heights, counts)
-  claim counts.sum() <= sand.sum() and every count in counts { count >= 0 }
 }

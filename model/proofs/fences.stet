@@ -1,0 +1,30 @@
+// Lemmas about a fence's cells, its lee and its count.
+
+part of fences
+
+proof fn one_cell_at_each_step(wide: Int, deep: Int, across: Int, down: Int, shift: Int) {
+  require is_on_line(wide, deep, across, down), is_on_line(wide, deep, across + shift, down - shift)
+  claim shift == 0
+}
+
+proof fn shadows_are_kept(earlier: Fences, later: Fences, airflow: Airflow, heights: [Int]) {
+  require later.outranks(earlier), later.posts == earlier.posts
+  claim every post in earlier.posts {
+    if earlier.has_shadow_of(post, airflow, heights, heights.size) {
+      later.has_shadow_of(post, airflow, heights, heights.size)
+    }
+  }
+}
+
+pub proof fn only_sand_is_trapped(
+  fences: Fences,
+  bedrock: [i32],
+  sand: [Size],
+  heights: [Int],
+  counts: [Int],
+) {
+  require bedrock.size == heights.size, sand.size == heights.size
+  require every cell, height in heights { height == bedrock[cell] + sand[cell] }
+  require fences.stand_on(bedrock), fences.are_counted_by(heights, counts)
+  claim counts.sum() <= sand.sum() and every count in counts { count >= 0 }
+}
