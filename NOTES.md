@@ -36,6 +36,9 @@
 - Sand never slumps over an open edge. Only the wind takes it off the map.
 - A slab only meets the cells where its hops come down, so it can hop over a wall or a narrow drift.
 - Slabs slump back through a fence, so a tall fence's drift doesn't fill to its top.
+- A fence covers each cell that the line between the middles of its end cells passes through. Where
+  that runs exactly through a corner, it also covers one of the two cells that it only touches.
+- A fence's lee stops where its shadow met the first ground, even if that has since blown away.
 - A fence's top stays where it was put up. A buried fence gives no shelter, but keeps its count.
 - A slab is trapped if its top is below the fence's shadow, so a fence of height 1 traps none.
 - A fence has a lee for every wind in the schedule but a calm, whether or not it has blown yet.

@@ -86,30 +86,58 @@ with little or no smoothing.
 
 ## What's proved
 These hold for every call that returns.
+
+**Sand and rock**
 - The slabs on the map plus those blown away equal those supplied, which are the starting sand plus
   each step's supply. None blows away from a wrapping map.
 - The bedrock is what you gave, and never changes. A reported height is the bedrock plus a depth of
   sand that's never negative.
 - At the start and after each step, no cell with sand on it stands higher above any of its eight
   neighbors than the slope limit allows.
-- The wind never lifts a slab from a cell that `shelter()` marked before the step, and that marks
-  every cell in the shadow of higher ground, however far upwind it is. That shadows have the right
-  bearing and length, that fences cast them too, and that nothing else is marked, is only tested.
+- Slumping only moves sand to a neighbor, down a face that's too steep, and by no more than the
+  excess. A new desert's sand lies where you gave it apart from such slides, and exactly there if
+  none was too steep. Which of several steep faces gives way is only tested.
+- The wind takes at most one slab from a cell in a step, and a calm moves no sand.
+- Slumping ends, and so do `Desert.new`, `step` and `run`.
+- `Desert.new` fails only for an empty schedule, a layer of the wrong size or with a number out of
+  range, or a fence that's off the map, and always does for those.
+
+**Shelter and fences**
+- The wind never lifts a slab from a cell that `shelter()` marked before the step. That marks exactly
+  the cells that are under the shadow of ground or of a fence, however far upwind it is.
+- A shadow falls at the slope that you set. It goes from cell to cell along the axis that's nearest to
+  the wind, and only steps aside the way the wind leans. How often it steps aside, and turning a
+  bearing into a direction, are only tested.
+- A fence stands on just the cells that its line passes through, at its height above the first ground.
+- A fence's count is the slabs under its shadow and above the first ground, on the cells where its
+  shadow is the highest in any wind but a calm. A tie goes to the first fence, and a shadow stops
+  where it met the first ground. So no slab is credited twice, no count is negative, and together
+  they're never more than the sand on the map.
+
+**Reports**
+- The same inputs and random numbers give the same desert, however you cut the run up and whatever
+  reports you ask for. A report changes nothing but what the next one is matched with.
+- No two crests in a report share an id. The ended ids are exactly those that the last report had and
+  this one hasn't, and none of them ever comes back or ends again.
+- A crest has a migration just if its id was in the last report, and that gives the steps since then.
 - Two deserts with the same size, edges, bedrock and sand give the same crest lines for the same
   survey, whatever their winds.
 - If a report has the same heights and survey as the one before it, it has the same crests, with the
   same ids and points. Each has a migration of 0, and none has ended.
-- `Desert.new` fails only for an empty schedule, a layer of the wrong size or with a number out of
-  range, or a fence that's off the map, and always does for those.
 
 ## What's only tested
-- The chances of lifting and landing, the direction of hops, plants, and the count for each fence.
-- That crests lie along the ridges, the rule for forks, and the ids and migration of crests on ground
-  that has changed. Those are tried on made-up ridges and on grown dunes.
+- The chances of lifting and landing, the direction of hops, plants, and that the winds take their
+  turns as scheduled.
+- That crests lie along the ridges, and the rule for forks. On ground that has changed, which crest
+  gets which id, and how far it's said to have moved. Those are tried on made-up ridges and on grown
+  dunes.
 - That a lone crescent has one crest from horn to horn, keeps its id and is never said to move upwind,
   and that dunes that don't touch keep separate crests. Crescents are grown from heaps of many sizes,
   in winds from all sides, with a report every 10 steps. NOTES.md says where this falls short.
-- That ripples form, grow and move downwind, that slumping ends, and that a seed repeats its run.
+- That ripples form, grow and move downwind.
+- That `report` ends, and that no valid input makes a call panic. Those are tried on small, rough
+  maps, and at the ends of the ranges.
 
-The ranges of single numbers, such as a bearing from 0 to 359, are in their types. They're checked
-at run time, and a number outside one panics.
+## What's checked at run time
+The ranges of single numbers, such as a bearing from 0 to 359, are in their types, and a number
+outside one panics.

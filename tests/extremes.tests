@@ -1,4 +1,4 @@
-// Tries the ends of every range. The proofs cover calls that return, so this looks for a
+// Tries the ends of the ranges. The proofs cover calls that return, so this looks for a
 // valid input that makes one panic.
 
 import dunes { Cell, Desert, Edges, Fence, Settings, Survey, Terrain, Wind }
