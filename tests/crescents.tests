@@ -105,3 +105,13 @@ test "a crescent with long horns moves downwind in a strong wind" {
     expect scene.reports(seed)[1..].all(report => scene.is_on_course(longest(report)))
   }
 }
+
+test "a crescent with a sharp top keeps both horns and its id in a gale" {
+  wind = Wind { toward: 270, strength: 100, hop: 5 }
+  scene = Scene { width: 148, height: 148, depth: 24, heaps: [(118, 74)], wind }
+  reports = scene.reports(3, 106, 166)
+  for report in reports[1..] {
+    expect scene.is_whole(report, 14.0) and scene.is_on_course(longest(report))
+    expect longest(report).id == longest(reports[0]).id
+  }
+}
