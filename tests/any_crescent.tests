@@ -1,6 +1,6 @@
 // Checks crests against the sand itself, for crescents of any size in a wind from any side.
 
-import dunes { Bearing, Report, Wind }
+import dunes { Bearing, Report, Settings, Wind }
 import ./heaps { Scene, longest }
 import ./ridges { middle }
 
@@ -34,15 +34,15 @@ fn center_of_body(scene: Scene, report: Report) -> (F64, F64) {
   (east / slabs, south / slabs)
 }
 
-fn expect_horn_to_horn(scene: Scene, report: Report) {
+fn is_horn_to_horn(scene: Scene, report: Report) -> Bool {
   sand = body(scene, report).map(((point, _)) => scene.aside(point)).sorted()
   crest = longest(report).points.map(point => scene.aside(point)).sorted()
-  expect crest[0] <= 0.75 * sand[0] and crest[crest.size - 1] >= 0.75 * sand[sand.size - 1]
+  crest[0] <= 0.75 * sand[0] and crest[crest.size - 1] >= 0.75 * sand[sand.size - 1]
 }
 
 // One crest spans the dune under one id, and goes about as far as the sand does, and the same way.
 fn expect_followed(scene: Scene, reports: [Report]) {
-  for report in reports { expect_horn_to_horn(scene, report) }
+  for report in reports { expect is_horn_to_horn(scene, report) }
   for at in 1..reports.size {
     (before, after) = (center_of_body(scene, reports[at - 1]), center_of_body(scene, reports[at]))
     (east, south) = (after.0 - before.0, after.1 - before.1)
@@ -79,4 +79,36 @@ test "a young crescent's steep horns are part of its crest, whatever its size an
   (depth, step) = each((18, 100), (24, 130), (30, 200))
   scene = scene_for(depth, Wind { toward: 10 + 35 * each(0..10) })
   expect_followed(scene, scene.reports(1, step, step + 10))
+}
+
+// Strong winds and steep sand give a crescent a sharp top, and long hops give it a long upwind
+// flank.
+table Shape | depth: Int | strength: Int | hop: Int | slope_limit: Int | grown_by: Int {
+  small     | 15         | 100           | 3        | 2                | 70
+  narrow    | 21         | 100           | 5        | 2                | 60
+  large     | 24         | 100           | 5        | 2                | 70
+  long      | 32         | 50            | 8        | 2                | 120
+  steep     | 22         | 50            | 3        | 4                | 300
+}
+
+// A lopsided one may miss its lesser horn now and then, as NOTES.md says, but not lose its way.
+test "a crescent of any shape keeps its id and goes downwind, and 19 in 20 crests have both horns" {
+  set_time_limit(300s)
+  shape = each(Shape.all)
+  var whole = 0
+  for toward in 0..360 by 33 {
+    scene = Scene {
+      ..scene_for(shape.depth, Wind { toward, strength: shape.strength, hop: shape.hop }),
+      settings: Settings { slope_limit: shape.slope_limit, shadow_slope: 40 * shape.slope_limit },
+    }
+
+    reports = scene.reports(1, shape.grown_by, shape.grown_by + 60)
+    whole += reports.count(report => is_horn_to_horn(scene, report))
+    for crest in reports[1..].map(longest) {
+      expect crest.id == longest(reports[0]).id
+      expect crest.migration is some(moved) and scene.split(moved.east, moved.south).0 > 0.0
+    }
+  }
+
+  expect 20 * whole >= 19 * (11 * 7)
 }

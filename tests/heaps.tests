@@ -1,10 +1,17 @@
 // Heaps of sand that the wind grows into crescents, and ways to measure their crests.
 
-import dunes { Crest, Desert, Point, Report, Terrain, Wind }
+import dunes { Crest, Desert, Point, Report, Settings, Terrain, Wind }
 import random
 
 // An open map of bare, level rock, with a round heap at each of some cells.
-pub data Scene { width: Int, height: Int, depth: Int, heaps: List<(Int, Int)>, wind: Wind }
+pub data Scene {
+  width: Int,
+  height: Int,
+  depth: Int,
+  heaps: List<(Int, Int)>,
+  wind: Wind,
+  settings: Settings = Settings {},
+}
 
 pub fn Scene.desert(self, seed: Int) -> Desert {
   sand = List.filled_by(@width * @height, cell => {
@@ -13,7 +20,7 @@ pub fn Scene.desert(self, seed: Int) -> Desert {
   })
 
   terrain = Terrain { width: @width, height: @height, sand, edges: :open }
-  Desert.new(terrain, [@wind], random.new(seed))
+  Desert.new(terrain, [@wind], random.new(seed), @settings)
 }
 
 // Returns a report from every tenth step, from the first to the last.
