@@ -64,9 +64,9 @@ fn Follower.best_start(edit self, peak: Section) -> Section? {
   narrowest = try starts.min_by(start => start.width)
   if @owner(narrowest.center) != 0 or not @land.stands_out(narrowest) { return none }
 
-  // A crescent's top is broad and round, and only its horns show which way it runs.
-  is_broad = starts.count(start => start.width < 2.0 * narrowest.width) == headings.size
-  if not is_broad or narrowest.width < 3.0 { return narrowest }
+  // A crescent's top is round, however sharp it is, and only its horns show which way it runs.
+  is_round = starts.count(start => start.width < 2.0 * narrowest.width) == headings.size
+  if not is_round { return narrowest }
 
   heading = @land.heading_through(narrowest) else return narrowest
   start = @land.cut(peak.center, heading, 2.0 * narrowest.width) else return narrowest

@@ -100,11 +100,12 @@ fn toward_ring(position: F64) -> Vector {
 }
 
 // A ridge comes onto a top and leaves it at two peaks of a ring around it. Returns the heading from
-// one to the other, or none if there aren't two. A crescent may have a spur on its upwind side, so
-// if there are more, the ring is widened to see which reach furthest.
+// one to the other, or none if there aren't two. A crescent may have a spur on its upwind side,
+// which near the top can be higher than a horn, or hide it. So the ring is widened to see which
+// reach furthest, until two rings in a row have just two peaks.
 pub fn Landscape.heading_through(self, top: Section) -> Vector? {
-  var heading: Vector? = none
-  for (scale, share) in [(1.0, 0.25), (1.5, 0.5), (2.0, 1.0)] {
+  var heading: Vector? = none, had_two = false
+  for (scale, share) in [(1.0, 0.25), (1.5, 0.5), (2.0, 1.0), (3.0, 1.0)] {
     heights = List.filled_by(ring.cells, at => {
       @lowest_along(top.center, toward_ring(F64(at) + 0.5) * (scale * top.outlook()))
     })
@@ -112,9 +113,11 @@ pub fn Landscape.heading_through(self, top: Section) -> Vector? {
     // A wide ring may be off the dune, where low peaks are only scattered slabs.
     peaks = ring.peaks(heights, share * @relief).sorted_by(peak => -peak.height)
     [first, second, ..] = peaks else break
+    if had_two and peaks.size == 2 { break }
+    had_two = peaks.size == 2
+
     chord = toward_ring(first.center) - toward_ring(second.center)
     heading = (if chord.dot(top.heading) < 0.0 { -chord } else { chord }).normalize()
-    if peaks.size == 2 { break }
   }
 
   heading
