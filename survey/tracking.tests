@@ -135,11 +135,8 @@ test "a crest of one point is followed along a map of one row" {
 // How many degrees each horn is from straight ahead. At the most, the crest bends by a right angle.
 type Spread = Int where 12 <= it <= 45
 
-test "a crescent's whole movement is measured, however narrow it is" (
-  bearing: Bearing,
-  spread: Spread,
-  toward: Bearing,
-) {
+// Moves a crescent's line by a cell and a half, and returns how far out its migration is.
+fn error_for_crescent(bearing: Int, spread: Int, toward: Int) -> F64 {
   moved = heading(toward) * 1.5
   var tracker = Tracker.new()
   for nose in [vec2(50.2, 49.9), vec2(50.2, 49.9) + moved] {
@@ -155,5 +152,18 @@ test "a crescent's whole movement is measured, however narrow it is" (
   }
 
   migration = tracker.crests[0].migration else panic("it's matched")
-  expect (vec2(migration.east, migration.south) - moved).length() < 0.3
+  (vec2(migration.east, migration.south) - moved).length()
+}
+
+test "a crescent's whole movement is measured, however narrow it is" (
+  bearing: Bearing,
+  spread: Spread,
+  toward: Bearing,
+) {
+  expect error_for_crescent(bearing, spread, toward) < 0.3
+}
+
+test "a crescent's nose isn't measured against its horn" {
+  expect error_for_crescent(129, 12, 0) < 0.3
+  expect error_for_crescent(286, 44, 218) < 0.3
 }
