@@ -160,10 +160,10 @@ test "a crescent's whole movement is measured, however narrow it is" (
   spread: Spread,
   toward: Bearing,
 ) {
-  expect error_for_crescent(bearing, spread, toward) < 0.3
+  expect error_for_crescent(bearing, spread, toward) < 0.02
 }
 
 test "a crescent's nose isn't measured against its horn" {
-  expect error_for_crescent(129, 12, 0) < 0.3
-  expect error_for_crescent(286, 44, 218) < 0.3
+  expect error_for_crescent(129, 12, 0) < 0.02
+  expect error_for_crescent(286, 44, 218) < 0.02
 }
