@@ -214,24 +214,27 @@ data Overlap {
   if_south: Vector = vec2(0.0, 0.0),
 }
 
-fn Overlap.add(edit self, length: F64, heading: Vector, normal: Vector, shift: F64) {
+fn Overlap.add(edit self, length: F64, heading: Vector, normal: Vector, shift: F64, trust: F64) {
   @length += length
   @chord += heading * length
-  @shown += normal * (length * shift)
-  @if_east += normal * (length * normal.x)
-  @if_south += normal * (length * normal.y)
+
+  weighted = normal * (length * trust)
+  @shown += weighted * shift
+  @if_east += weighted * normal.x
+  @if_south += weighted * normal.y
 }
 
 // Returns the movement that best fits what the stretches showed, by least squares.
 fn Overlap.movement(self) -> Vector {
   // The crest faces most one way, and least at right angles to that.
   spread = vec2(@if_east.x - @if_south.y, 2.0 * @if_east.y).length()
-  (most, least) = ((@length + spread) / 2.0, (@length - spread) / 2.0)
+  weight = @if_east.x + @if_south.y
+  (most, least) = ((weight + spread) / 2.0, (weight - spread) / 2.0)
 
   // A crest that bends this much, as an arc of 108° does, shows a move in any direction. So does
   // one that doubles back between long horns, though it faces mostly to their sides.
   doubles_back = @chord.length() < 0.75 * @length
-  if least >= @length / 4.0 or (doubles_back and least >= @length / 32.0) {
+  if least >= weight / 4.0 or (doubles_back and least >= weight / 32.0) {
     return vec2(@shown.cross(@if_south), @if_east.cross(@shown)) / (most * least)
   }
 
@@ -267,6 +270,7 @@ fn overlaps(old_lines: [Line], lines: [Line], grid: Grid, max_shift: F64) -> Lis
           to.heading,
           if are_rows { normal } else { vec2(normal.y, normal.x) },
           shift,
+          trust_in(from, to),
         )
       }
     }
@@ -289,6 +293,11 @@ const min_squareness = 0.5
 
 // Weighted like this, a line's crossings of rows and of columns add up to about its length.
 fn Crossing.length(self) -> F64 { @normal.x }
+
+// Crossings that face different ways are on two sides of a bend, so the gap between them says
+// little about how far the crest has moved. They still count for something, in case there are no
+// others.
+fn trust_in(from: Crossing, to: Crossing) -> F64 { max(from.normal.dot(to.normal), 0.1).powi(4) }
 
 // Returns where the lines cross each transect, in order.
 fn crossings(lines: [Line], transects: Transects) -> List<List<Crossing>> {
