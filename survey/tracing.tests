@@ -87,3 +87,10 @@ test "a crest ends where its ridge no longer stands out, or turns to rock" {
   [line] = trace_crests(grid, bedrock, sand, Survey {}) else panic("one line")
   expect 18 <= line.points.size <= 22 and line.points.all(point => point.y < 22.0)
 }
+
+test "a ridge with a flat top keeps its crest when the least relief is lowered" {
+  ground = sand_field(:open, (x, _) => max(ridge(x - 12), ridge(x - 13)))
+  for survey in [Survey { min_relief: 0.1 }, Survey { min_relief: 0.5, smoothing: 0 }] {
+    expect lines_of(ground, survey).map(line => line.points.size) == [40]
+  }
+}
