@@ -94,3 +94,28 @@ test "a ridge with a flat top keeps its crest when the least relief is lowered" 
     expect lines_of(ground, survey).map(line => line.points.size) == [40]
   }
 }
+
+type Top = Int where 1 <= it <= 6
+type Steepness = Int where 1 <= it <= 8
+type Passes = Int where 0 <= it <= 6
+
+// It's 8 cells from the edge of its top to its foot, so any of these surveys should find it.
+test "a ridge has a crest along its top, whatever the survey and however flat or steep it is" (
+  top: Top,
+  steepness: Steepness,
+  smoothing: Passes,
+  is_turned: Bool,
+) {
+  ground = sand_field(:open, (x, y) => {
+    across = if is_turned { y } else { x }
+    steepness * max(8 - max(max(16 - across, across - 15 - top), 0), 0)
+  })
+
+  for min_relief in [0.01, 0.1, 0.5, 1.0, 1.5, 3.0] {
+    lines = lines_of(ground, Survey { min_relief, smoothing })
+    expect lines.map(line => line.points.size) == [40]
+    for point in lines[0].points {
+      expect 16.0 <= (if is_turned { point.y } else { point.x }) <= 16.0 + F64(top)
+    }
+  }
+}
