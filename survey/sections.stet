@@ -198,7 +198,12 @@ pub table Part | max_pitch: F64 {
 // A ridge's flank has peaks too, on a cut that runs along it, but they aren't level. It's enough
 // for the sand's depth to be level, since a ridge may run down a hillside.
 pub fn Landscape.is_level(self, section: Section, part: Part) -> Bool {
-  section.is_level_on(@surface, part.max_pitch) or section.is_level_on(@depths, part.max_pitch)
+  // A cut's heights are a cell apart, so its cap may end on a flat top, short of any slope.
+  var half = section.width / 2.0
+  if section.fall_on(@surface, half) < @relief / 8.0 { half += 1.0 }
+
+  section.is_level_on(@surface, half, part.max_pitch)
+    or section.is_level_on(@depths, half, part.max_pitch)
 }
 
 // Says whether a section that's downhill from `top` is on a horn, and not on a round end. A cone's
@@ -215,10 +220,14 @@ pub fn Landscape.drops_off(self, from: Section, to: Section) -> Bool {
   (from.height - to.height) * to.width > @relief and not @is_level(to, :middle)
 }
 
-fn Section.is_level_on(self, layer: Surface, pitch: F64) -> Bool {
-  half = @width / 2.0
-  side = @heading.perpendicular() * half
-  fall = layer.at(@center) - (layer.at(@center - side) + layer.at(@center + side)) / 2.0
+// Returns how far a layer falls from the center to both sides, on average.
+fn Section.fall_on(self, layer: Surface, cells_aside: F64) -> F64 {
+  side = @heading.perpendicular() * cells_aside
+  layer.at(@center) - (layer.at(@center - side) + layer.at(@center + side)) / 2.0
+}
+
+fn Section.is_level_on(self, layer: Surface, half: F64, pitch: F64) -> Bool {
+  fall = @fall_on(layer, half)
 
   // A gentle slope is a flight of flat steps, so it's measured over longer spans too.
   var span = 1.0
