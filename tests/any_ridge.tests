@@ -131,7 +131,13 @@ fn expect_one_way_through(bearing: Int, angle: Int, is_crossing: Bool) {
     )
   }
 
-  expect arms.size - 1 <= crests.size <= arms.size
+  // If the first crest starts on the junction and ends there both ways, every arm has its own.
+  if crests[0].points.all(point => distance(point, center) <= 3.0) {
+    expect crests.size == arms.size + 1
+  } else {
+    expect arms.size - 1 <= crests.size <= arms.size
+  }
+
   for index, crest in crests {
     for other in crests[..index] {
       expect crest.points.all(point => distance_to_line(point, other.points) >= 0.75)
@@ -150,6 +156,10 @@ test "at a fork or a crossing, each arm has a crest, and only one runs through" 
 
 test "a crest keeps clear of another that has swerved at a fork" {
   expect_one_way_through(29, 67, false)
+}
+
+test "each arm has a crest when the first one never leaves the junction" {
+  expect_one_way_through(each(30, 69, 120, 210, 249, 300), 81, true)
 }
 
 test "where ridges cross, the higher one's crest runs through" (bearing: Bearing, angle: Angle) {
