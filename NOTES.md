@@ -3,13 +3,31 @@
 ## Open questions about the spec
 - **Does rule 10 cover reports between which the dune has hardly moved?** Taken as no. A crest
   wavers by a tenth or two of a cell. With a report on every step, a crescent from a heap of 24 or 32 is
-  said to move upwind in about 1 report in 400, by a tenth of a cell at most.
-- **Which dunes count as grown crescents?** Taken as those whose two horns are their longest arms.
-  A hop of 5 or a strength of 100 wears a small one into an arrowhead, whose upwind spur is as long as
-  a horn. Its crest may take the spur, as at a fork, and may then lose its id or be said to move upwind.
-- **Is a patch of sand that has come away from a horn a dune?** Taken as yes, if bare rock parts them
-  and it meets the survey. So a lone crescent's report has a second, tiny crest about 1 time in 300
-  for a heap of 18 to 24, and 1 in 17 for one of 28 to 40. The crescent keeps its id.
+  said to move upwind in about 1 report in 500. The alternative is to measure the dune's sand, not its crest.
+- **Which dunes count as grown crescents?** Taken as those whose horns are on the map, and are clearly
+  their longest arms. The alternative is to follow a dune by its sand, or to let the wind choose its
+  horns, which rule 9 forbids. These may lose their id, or be said to move upwind:
+  - one that has worn down to under 10 slabs, as a heap of 12 does in the default wind (1 report in 70)
+  - an arrowhead, which a hop of 5 makes of a heap of 15 (1 report in 4 to 35), and a hop of 8 makes
+    of a heap of 20 to 28 (1 in 80 to 250)
+  - one whose horns have left over an open edge (about 1 run in 12, in its last reports).
+- **Must every report of a crescent have both horns?** Taken as nearly every one. In a strong wind
+  with long hops, the upwind flank can be as long as a horn, and the crest may take it, as at a fork. At
+  a strength of 100 and a hop of 5, that's 1 report in 7 for a heap of 18, and 1 in 100 for 21 or more.
+- **Does rule 10 cover any survey?** Taken as no. A crescent loses its id in about 1 report in 9 with
+  a `smoothing` of 0, and 1 in 30 with a `min_relief` of 0.1. The alternative is to refuse such surveys.
+- **Is a patch of sand that has come away from a horn a dune?** Taken as yes, if it meets the survey.
+  So a lone crescent's report has a second, short crest about 1 time in 70 for a heap of 24, and 1 in
+  17 for 32, or 1 in 4 with a hop of 1 or a strength of 100. The crescent keeps its id. The alternative
+  is to drop thin crests near a larger dune, and real small dunes with them.
+- **Should a fence count sand beyond a heap that has since blown away?** Taken as no: its lee stops
+  where its shadow met the first ground. The alternative is a lee that only rock can stop.
+- **Should a smooth hillside shelter itself in a slanting wind?** Taken as yes. A shadow falls by one
+  cell's slope to the next cell, even a diagonal one, so that a single slab can start a ripple. So rock
+  that drops a slab a cell to the east is all sheltered in a wind toward 135°, though it's gentler than
+  the shadow that way. The alternative is the true distance, which would change every slanting run.
+- **May `Desert.new` be slow on sand that's far too steep?** Taken as yes, and README.md gives times.
+  The alternative is to slide sand many cells at once, which would change a seed's heights.
 
 ## Rules that must always hold
 1. No sand appears or vanishes: the slabs on the map plus those blown away equal those supplied.
@@ -38,7 +56,6 @@
 - Slabs slump back through a fence, so a tall fence's drift doesn't fill to its top.
 - A fence covers each cell that the line between the middles of its end cells passes through. Where
   that runs exactly through a corner, it also covers one of the two cells that it only touches.
-- A fence's lee stops where its shadow met the first ground, even if that has since blown away.
 - A fence's top stays where it was put up. A buried fence gives no shelter, but keeps its count.
 - A slab is trapped if its top is below the fence's shadow, so a fence of height 1 traps none.
 - A fence has a lee for every wind in the schedule but a calm, whether or not it has blown yet.
@@ -57,6 +74,7 @@
 - A crest stops at bare rock, so dunes that don't touch keep separate crests. A ridge that's only a
   cell or two wide is the exception, since its crest may cut across a bare cell.
 - A ridge that slopes steeply all along its length has no crest, unless that's the rock's slope.
+- Where equal ridges cross, the junction may get a short crest of its own.
 - A corner that's sharper than a right angle may be taken for a fork.
 - When a crest splits, or two merge, the id stays with the part that has the most length in common.
   A match needs a third of the shorter line in common.

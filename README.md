@@ -78,11 +78,17 @@ remaining arm gets a crest of its own.
 A crest is matched with the nearest one in the last report, so **report before any crest has moved
 halfway to the next**, or it may take its neighbor's id. Every 10 steps suits the defaults.
 A crest wavers by a tenth or two of a cell, so a migration that small says little about direction.
+With no smoothing, or a `min_relief` under 1, single slabs pull crests about and ids get lost.
 
 ## Speed
 On one core, a step takes about 5 ms on 256 by 256 cells of deep sand, 80 ms on 1,024 by 1,024, and
 1 s on 4,096 by 4,096. A report takes one to three times as long, and longer on rough sand
 with little or no smoothing.
+
+`Desert.new` is slow if much sand has far to slump, since it slides a cell at a time. Ten slabs on a
+hillside that's too steep to hold them take 3 s on 256 by 256, and 20 s on 512 by 512. It also follows
+each fence's shadow to its end, so give a fence its real height: one of 2 billion slabs across a
+wrapping map of 1,024 by 1,024 takes 40 s.
 
 ## What's proved
 These hold for every call that returns.
@@ -97,7 +103,8 @@ These hold for every call that returns.
 - Slumping only moves sand to a neighbor, down a face that's too steep, and by no more than the
   excess. A new desert's sand lies where you gave it apart from such slides, and exactly there if
   none was too steep. Which of several steep faces gives way is only tested.
-- The wind takes at most one slab from a cell in a step, and a calm moves no sand.
+- The wind takes at most one slab from a cell in a step, and a calm moves no sand. A calm has no
+  strength and no supply.
 - Slumping ends, and so do `Desert.new`, `step` and `run`.
 - `Desert.new` fails only for an empty schedule, a layer of the wrong size or with a number out of
   range, or a fence that's off the map, and always does for those.
@@ -105,9 +112,10 @@ These hold for every call that returns.
 **Shelter and fences**
 - The wind never lifts a slab from a cell that `shelter()` marked before the step. That marks exactly
   the cells that are under the shadow of ground or of a fence, however far upwind it is.
-- A shadow falls at the slope that you set. It goes from cell to cell along the axis that's nearest to
-  the wind, and only steps aside the way the wind leans. How often it steps aside, and turning a
-  bearing into a direction, are only tested.
+- A shadow falls at the slope that you set, except that the first cell it reaches counts as one cell
+  away, even in a slanting wind. It goes from cell to cell along the axis that's nearest to the wind,
+  and only steps aside the way the wind leans. How often it steps aside, and turning a bearing into a
+  direction, are only tested.
 - A fence stands on just the cells that its line passes through, at its height above the first ground.
 - A fence's count is the slabs under its shadow and above the first ground, on the cells where its
   shadow is the highest in any wind but a calm. A tie goes to the first fence, and a shadow stops
@@ -133,7 +141,8 @@ These hold for every call that returns.
   dunes.
 - That a lone crescent has one crest from horn to horn, keeps its id and is never said to move upwind,
   and that dunes that don't touch keep separate crests. Crescents are grown from heaps of many sizes,
-  in winds from all sides, with a report every 10 steps. NOTES.md says where this falls short.
+  in winds from all sides and of several strengths and hops, with the default survey every 10 steps.
+  NOTES.md says where this falls short.
 - That ripples form, grow and move downwind.
 - That `report` ends, and that no valid input makes a call panic. Those are tried on small, rough
   maps, and at the ends of the ranges.

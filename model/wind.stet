@@ -14,7 +14,7 @@ pub data Wind {
   // How long it lasts, before the schedule's next wind takes over.
   steps: Steps = 1,
 
-  // The chance that an exposed cell loses its top slab in a step. 0 is a calm.
+  // The chance that an exposed cell loses its top slab in a step. With no supply, 0 is a calm.
   strength: Percent = 50,
 
   // How many cells a slab travels in one hop.
