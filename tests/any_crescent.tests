@@ -73,6 +73,12 @@ test "a crest turns onto the shorter horn of a lopsided crescent" {
   expect_followed(scene, scene.reports(100, 150, 170))
 }
 
+test "a small crescent whose horns meet at a right angle has both of them" {
+  (toward, depth, seed) = each((40, 16, 201), (317, 15, 92), (124, 15, 231), (308, 15, 68))
+  scene = scene_for(depth, Wind { toward })
+  expect_followed(scene, scene.reports(seed, 120, 180))
+}
+
 // A taller heap takes longer to grow horns, and they're steepest when they're new.
 test "a young crescent's steep horns are part of its crest, whatever its size and the wind" {
   set_time_limit(120s)
