@@ -65,11 +65,14 @@ fn Follower.best_start(edit self, peak: Section) -> Section? {
   if @owner(narrowest.center) != 0 or not @land.stands_out(narrowest) { return none }
 
   // A crescent's top is round, however sharp it is, and only its horns show which way it runs.
-  is_round = starts.count(start => start.width < 2.0 * narrowest.width) == headings.size
+  is_round = starts.count(start => start.width < 2.5 * narrowest.width) == headings.size
   if not is_round { return narrowest }
 
   heading = @land.heading_through(narrowest) else return narrowest
   start = @land.cut(peak.center, heading, 2.0 * narrowest.width) else return narrowest
+
+  // A cut that's much wider lies along an arm of a fork.
+  if start.width >= 2.0 * narrowest.width { return narrowest }
   if @owner(start.center) == 0 and @land.stands_out(start) { start } else { narrowest }
 }
 
