@@ -14,7 +14,11 @@
 - **Must every report of a crescent have both horns?** Taken as nearly every one. In a strong wind
   with long hops, the upwind flank can be as long as a horn, and the crest may take it, as at a fork. At
   a strength of 100 and a hop of 5, that's 1 report in 7 for a heap of 18, and 1 in 100 for 21 or more.
-- **Does rule 10 cover any survey?** Taken as no. A crescent loses its id in about 1 report in 9 with
+- **Is a crescent with one short horn measured as a crescent?** Taken as no, if its crest then bends
+  too little. Its migration is square to the crest, and may be 40° off the wind. A heap of 15, toward
+  337° with seed 65, does that at step 170. It's about 1 run in 6,000, and `stet test --for` can draw
+  one. The alternative is to measure the slide of straighter crests too, which is mostly noise.
+- **Does rule 10 cover any survey?** Taken as no. A crescent loses its id in about 1 report in 10 with
   a `smoothing` of 0, and 1 in 30 with a `min_relief` of 0.1. The alternative is to refuse such surveys.
 - **Is a patch of sand that has come away from a horn a dune?** Taken as yes, if it meets the survey.
   So a lone crescent's report has a second, short crest about 1 time in 70 for a heap of 24, and 1 in
