@@ -78,7 +78,35 @@ remaining arm gets a crest of its own.
 A crest is matched with the nearest one in the last report, so **report before any crest has moved
 halfway to the next**, or it may take its neighbor's id. Every 10 steps suits the defaults.
 A crest wavers by a tenth or two of a cell, so a migration that small says little about direction.
-With no smoothing, or a `min_relief` under 1, single slabs pull crests about and ids get lost.
+
+## Limits
+A lone grown crescent in a steady wind keeps its id and is never said to move upwind. That's for the
+default survey, for reports between which it has clearly moved, and for crescents whose two horns are
+on the map and are their longest arms. Outside that:
+- With a report on every step, a crescent from a heap of 24 or 32 is said to move upwind in about 1
+  report in 500.
+- With no smoothing, or a `min_relief` under 1, single slabs pull crests about. A crescent loses its id
+  in about 1 report in 10 with a `smoothing` of 0, and 1 in 30 with a `min_relief` of 0.1.
+- These may lose their id, or be said to move upwind:
+  - a dune that has worn down to under 10 slabs, as a heap of 12 does in the default wind (1 report
+    in 70)
+  - an arrowhead, which a hop of 5 makes of a heap of 15 (1 report in 4 to 35), and a hop of 8 makes of
+    a heap of 20 to 28 (1 in 80 to 250)
+  - one whose horns have left over an open edge (about 1 run in 12, in its last reports).
+
+A crescent that keeps its id can still be drawn or measured badly:
+- In a strong wind with long hops, its crest may take the upwind flank in place of a horn. At a
+  strength of 100 and a hop of 5, that's 1 report in 7 for a heap of 18, and 1 in 100 for 21 or more.
+- If one horn is short, its migration may be measured square to the crest, and be 40° off the wind.
+  That's about 1 run in 6,000.
+- A patch of sand that has come away from a horn gets a second, short crest. That's about 1 report in
+  70 for a heap of 24, and 1 in 17 for 32, or 1 in 4 with a hop of 1 or a strength of 100.
+
+Shadows have two limits:
+- A fence's lee stops where its shadow met the ground when the lee was laid out. Sand beyond that isn't
+  counted, even if it was a heap that has since blown away.
+- In a slanting wind, a smooth hillside can shelter itself, though it's gentler than the shadow that
+  way. Rock that drops a slab a cell to the east is all sheltered in a wind toward 135°.
 
 ## Speed
 On one core, a step takes about 5 ms on 256 by 256 cells of deep sand, 80 ms on 1,024 by 1,024, and
@@ -142,7 +170,7 @@ These hold for every call that returns.
 - That a lone crescent has one crest from horn to horn, keeps its id and is never said to move upwind,
   and that dunes that don't touch keep separate crests. Crescents are grown from heaps of many sizes,
   in winds from all sides and of several strengths and hops, with the default survey every 10 steps.
-  NOTES.md says where this falls short.
+  Limits, above, says where this falls short.
 - That ripples form, grow and move downwind.
 - That `report` ends, and that no valid input makes a call panic. Those are tried on small, rough
   maps, and at the ends of the ranges.

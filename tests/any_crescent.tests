@@ -97,7 +97,7 @@ table Shape | depth: Int | strength: Int | hop: Int | slope_limit: Int | grown_b
   steep     | 22         | 50            | 3        | 4                | 300
 }
 
-// A lopsided one may miss its lesser horn now and then, as NOTES.md says, but not lose its way.
+// A lopsided one may miss its lesser horn now and then, as README.md says, but not lose its way.
 test "a crescent of any shape keeps its id and goes downwind, and 19 in 20 crests have both horns" {
   set_time_limit(300s)
   shape = each(Shape.all)
