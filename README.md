@@ -98,7 +98,7 @@ A crescent that keeps its id can still be drawn or measured badly:
 - In a strong wind with long hops, its crest may take the upwind flank in place of a horn. At a
   strength of 100 and a hop of 5, that's 1 report in 7 for a heap of 18, and 1 in 100 for 21 or more.
 - If one horn is short, its migration may be measured square to the crest, and be 40° off the wind.
-  That's about 1 run in 6,000.
+  That's about 1 run in 6,000. More rarely, its crest misses the short horn for a report.
 - A patch of sand that has come away from a horn gets a second, short crest. That's about 1 report in
   70 for a heap of 24, and 1 in 17 for 32, or 1 in 4 with a hop of 1 or a strength of 100.
 

@@ -40,8 +40,24 @@ fn is_horn_to_horn(scene: Scene, report: Report) -> Bool {
   crest[0] <= 0.75 * sand[0] and crest[crest.size - 1] >= 0.75 * sand[sand.size - 1]
 }
 
+// One flank reaches under three fifths as far ahead of the dune's center as the other does. That's
+// measured on the sand, so that a badly traced crest can't excuse itself.
+fn has_one_short_horn(scene: Scene, report: Report) -> Bool {
+  (east, south) = center_of_body(scene, report)
+  flank = F64(scene.depth) / 3.0
+  var left = 0.0, right = 0.0
+  for (point, _) in body(scene, report) {
+    (ahead, aside) = scene.split(point.x - east, point.y - south)
+    if aside < -flank { left = max(left, ahead) }
+    if aside > flank { right = max(right, ahead) }
+  }
+
+  min(left, right) < 0.6 * max(left, right)
+}
+
 // One crest spans the dune under one id, and goes about as far as the sand does, and the same way.
-fn expect_followed(scene: Scene, reports: [Report]) {
+// If `may_excuse` is set, one with a short horn may be off course, but still has to go downwind.
+fn expect_followed(scene: Scene, reports: [Report], may_excuse: Bool = false) {
   for report in reports { expect is_horn_to_horn(scene, report) }
   for at in 1..reports.size {
     (before, after) = (center_of_body(scene, reports[at - 1]), center_of_body(scene, reports[at]))
@@ -49,7 +65,9 @@ fn expect_followed(scene: Scene, reports: [Report]) {
     crest = longest(reports[at])
     expect crest.id == longest(reports[0]).id
     moved = crest.migration else panic("it kept its id")
+    expect (moved.distance() - east.hypot(south)).abs() <= 0.6 * east.hypot(south)
     expect (moved.east - east).hypot(moved.south - south) <= 0.6 * east.hypot(south)
+      or (may_excuse and reports[at - 1..at + 1].any(report => has_one_short_horn(scene, report)))
     expect scene.split(moved.east, moved.south).0 > 0.0
   }
 }
@@ -59,7 +77,12 @@ type Depth = Int where 15 <= it <= 22
 test "any crescent is followed from horn to horn" (toward: Bearing, depth: Depth, seed: u8) {
   set_time_limit(300s)
   scene = scene_for(depth, Wind { toward })
-  expect_followed(scene, scene.reports(seed, 120, 180))
+  expect_followed(scene, scene.reports(seed, 120, 180), may_excuse: true)
+}
+
+test "a crescent with one short horn keeps its id and goes downwind" {
+  scene = scene_for(15, Wind { toward: 337 })
+  expect_followed(scene, scene.reports(65, 120, 180), may_excuse: true)
 }
 
 test "a crest takes both horns, and not the spur that long hops leave upwind" {
