@@ -9,6 +9,7 @@ import random { Rng }
 import ./model/fences as fencing { Fences }
 import ./model/grid as grids { Grid }
 import ./model/ground as grounds { Ground }
+import ./model/rectangle as rectangles
 import ./model/shelter as shelters { Airflow }
 import ./model/transport { Cover, Grip }
 import ./model/wind as winds { Heading, Schedule }
@@ -17,7 +18,7 @@ import ./survey/tracking { Tracker }
 import ./survey/transects
 
 pub type Bearing = winds.Bearing
-pub type Cell = fencing.Cell
+pub type Cell = grids.Cell
 pub type Cells = grids.Cells
 pub type Crest = tracking.Crest
 pub type Edges = grids.Edges
@@ -27,6 +28,7 @@ pub type LandingChance = transport.LandingChance
 pub type Migration = tracking.Migration
 pub type Percent = winds.Percent
 pub type Point = transects.Point
+pub type Rectangle = rectangles.Rectangle
 pub type Relief = tracing.Relief
 pub type ShadowSlope = shelters.ShadowSlope
 pub type SlopeLimit = grounds.SlopeLimit
@@ -70,6 +72,7 @@ pub type Problem =
   | wrong_size(Layer)         // It doesn't have one number for each cell.
   | out_of_range(Layer, Int)  // This is the first cell whose number is outside the layer's range.
   | fence_off_map(Int)
+  | rectangle_off_map
 
 Problem is Shown {
   fn text(self) -> Text {
@@ -78,6 +81,7 @@ Problem is Shown {
       :wrong_size(layer) => "the {layer.name} layer doesn't have one number for each cell"
       :out_of_range(layer, cell) => "cell {cell} of the {layer.name} layer is out of range"
       :fence_off_map(fence) => "fence {fence} has an end that's off the map"
+      :rectangle_off_map => "the rectangle has a corner that's off the map"
     }
   }
 }
@@ -97,6 +101,7 @@ pub type Desert {
   claim @fences.stand_on(@ground.bedrock)
   claim @airflow.is_for(@ground.grid, Heading.new(@schedule.current().toward), @shadow_slope)
   claim every method { @has_setting_of(old self) }
+  claim every method except [set_plant_cover] { @grip.cover == old @grip.cover }
   claim every method {
     every id: Int {
       if (old self).has_retired(id) { @has_retired(id) }
@@ -205,7 +210,8 @@ spec fn Desert.starts_from(self, terrain: Terrain, settings: Settings) -> Bool {
 spec fn Desert.has_setting_of(self, other: Desert) -> Bool {
   @ground.has_floor_of(other.ground)
     and @shadow_slope == other.shadow_slope
-    and @grip == other.grip
+    and @grip.sand == other.grip.sand
+    and @grip.rock == other.grip.rock
     and identical(@fences, other.fences)
     and @schedule.winds == other.schedule.winds
 }
@@ -312,6 +318,22 @@ internal fn Desert.stepped(self) -> Desert? {
   next
 }
 
+// Replaces the plant cover on each cell of a rectangle.
+pub fn Desert.set_plant_cover(edit self, area: Rectangle, percent: Percent) fails Problem {
+  claim if rectangles.fits(area, @ground.grid) { succeeds } else { fails :rectangle_off_map }
+  claim if fails { identical(self, old self) }
+  claim identical(self, Desert { ..old self, grip: @grip })
+  claim if succeeds {
+    @grip.cover.size == old @grip.cover.size and every cell, cover in @grip.cover {
+      cover
+        == if rectangles.has(area, @ground.grid, cell) { percent } else { old @grip.cover[cell] }
+    }
+  }
+
+  if not rectangles.fits(area, @ground.grid) { fail :rectangle_off_map }
+  @grip.plant(rectangles.cells(area, @ground.grid), Cover(percent))
+}
+
 pub data Report {
   steps: Int,
   heights: List<Int>,
@@ -373,6 +395,9 @@ pub fn Desert.heights(self) -> List<Int> {
 pub fn Desert.sand(self) -> [Size] { @ground.sand }
 
 pub fn Desert.bedrock(self) -> [i32] { @ground.bedrock }
+
+// Returns the percentage of each cell that plants cover.
+pub fn Desert.plant_cover(self) -> List<Int> { @grip.cover.map(percent => Int(percent)) }
 
 // Returns how many slabs the map started with, plus those that the wind has brought.
 pub fn Desert.supplied(self) -> Int { @ground.supplied }

@@ -1,13 +1,11 @@
 // Sand fences. A fence is full of gaps, so slabs hop and slump through it, but it casts a shadow as
 // ground of its height would.
 
-import ./grid { Grid }
+import ./grid { Cell, Grid }
 import ./shelter { Airflow, ShadowSlope, levels_per_slab }
 import ./wind { Heading, Wind }
 
 part proofs/fences
-
-pub data Cell { x: Int, y: Int }
 
 pub type FenceHeight = Int where 1 <= it < 1 << 31
 

@@ -13,6 +13,8 @@ const side_dy = [-1, -1, 0, 1, 1, 1, 0, -1]
 
 pub fn is_diagonal(side: Int) -> Bool { side % 2 == 1 }
 
+pub data Cell { x: Int, y: Int }
+
 pub data Grid { width: Cells, height: Cells, edges: Edges }
 
 pub fn Grid.size(self) -> Size { @width * @height }

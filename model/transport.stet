@@ -19,6 +19,15 @@ pub data Grip {
   cover: List<Cover>,
 }
 
+pub fn Grip.plant(edit self, cells: [Size], cover: Cover) {
+  claim @sand == old @sand and @rock == old @rock and @cover.size == old @cover.size
+  claim every cell, now in @cover {
+    now == if cells.has(cell) { cover } else { old @cover[cell] }
+  }
+
+  for cell in cells { @cover[cell] = cover }
+}
+
 // Blows for one step. All of its slabs leave the ground together, so each of them meets the shelter
 // and the bare rock that the step began with.
 pub fn blow(edit ground: Ground, wind: Wind, shelter: [Bool], grip: Grip, edit rng: Rng) {
