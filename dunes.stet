@@ -318,6 +318,35 @@ internal fn Desert.stepped(self) -> Desert? {
   next
 }
 
+// The slabs that are tipped on each cell.
+pub type Load = Int where 1 <= it <= 10_000
+
+// Adds sand to each cell of a rectangle, and lets it slump.
+pub fn Desert.tip_sand(edit self, area: Rectangle, slabs: Load) fails Problem {
+  claim if rectangles.fits(area, @ground.grid) { succeeds } else { fails :rectangle_off_map }
+  claim if fails { identical(self, old self) }
+  claim identical(self, Desert { ..old self, ground: @ground, rng: @rng })
+  claim if succeeds {
+    @supplied() == (old self).supplied() + slabs * rectangles.size(area)
+  }
+
+  claim @blown_away() == (old self).blown_away()
+  claim if succeeds { @ground.has_slumped_from((old self).sand_with(area, slabs)) }
+  claim terminates
+
+  if not rectangles.fits(area, @ground.grid) { fail :rectangle_off_map }
+  @ground.tip(rectangles.cells(area, @ground.grid), slabs)
+  prove @ground.sand == (old self).sand_with(area, slabs)
+  @ground.slump(edit @rng)
+}
+
+spec fn Desert.sand_with(self, area: Rectangle, slabs: Int) -> [Int] {
+  range_list(0, @ground.sand.size).map(cell => {
+    (@ground.sand.get(cell) else 0)
+      + if rectangles.has(area, @ground.grid, cell) { slabs } else { 0 }
+  })
+}
+
 // Replaces the plant cover on each cell of a rectangle.
 pub fn Desert.set_plant_cover(edit self, area: Rectangle, percent: Percent) fails Problem {
   claim if rectangles.fits(area, @ground.grid) { succeeds } else { fails :rectangle_off_map }
@@ -399,7 +428,7 @@ pub fn Desert.bedrock(self) -> [i32] { @ground.bedrock }
 // Returns the percentage of each cell that plants cover.
 pub fn Desert.plant_cover(self) -> List<Int> { @grip.cover.map(percent => Int(percent)) }
 
-// Returns how many slabs the map started with, plus those that the wind has brought.
+// Returns how many slabs the map started with, plus those that were blown in or tipped.
 pub fn Desert.supplied(self) -> Int { @ground.supplied }
 
 // Returns how many slabs have left over an open edge.

@@ -78,6 +78,21 @@ pub fn Ground.receive(edit self, to: Size?) {
   if to is some(cell) { @sand[cell] += 1 } else { @blown_away += 1 }
 }
 
+// Takes in the same number of new slabs on each of some cells.
+pub fn Ground.tip(edit self, cells: [Size], slabs: Size) {
+  proved require every at, cell in cells { not cells[..at].has(cell) }
+  claim every cell, depth in @sand {
+    depth == old @sand[cell] + if cells.has(cell) { slabs } else { 0 }
+  }
+
+  claim @supplied == old @supplied + cells.size * slabs and @blown_away == old @blown_away
+
+  for cell in cells {
+    @sand[cell] += slabs
+    @supplied += slabs
+  }
+}
+
 // No loose slab stands higher above any of its eight neighbors than the limit allows.
 pub spec fn Ground.is_at_rest(self) -> Bool {
   every cell in 0..@sand.size { @rests(cell) }

@@ -18,16 +18,21 @@ spec fn is_between(at: Int, one: Int, other: Int) -> Bool {
   one <= at <= other or other <= at <= one
 }
 
+pub spec fn size(area: Rectangle) -> Int {
+  ((area.to.x - area.from.x).abs() + 1) * ((area.to.y - area.from.y).abs() + 1)
+}
+
 // Returns each of its cells once, in order.
 pub fn cells(area: Rectangle, grid: Grid) -> List<Size> {
   require fits(area, grid)
-  claim lists_cells_before(result, area, grid, grid.size())
+  claim lists_cells_before(result, area, grid, grid.size()) and result.size == size(area)
 
   (west, east) = (min(area.from.x, area.to.x), max(area.from.x, area.to.x))
   (north, south) = (min(area.from.y, area.to.y), max(area.from.y, area.to.y))
   var listed = List<Size>()
   for y in north..south + 1 {
     invariant lists_cells_before(listed, area, grid, y * grid.width)
+    invariant listed.size == (y - north) * (east - west + 1)
 
     for x in west..east + 1 {
       invariant lists_cells_before(listed, area, grid, y * grid.width + x)
