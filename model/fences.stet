@@ -3,6 +3,7 @@
 
 import ./grid { Cell, Grid }
 import ./shelter { Airflow, ShadowSlope, levels_per_slab }
+import ./trapping { Lee }
 import ./wind { Heading, Wind }
 
 part proofs/fences
@@ -16,9 +17,7 @@ pub data Fence { from: Cell, to: Cell, height: FenceHeight }
 // The part of a fence that's on one cell.
 data Post { fence: Size, cell: Size, top: Int }
 
-// The tallest fence shadow that ever falls on a cell, and the height that the cell began with.
-data Lee { fence: Size, level: Int, floor: Int }
-
+// Each cell's lee is the tallest fence shadow that ever falls on it.
 pub type Fences { count: Size, posts: List<Post>, lees: Map<Size, Lee> }
 
 pub fn fits(fence: Fence, grid: Grid) -> Bool {
@@ -154,7 +153,7 @@ pub fn Fences.mark_lees(edit self, airflow: Airflow, heights: [Int]) {
       invariant @has_shadow_of(post, airflow, heights, distance)
 
       if level <= heights[cell] * levels_per_slab { break }
-      lee = Lee { fence: post.fence, level, floor: heights[cell] }
+      lee = Lee { cell, fence: post.fence, level, floor: heights[cell] }
       edit best = @lees.get_or_insert(cell, lee)
       if (level, -post.fence) > (best.level, -best.fence) { best = lee }
 
@@ -183,8 +182,7 @@ spec fn Post.is_clear_for(self, airflow: Airflow, heights: [Int], cells: Int) ->
 
 // The cell's lee is higher than this, or as high and not a later fence's.
 spec fn Fences.matches(self, cell: Int, level: Int, fence: Int) -> Bool {
-  @lees.get(cell) is some(lee)
-    and (lee.level > level or (lee.level == level and lee.fence <= fence))
+  @lees.get(cell) is some(lee) and lee.matches(level, fence)
 }
 
 pub spec fn Fences.outranks(self, earlier: Fences) -> Bool {
@@ -276,78 +274,17 @@ pub fn Fences.skyline(self, heights: [Int]) -> List<Int> {
   tops
 }
 
-// Returns how many slabs each fence's shadow covers, above the ground that was there at the start.
-pub fn Fences.trapped(self, heights: [Int]) -> List<Int> {
-  claim @are_counted_by(heights, result)
+// Returns how many slabs each fence holds.
+pub fn Fences.trapped(self, take heights: List<Int>) -> List<Int> {
+  claim @are_counted_by(old heights, result)
 
-  var slabs = List.filled(@count, 0)
-  spec var counted = range_list(0, heights.size).map(_ => 0)
-  for cell, lee in @lees {
-    invariant counted.size == heights.size and slabs.size == @count
-    invariant every at, held in counted {
-      held == if _rest.has(at) { 0 } else { @held(at, heights) }
-    }
-
-    invariant slabs.sum() == counted.sum()
-    invariant every fence, total in slabs { total == @share_of(fence, counted) }
-
-    slabs[lee.fence] += lee.slabs_under(heights[cell])
-    spec before = counted
-    spec counted = counted.with_item_at(cell, lee.held(heights[cell]))
-    prove every fence in 0..@count {
-      @share_of(fence, counted)
-        == @share_of(fence, before) + if fence == lee.fence { counted[cell] } else { 0 }
-    } by {
-      sum_differs_at(
-        range_list(0, heights.size),
-        cell,
-        at => @credit(fence, at, before),
-        at => @credit(fence, at, counted),
-      )
-    }
-  }
-
-  slabs
+  trapping.count(@lees.values(), @count, heights)
 }
 
-fn Lee.slabs_under(self, height: Int) -> Int {
-  claim result == @held(height)
-
-  highest_covered = (@level - 1).floor_div(levels_per_slab)
-  max(min(height, highest_covered) - @floor, 0)
-}
-
-// Each fence gets the slabs that are held on its own cells, and the total counts each cell once.
 pub spec fn Fences.are_counted_by(self, heights: [Int], counts: [Int]) -> Bool {
-  held = range_list(0, heights.size).map(cell => @held(cell, heights))
-  counts.size == @count
-    and counts.sum() == held.sum()
-    and every fence, count in counts { count == @share_of(fence, held) }
+  counts.size == @count and trapping.are_counted_by(@lees.values(), heights, counts)
 }
 
-spec fn Fences.share_of(self, fence: Int, held: [Int]) -> Int {
-  range_list(0, held.size).sum(cell => @credit(fence, cell, held))
-}
-
-spec fn Fences.credit(self, fence: Int, cell: Int, held: [Int]) -> Int {
-  if @lees.get(cell)?.fence == fence { held.get(cell) else 0 } else { 0 }
-}
-
-spec fn Fences.held(self, cell: Int, heights: [Int]) -> Int {
-  lee = @lees.get(cell) else return 0
-  height = heights.get(cell) else return 0
-  lee.held(height)
-}
-
-// Counts the slabs from the first surface up to this height whose tops are below the shadow.
-spec fn Lee.held(self, height: Int) -> Int {
-  claim 0 <= result <= max(height - @floor, 0)
-  decreases height - @floor
-
-  if height <= @floor { 0 } else { @held(height - 1) + Int(height * levels_per_slab < @level) }
-}
-
-// No lee's floor is below the rock.
 pub spec fn Fences.stand_on(self, bedrock: [i32]) -> Bool {
-  every cell, lee in @lees { cell < bedrock.size and lee.floor >= bedrock[cell] }
+  trapping.stand_on(@lees.values(), bedrock)
 }

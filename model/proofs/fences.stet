@@ -27,4 +27,6 @@ pub proof fn only_sand_is_trapped(
   require every cell, height in heights { height == bedrock[cell] + sand[cell] }
   require fences.stand_on(bedrock), fences.are_counted_by(heights, counts)
   claim counts.sum() <= sand.sum() and every count in counts { count >= 0 }
+
+  trapping.only_sand_is_trapped(fences.lees.values(), bedrock, sand, heights, counts)
 }

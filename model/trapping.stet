@@ -1,0 +1,93 @@
+// Credits slabs to fences. Lees of different ages can start from different ground on the same cell,
+// so its slabs may be shared among several fences.
+
+import ./shelter { levels_per_slab }
+
+part proofs/trapping
+
+// A fence's shadow on one cell, and the height of the ground there when it was laid out.
+pub data Lee { cell: Size, fence: Size, level: Int, floor: Int }
+
+// A slab is named by its cell and the height of its top.
+spec fn Lee.covers(self, cell: Int, slab: Int) -> Bool {
+  @cell == cell and @floor < slab and slab * levels_per_slab < @level
+}
+
+// It's higher than this shadow, or as high and not a later fence's.
+pub spec fn Lee.matches(self, level: Int, fence: Int) -> Bool {
+  @level > level or (@level == level and @fence <= fence)
+}
+
+// Of the lees on a cell, the one with the best right to its sand comes first.
+pub spec fn are_ranked(lees: [Lee]) -> Bool {
+  every at, lee in lees {
+    every earlier in 0..at {
+      lees[earlier].cell != lee.cell or lees[earlier].matches(lee.level, lee.fence)
+    }
+  }
+}
+
+pub fn rank(edit lees: List<Lee>) {
+  claim are_ranked(lees) and every lee: Lee { lees.has(lee) == (old lees).has(lee) }
+
+  lees.sort_with((a, b) => (a.cell, b.level, a.fence) < (b.cell, a.level, b.fence))
+}
+
+// Returns how many slabs each fence holds.
+pub fn count(lees: [Lee], fences: Size, take heights: List<Int>) -> List<Int> {
+  proved require are_ranked(lees)
+  claim result.size == fences and are_counted_by(lees, old heights, result)
+
+  var slabs = List.filled(fences, 0)
+  for at, lee in lees {
+    slabs[lee.fence] += lee.slabs_under(heights[lee.cell])
+
+    // Later lees have lower shadows, so all that's left for them is what's beneath this one.
+    heights[lee.cell] = min(heights[lee.cell], lee.floor)
+  }
+
+  slabs
+}
+
+fn Lee.slabs_under(self, height: Int) -> Int {
+  highest_covered = (@level - 1).floor_div(levels_per_slab)
+  max(min(height, highest_covered) - @floor, 0)
+}
+
+// Each fence gets the slabs that are credited to it, and the total counts each covered slab once.
+pub spec fn are_counted_by(lees: [Lee], heights: [Int], counts: [Int]) -> Bool {
+  counts.sum() == share_of(lees, :anyone, heights)
+    and every fence, slabs in counts { slabs == share_of(lees, :fence(fence), heights) }
+}
+
+spec type Holder = anyone | fence(Int)
+
+spec fn share_of(lees: [Lee], holder: Holder, heights: [Int]) -> Int {
+  range_list(0, heights.size).sum(cell => held(lees, holder, cell, heights.get(cell) else 0))
+}
+
+// Counts a holder's slabs on a cell one by one, from this height down.
+spec fn held(lees: [Lee], holder: Holder, cell: Int, height: Int) -> Int {
+  claim result >= 0
+  decreases height - Int.min_value()
+
+  if every lee in lees { lee.cell != cell or lee.floor >= height } { return 0 }
+  held(lees, holder, cell, height - 1) + Int(is_credited(lees, holder, cell, height))
+}
+
+// A slab counts for the highest shadow among the lees that cover it, or on a tie the lowest number.
+spec fn is_credited(lees: [Lee], holder: Holder, cell: Int, slab: Int) -> Bool {
+  any lee in lees {
+    lee.covers(cell, slab)
+      and if holder is :fence(fence) {
+        lee.fence == fence and every other in lees {
+          if other.covers(cell, slab) { lee.matches(other.level, other.fence) }
+        }
+      }
+  }
+}
+
+// No lee's floor is below the rock.
+pub spec fn stand_on(lees: [Lee], bedrock: [i32]) -> Bool {
+  every lee in lees { lee.cell < bedrock.size and lee.floor >= bedrock[lee.cell] }
+}
