@@ -129,7 +129,8 @@ pub fn Desert.new(
   }
 
   claim if succeeds {
-    result.fences.have_lees_for(
+    result.fences.gains_lees(
+      [],
       schedule,
       result.ground.grid,
       settings.shadow_slope,
@@ -161,10 +162,13 @@ pub fn Desert.new(
 
   var ground = Ground.new(grid, settings.slope_limit, bedrock, sand)
   ground.slump(edit rng)
+  heights = ground.heights()
+  var fences = Fences.new(terrain.fences, grid, heights)
+  fences.lay_out_lees(schedule, grid, settings.shadow_slope, heights)
   Desert {
     steps: 0,
     shadow_slope: settings.shadow_slope,
-    fences: put_up_fences(terrain.fences, ground, schedule, settings.shadow_slope),
+    fences,
     ground,
     grip: Grip { sand: settings.landing_on_sand, rock: settings.landing_on_rock, cover },
     schedule: Schedule.new(schedule),
@@ -198,7 +202,6 @@ spec fn Desert.starts_from(self, terrain: Terrain, settings: Settings) -> Bool {
     and @grip.rock == settings.landing_on_rock
     and (every cell, percent in @grip.cover { percent == (terrain.plant_cover.get(cell) else 0) })
     and @fences.stand_as(terrain.fences, @ground.grid, @heights())
-    and @fences.start_from(@heights())
     and @ground.repose.straight == settings.slope_limit
     and @ground.repose.diagonal * @ground.repose.diagonal
       <= 2 * settings.slope_limit * settings.slope_limit
@@ -228,40 +231,6 @@ internal spec fn Desert.is_twin_of(self, other: Desert) -> Bool {
 }
 
 internal spec fn Desert.has_retired(self, id: Int) -> Bool { @tracker.has_retired(id) }
-
-fn put_up_fences(listed: [Fence], ground: Ground, schedule: [Wind], slope: ShadowSlope) -> Fences {
-  claim result.stand_as(listed, ground.grid, ground.heights())
-  claim result.start_from(ground.heights())
-  claim result.have_lees_for(schedule, ground.grid, slope, ground.heights())
-
-  heights = ground.heights()
-  var built = Fences.new(listed, ground.grid, heights)
-  if listed.is_empty() { return built }
-
-  bearings = Set.of(schedule.filter(wind => not wind.is_calm()).map(wind => wind.toward))
-  for toward in bearings {
-    invariant built.only_have_lees_for(schedule, ground.grid, slope, heights)
-    invariant every wind in schedule {
-      wind.is_calm()
-        or _rest.has(wind.toward)
-        or built.has_every_shadow(
-          Airflow.new(ground.grid, Heading.new(wind.toward), slope),
-          heights,
-        )
-    }
-
-    spec before = built
-    built.mark_lees(Airflow.new(ground.grid, Heading.new(toward), slope), heights)
-    prove every wind in schedule {
-      airflow = Airflow.new(ground.grid, Heading.new(wind.toward), slope)
-      if not wind.is_calm() and before.has_every_shadow(airflow, heights) {
-        built.has_every_shadow(airflow, heights)
-      }
-    }
-  }
-
-  built
-}
 
 fn check_layer(layer: Layer, values: [Int], grid: Grid, low: Int, high: Int) fails Problem {
   if values.size != grid.size() { fail :wrong_size(layer) }

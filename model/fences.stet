@@ -2,9 +2,10 @@
 // ground of its height would.
 
 import ./grid { Cell, Grid }
-import ./shelter { Airflow, ShadowSlope, levels_per_slab }
+import ./layout { Layout, Plan, Post }
+import ./shelter { ShadowSlope }
 import ./trapping { Lee }
-import ./wind { Heading, Wind }
+import ./wind { Bearing, Wind }
 
 part proofs/fences
 
@@ -14,11 +15,28 @@ pub type FenceHeight = Int where 1 <= it < 1 << 31
 // that it's put up on, and its top stays there as sand comes and goes.
 pub data Fence { from: Cell, to: Cell, height: FenceHeight }
 
-// The part of a fence that's on one cell.
-data Post { fence: Size, cell: Size, top: Int }
+pub type Fences {
+  pub readonly count: Size,
+  posts: List<Post>,
+  pub readonly layouts: List<Layout> = [],
 
-// Each cell's lee is the tallest fence shadow that ever falls on it.
-pub type Fences { count: Size, posts: List<Post>, lees: Map<Size, Lee> }
+  // How many fences have had their lee for each bearing. Those are always the oldest ones.
+  served: Map<Bearing, Size> = Map(),
+
+  // All of the layouts' lees, ready for counting.
+  lees: List<Lee> = [],
+}
+  claim every post in @posts { post.fence < @count }
+  claim every _, fences in @served { fences <= @count }
+  claim every layout in @layouts {
+    every post in layout.plan.posts { @posts.has(post) }
+  }
+  claim every post in @posts {
+    every toward: Bearing {
+      has_lee(@layouts, post, toward) == (post.fence < (@served.get(toward) else 0))
+    }
+  }
+  claim trapping.are_ranked(@lees) and are_lees_of(@lees, @layouts)
 
 pub fn fits(fence: Fence, grid: Grid) -> Bool {
   grid.has(fence.from.x, fence.from.y) and grid.has(fence.to.x, fence.to.y)
@@ -71,16 +89,16 @@ fn Fence.cells(self) -> List<Cell> {
 
 pub fn Fences.new(fences: [Fence], grid: Grid, heights: [Int]) -> Fences {
   require fences.all(fence => fits(fence, grid)), heights.size == grid.size()
-  claim result.stand_as(fences, grid, heights) and result.have_no_lees()
+  claim result.stand_as(fences, grid, heights) and result.layouts.is_empty()
 
   var posts = List<Post>()
   for index, fence in fences {
-    invariant every post in posts { post.is_part_of(fences, grid, heights) }
+    invariant every post in posts { is_part_of(post, fences, grid, heights) }
     invariant every done in 0..index { is_complete(posts, done, fences[done], grid) }
 
     cells = fence.cells()
     for at, Cell { x, y } in cells {
-      invariant every post in posts { post.is_part_of(fences, grid, heights) }
+      invariant every post in posts { is_part_of(post, fences, grid, heights) }
       invariant every done in 0..index { is_complete(posts, done, fences[done], grid) }
       invariant every done in 0..at {
         has_post(posts, index, cells[done].y * grid.width + cells[done].x)
@@ -91,21 +109,21 @@ pub fn Fences.new(fences: [Fence], grid: Grid, heights: [Int]) -> Fences {
     }
   }
 
-  Fences { count: fences.size, posts, lees: Map() }
+  Fences { count: fences.size, posts }
 }
 
 // Each fence has a post of its height on every cell that it covers, and there are no others.
 pub spec fn Fences.stand_as(self, fences: [Fence], grid: Grid, heights: [Int]) -> Bool {
   @count == fences.size
-    and (every post in @posts { post.is_part_of(fences, grid, heights) })
+    and (every post in @posts { is_part_of(post, fences, grid, heights) })
     and every index, fence in fences { is_complete(@posts, index, fence, grid) }
 }
 
-spec fn Post.is_part_of(self, fences: [Fence], grid: Grid, heights: [Int]) -> Bool {
-  @fence < fences.size
-    and @cell < heights.size
-    and fences[@fence].covers(@cell % grid.width, @cell / grid.width)
-    and @top == heights[@cell] + fences[@fence].height
+spec fn is_part_of(post: Post, fences: [Fence], grid: Grid, heights: [Int]) -> Bool {
+  post.fence < fences.size
+    and post.cell < heights.size
+    and fences[post.fence].covers(post.cell % grid.width, post.cell / grid.width)
+    and post.top == heights[post.cell] + fences[post.fence].height
 }
 
 spec fn is_complete(posts: [Post], index: Int, fence: Fence, grid: Grid) -> Bool {
@@ -118,146 +136,86 @@ spec fn has_post(posts: [Post], fence: Int, cell: Int) -> Bool {
   any post in posts { post.fence == fence and post.cell == cell }
 }
 
-pub spec fn Fences.have_no_lees(self) -> Bool { @lees.is_empty() }
-
-// Sand is counted from these heights up.
-pub spec fn Fences.start_from(self, heights: [Int]) -> Bool {
-  every cell, lee in @lees { cell < heights.size and lee.floor == heights[cell] }
-}
-
-// Adds one wind's shadows to the ground where fences are credited with sand. A cell goes to the
-// fence whose shadow is highest there, or on a tie to the one that's listed first.
-pub fn Fences.mark_lees(edit self, airflow: Airflow, heights: [Int]) {
-  proved require airflow.downwind.size == heights.size
-    and every post in @posts { post.cell < heights.size }
+// Gives each fence a lee on this ground, for each of the winds' bearings that it has none for yet.
+pub fn Fences.lay_out_lees(
+  edit self,
+  winds: [Wind],
+  grid: Grid,
+  slope: ShadowSlope,
+  heights: [Int],
+) {
+  proved require heights.size == grid.size() and every post in @posts { post.cell < heights.size }
   claim @posts == old @posts and @count == old @count
-  claim if (old self).start_from(heights) { @start_from(heights) }
-  claim @outranks(old self) and @only_adds_shadows(old self, airflow, heights)
-  claim @has_every_shadow(airflow, heights)
+  claim @gains_lees(old @layouts, winds, grid, slope, heights)
 
-  for index, post in @posts {
-    invariant @outranks(old self) and @only_adds_shadows(old self, airflow, heights)
-    invariant every done in 0..index {
-      @has_shadow_of(@posts[done], airflow, heights, heights.size)
+  var first_fences = Map<Bearing, Size>()
+  for wind in winds {
+    first = @served.get(wind.toward) else 0
+    if first < @count and not wind.is_calm() { first_fences[wind.toward] = first }
+  }
+
+  earliest = first_fences.values().min() else return
+  for toward, _ in first_fences { @served[toward] = @count }
+  posts = @posts.filter(post => post.fence >= earliest)
+  @layouts.push(Layout.new(Plan { grid, slope, posts, first_fences }, heights))
+  @lees = ranked_lees(@layouts)
+}
+
+// The earlier layouts stay as they were. If a lee is due, one more has just those that are.
+pub spec fn Fences.gains_lees(
+  self,
+  earlier: [Layout],
+  winds: [Wind],
+  grid: Grid,
+  slope: ShadowSlope,
+  heights: [Int],
+) -> Bool {
+  if identical(@layouts, earlier) {
+    return every post: Post {
+      every toward: Bearing { not @is_due(post, toward, earlier, winds) }
     }
+  }
 
-    spec before = self
-    var cell = post.cell, level = post.top * levels_per_slab
-
-    // A line that's any longer has wrapped around to cells that it has already been over.
-    for distance in 0..heights.size {
-      invariant airflow.down_the_line(post.cell, distance) == cell
-      invariant level == airflow.shadow_level(post.top, distance)
-      invariant post.is_clear_for(airflow, heights, distance)
-      invariant @outranks(before) and @only_adds_shadows(old self, airflow, heights)
-      invariant @has_shadow_of(post, airflow, heights, distance)
-
-      if level <= heights[cell] * levels_per_slab { break }
-      lee = Lee { cell, fence: post.fence, level, floor: heights[cell] }
-      edit best = @lees.get_or_insert(cell, lee)
-      if (level, -post.fence) > (best.level, -best.fence) { best = lee }
-
-      prove @has_shadow_of(post, airflow, heights, distance + 1)
-      prove if airflow.downwind[cell] is none {
-        airflow.down_the_line(post.cell, distance + 1) is none
+  @layouts.last() is some(added)
+    and identical(@layouts, earlier + [added])
+    and added.plan.grid == grid
+    and added.plan.slope == slope
+    and added.ground == heights
+    and every post: Post {
+      every toward: Bearing {
+        added.plan.includes(post, toward) == @is_due(post, toward, earlier, winds)
       }
-
-      cell = airflow.downwind[cell] else break
-      level -= if distance == 0 { airflow.first_fall } else { airflow.fall }
     }
-
-    prove @has_shadow_of(post, airflow, heights, heights.size)
-    proof shadows_are_kept(before, self, airflow, heights)
-  }
 }
 
-// The post's shadow stays on the map and above the ground for this many cells, counting its own.
-spec fn Post.is_clear_for(self, airflow: Airflow, heights: [Int], cells: Int) -> Bool {
-  every distance in 0..cells {
-    airflow.down_the_line(@cell, distance) is some(cell)
-      and cell < heights.size
-      and airflow.shadow_level(@top, distance) > heights[cell] * levels_per_slab
-  }
+// The post is standing, a wind that's no calm blows this way, and it has had no lee for it.
+spec fn Fences.is_due(self, post: Post, toward: Bearing, earlier: [Layout], winds: [Wind]) -> Bool {
+  @posts.has(post) and blows(winds, toward) and not has_lee(earlier, post, toward)
 }
 
-// The cell's lee is higher than this, or as high and not a later fence's.
-spec fn Fences.matches(self, cell: Int, level: Int, fence: Int) -> Bool {
-  @lees.get(cell) is some(lee) and lee.matches(level, fence)
+spec fn blows(winds: [Wind], toward: Bearing) -> Bool {
+  any wind in winds { wind.toward == toward and not wind.is_calm() }
 }
 
-pub spec fn Fences.outranks(self, earlier: Fences) -> Bool {
-  every cell, lee in earlier.lees { @matches(cell, lee.level, lee.fence) }
+spec fn has_lee(layouts: [Layout], post: Post, toward: Bearing) -> Bool {
+  any layout in layouts { layout.plan.includes(post, toward) }
 }
 
-// No cell is left out of a post's shadow in this wind, or given to a lower shadow.
-pub spec fn Fences.has_every_shadow(self, airflow: Airflow, heights: [Int]) -> Bool {
-  every post in @posts { @has_shadow_of(post, airflow, heights, heights.size) }
+fn ranked_lees(layouts: [Layout]) -> List<Lee> {
+  claim trapping.are_ranked(result) and are_lees_of(result, layouts)
+
+  // One layout has only one lee on each cell.
+  if layouts is [only] { return only.lees.values() }
+
+  var lees = List<Lee>()
+  for layout in layouts { lees.append(layout.lees.values()) }
+  trapping.rank(edit lees)
+  lees
 }
 
-spec fn Fences.has_shadow_of(
-  self,
-  post: Post,
-  airflow: Airflow,
-  heights: [Int],
-  cells: Int,
-) -> Bool {
-  every distance in 0..cells {
-    if post.is_clear_for(airflow, heights, distance + 1)
-        and airflow.down_the_line(post.cell, distance) is some(cell) {
-      @matches(cell, airflow.shadow_level(post.top, distance), post.fence)
-    }
-  }
-}
-
-// Each lee that has changed is the shadow of one of its own fence's posts, in this wind.
-pub spec fn Fences.only_adds_shadows(
-  self,
-  earlier: Fences,
-  airflow: Airflow,
-  heights: [Int],
-) -> Bool {
-  every cell, lee in @lees {
-    earlier.lees.get(cell) == lee or @casts(cell, lee, airflow, heights)
-  }
-}
-
-spec fn Fences.casts(self, cell: Int, lee: Lee, airflow: Airflow, heights: [Int]) -> Bool {
-  any post in @posts {
-    post.fence == lee.fence and any distance in 0..heights.size {
-      post.is_clear_for(airflow, heights, distance + 1)
-        and airflow.down_the_line(post.cell, distance) == cell
-        and airflow.shadow_level(post.top, distance) == lee.level
-    }
-  }
-}
-
-// Each cell's lee is the highest shadow that falls on it in any wind but a calm.
-pub spec fn Fences.have_lees_for(
-  self,
-  winds: [Wind],
-  grid: Grid,
-  slope: ShadowSlope,
-  heights: [Int],
-) -> Bool {
-  opaque
-
-  (every wind in winds {
-    wind.is_calm() or @has_every_shadow(Airflow.new(grid, Heading.new(wind.toward), slope), heights)
-  }) and @only_have_lees_for(winds, grid, slope, heights)
-}
-
-pub spec fn Fences.only_have_lees_for(
-  self,
-  winds: [Wind],
-  grid: Grid,
-  slope: ShadowSlope,
-  heights: [Int],
-) -> Bool {
-  every cell, lee in @lees {
-    any wind in winds {
-      not wind.is_calm()
-        and @casts(cell, lee, Airflow.new(grid, Heading.new(wind.toward), slope), heights)
-    }
+spec fn are_lees_of(lees: [Lee], layouts: [Layout]) -> Bool {
+  every lee: Lee {
+    lees.has(lee) == any layout in layouts { layout.lees.get(lee.cell) == lee }
   }
 }
 
@@ -278,13 +236,11 @@ pub fn Fences.skyline(self, heights: [Int]) -> List<Int> {
 pub fn Fences.trapped(self, take heights: List<Int>) -> List<Int> {
   claim @are_counted_by(old heights, result)
 
-  trapping.count(@lees.values(), @count, heights)
+  trapping.count(@lees, @count, heights)
 }
 
 pub spec fn Fences.are_counted_by(self, heights: [Int], counts: [Int]) -> Bool {
-  counts.size == @count and trapping.are_counted_by(@lees.values(), heights, counts)
+  counts.size == @count and trapping.are_counted_by(@lees, heights, counts)
 }
 
-pub spec fn Fences.stand_on(self, bedrock: [i32]) -> Bool {
-  trapping.stand_on(@lees.values(), bedrock)
-}
+pub spec fn Fences.stand_on(self, bedrock: [i32]) -> Bool { trapping.stand_on(@lees, bedrock) }

@@ -1,5 +1,3 @@
-import ./wind { Heading }
-
 type Coordinate = Int where 0 <= it < 12
 
 test "a fence is unbroken from end to end, and keeps to its line" (
@@ -24,10 +22,7 @@ fn strip(heights: [Int], fences: [(Int, Int)], bearings: [Int]) -> Fences {
   listed =
     fences.map(((x, height)) => Fence { from: Cell { x, y: 0 }, to: Cell { x, y: 0 }, height })
   var built = Fences.new(listed, grid, heights)
-  for toward in bearings {
-    built.mark_lees(Airflow.new(grid, Heading.new(toward), 80), heights)
-  }
-
+  built.lay_out_lees(bearings.map(toward => Wind { toward }), grid, 80, heights)
   built
 }
 
@@ -56,4 +51,13 @@ test "a fence's lee ends at higher ground" {
 test "where shadows overlap, the higher one or the first gets the sand" {
   expect strip([0; 7], [(1, 3), (2, 3)], [90]).trapped([99; 7]) == [2, 5]
   expect strip([0; 7], [(1, 3), (1, 3)], [90]).trapped([99; 7]) == [5, 0]
+}
+
+test "a bearing's lee is laid out once, on the ground of that moment" {
+  var fences = strip([0; 7], [(3, 3)], [90])
+  grid = Grid { width: 7, height: 1, edges: :open }
+  fences.lay_out_lees([Wind { toward: 90 }, Wind { toward: 270 }], grid, 80, [
+    1, 1, 1, 1, -5, -5, -5,
+  ])
+  expect fences.trapped([99; 7]) == [0 + 1 + 2 + 2 + 1]
 }

@@ -1,19 +1,10 @@
-// Lemmas about a fence's cells, its lee and its count.
+// Lemmas about a fence's cells and its count.
 
 part of fences
 
 proof fn one_cell_at_each_step(wide: Int, deep: Int, across: Int, down: Int, shift: Int) {
   require is_on_line(wide, deep, across, down), is_on_line(wide, deep, across + shift, down - shift)
   claim shift == 0
-}
-
-proof fn shadows_are_kept(earlier: Fences, later: Fences, airflow: Airflow, heights: [Int]) {
-  require later.outranks(earlier), later.posts == earlier.posts
-  claim every post in earlier.posts {
-    if earlier.has_shadow_of(post, airflow, heights, heights.size) {
-      later.has_shadow_of(post, airflow, heights, heights.size)
-    }
-  }
 }
 
 pub proof fn only_sand_is_trapped(
@@ -28,5 +19,5 @@ pub proof fn only_sand_is_trapped(
   require fences.stand_on(bedrock), fences.are_counted_by(heights, counts)
   claim counts.sum() <= sand.sum() and every count in counts { count >= 0 }
 
-  trapping.only_sand_is_trapped(fences.lees.values(), bedrock, sand, heights, counts)
+  trapping.only_sand_is_trapped(fences.lees, bedrock, sand, heights, counts)
 }

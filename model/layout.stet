@@ -1,0 +1,182 @@
+// The lees that are laid out at one moment. They all start from the same ground, so only the
+// highest on each cell can hold sand. Keeping just that one makes overlapping fences cheap.
+
+import ./grid { Grid }
+import ./shelter { Airflow, ShadowSlope, levels_per_slab }
+import ./trapping { Lee }
+import ./wind { Bearing, Heading }
+
+part proofs/layout
+
+// The part of a fence that's on one cell.
+pub data Post { fence: Size, cell: Size, top: Int }
+
+// Who gets a lee. For each bearing, that's the posts of one fence and of all the later ones.
+pub data Plan {
+  grid: Grid,
+  slope: ShadowSlope,
+  posts: List<Post>,
+  first_fences: Map<Bearing, Size>,
+}
+
+pub spec fn Plan.includes(self, post: Post, toward: Bearing) -> Bool {
+  @posts.has(post) and @first_fences.get(toward) is some(first) and post.fence >= first
+}
+
+pub type Layout {
+  pub readonly plan: Plan,
+  pub readonly ground: ProofOnly<List<Int>>,
+  pub readonly lees: Map<Size, Lee>,
+}
+  claim @ground.size == @plan.grid.size() and every post in @plan.posts { post.cell < @ground.size }
+  claim @plan.has_every_shadow(@lees, @ground) and @plan.has_only_shadows(@lees, @ground)
+
+pub fn Layout.new(take plan: Plan, heights: [Int]) -> Layout {
+  proved require heights.size == plan.grid.size()
+    and every post in plan.posts { post.cell < heights.size }
+  claim identical(result.plan, old plan) and result.ground == heights
+
+  lees = plan.lay_out(heights)
+  Layout { plan, ground: proof_only(heights), lees }
+}
+
+fn Plan.airflow(self, toward: Bearing) -> Airflow {
+  Airflow.new(@grid, Heading.new(toward), @slope)
+}
+
+fn Plan.lay_out(self, heights: [Int]) -> Map<Size, Lee> {
+  proved require heights.size == @grid.size() and every post in @posts { post.cell < heights.size }
+  claim @has_every_shadow(result, heights) and @has_only_shadows(result, heights)
+
+  var lees = Map<Size, Lee>()
+  for toward, first in @first_fences {
+    posts = @posts.filter(post => post.fence >= first)
+    if posts.is_empty() { continue }
+    mark_lees(edit lees, posts, @airflow(toward), heights)
+  }
+
+  lees
+}
+
+// No cell is left out of a shadow that's in the plan, or given to a lower one.
+spec fn Plan.has_every_shadow(self, lees: Map<Size, Lee>, heights: [Int]) -> Bool {
+  every post: Post {
+    every toward: Bearing {
+      if @includes(post, toward) {
+        has_shadow_of(lees, post, @airflow(toward), heights, heights.size)
+      }
+    }
+  }
+}
+
+// Each lee is a shadow that's in the plan.
+spec fn Plan.has_only_shadows(self, lees: Map<Size, Lee>, heights: [Int]) -> Bool {
+  every cell, lee in lees {
+    lee.cell == cell and any post: Post {
+      any toward: Bearing {
+        @includes(post, toward) and post.casts(lee, @airflow(toward), heights)
+      }
+    }
+  }
+}
+
+// Adds one wind's shadows. A cell goes to the fence whose shadow is highest there, or on a tie to
+// the lowest number.
+fn mark_lees(edit lees: Map<Size, Lee>, posts: [Post], airflow: Airflow, heights: [Int]) {
+  proved require airflow.downwind.size == heights.size
+    and every post in posts { post.cell < heights.size }
+  claim outranks(lees, old lees) and only_adds_shadows(lees, old lees, posts, airflow, heights)
+  claim every post in posts { has_shadow_of(lees, post, airflow, heights, heights.size) }
+
+  for index, post in posts {
+    invariant outranks(lees, old lees)
+    invariant only_adds_shadows(lees, old lees, posts, airflow, heights)
+    invariant every done in 0..index {
+      has_shadow_of(lees, posts[done], airflow, heights, heights.size)
+    }
+
+    spec before = lees
+    var cell = post.cell, level = post.top * levels_per_slab
+
+    // A line that's any longer has wrapped around to cells that it has already been over.
+    for distance in 0..heights.size {
+      invariant airflow.down_the_line(post.cell, distance) == cell
+      invariant level == airflow.shadow_level(post.top, distance)
+      invariant post.is_clear_for(airflow, heights, distance)
+      invariant outranks(lees, before)
+      invariant only_adds_shadows(lees, old lees, posts, airflow, heights)
+      invariant has_shadow_of(lees, post, airflow, heights, distance)
+
+      if level <= heights[cell] * levels_per_slab { break }
+      lee = Lee { cell, fence: post.fence, level, floor: heights[cell] }
+      edit best = lees.get_or_insert(cell, lee)
+      if (level, -post.fence) > (best.level, -best.fence) { best = lee }
+
+      prove has_shadow_of(lees, post, airflow, heights, distance + 1)
+      prove if airflow.downwind[cell] is none {
+        airflow.down_the_line(post.cell, distance + 1) is none
+      }
+
+      cell = airflow.downwind[cell] else break
+      level -= if distance == 0 { airflow.first_fall } else { airflow.fall }
+    }
+
+    prove has_shadow_of(lees, post, airflow, heights, heights.size)
+    proof shadows_are_kept(before, lees, posts, airflow, heights)
+  }
+}
+
+// The post's shadow stays on the map and above the ground for this many cells, counting its own.
+spec fn Post.is_clear_for(self, airflow: Airflow, heights: [Int], cells: Int) -> Bool {
+  every distance in 0..cells {
+    airflow.down_the_line(@cell, distance) is some(cell)
+      and cell < heights.size
+      and airflow.shadow_level(@top, distance) > heights[cell] * levels_per_slab
+  }
+}
+
+spec fn matches(lees: Map<Size, Lee>, cell: Int, level: Int, fence: Int) -> Bool {
+  lees.get(cell) is some(lee) and lee.matches(level, fence)
+}
+
+spec fn outranks(lees: Map<Size, Lee>, earlier: Map<Size, Lee>) -> Bool {
+  every cell, lee in earlier { matches(lees, cell, lee.level, lee.fence) }
+}
+
+spec fn has_shadow_of(
+  lees: Map<Size, Lee>,
+  post: Post,
+  airflow: Airflow,
+  heights: [Int],
+  cells: Int,
+) -> Bool {
+  every distance in 0..cells {
+    if post.is_clear_for(airflow, heights, distance + 1)
+        and airflow.down_the_line(post.cell, distance) is some(cell) {
+      matches(lees, cell, airflow.shadow_level(post.top, distance), post.fence)
+    }
+  }
+}
+
+// Each lee that has changed is the shadow of one of these posts, in this wind.
+spec fn only_adds_shadows(
+  lees: Map<Size, Lee>,
+  earlier: Map<Size, Lee>,
+  posts: [Post],
+  airflow: Airflow,
+  heights: [Int],
+) -> Bool {
+  every cell, lee in lees {
+    earlier.get(cell) == lee
+      or (lee.cell == cell and any post in posts { post.casts(lee, airflow, heights) })
+  }
+}
+
+// The lee is part of this post's shadow, and counts sand from these heights up.
+spec fn Post.casts(self, lee: Lee, airflow: Airflow, heights: [Int]) -> Bool {
+  @fence == lee.fence and heights.get(lee.cell) == lee.floor and any distance in 0..heights.size {
+    @is_clear_for(airflow, heights, distance + 1)
+      and airflow.down_the_line(@cell, distance) == lee.cell
+      and airflow.shadow_level(@top, distance) == lee.level
+  }
+}
