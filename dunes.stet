@@ -71,7 +71,7 @@ pub type Problem =
   | no_wind
   | wrong_size(Layer)         // It doesn't have one number for each cell.
   | out_of_range(Layer, Int)  // This is the first cell whose number is outside the layer's range.
-  | fence_off_map(Int)
+  | fence_off_map(Int)        // This is the number that the fence would have had.
   | rectangle_off_map
 
 Problem is Shown {
@@ -98,9 +98,10 @@ pub type Desert {
   tracker: Tracker,
 }
   claim @ground.is_at_rest()
-  claim @fences.stand_on(@ground.bedrock)
+  claim @fences.fit(@ground.grid) and @fences.stand_on(@ground.bedrock)
   claim @airflow.is_for(@ground.grid, Heading.new(@schedule.current().toward), @shadow_slope)
   claim every method { @has_setting_of(old self) }
+  claim every method except [put_up_fence] { identical(@fences, old @fences) }
   claim every method except [set_plant_cover] { @grip.cover == old @grip.cover }
   claim every method {
     every id: Int {
@@ -215,7 +216,6 @@ spec fn Desert.has_setting_of(self, other: Desert) -> Bool {
     and @shadow_slope == other.shadow_slope
     and @grip.sand == other.grip.sand
     and @grip.rock == other.grip.rock
-    and identical(@fences, other.fences)
     and @schedule.winds == other.schedule.winds
 }
 
@@ -287,6 +287,38 @@ internal fn Desert.stepped(self) -> Desert? {
   next
 }
 
+// Puts up a fence on the ground as it is now. Returns its number, which is its place in the counts.
+pub fn Desert.put_up_fence(edit self, fence: Fence) -> Int fails Problem {
+  claim if fencing.fits(fence, @ground.grid) { succeeds } else { fails :fence_off_map(_) }
+  claim if fails { identical(self, old self) }
+  claim identical(self, Desert { ..old self, fences: @fences })
+  claim if succeeds { result == (old self).trapped().size }
+  claim if succeeds { @trapped() == (old self).trapped() + [0] }
+  claim if succeeds {
+    @fences.gains_fence(old @fences, fence, @ground.grid, @heights())
+  }
+
+  claim if succeeds { @has_lees_that_were_due(old self) }
+
+  number = @fences.count
+  if not fencing.fits(fence, @ground.grid) { fail :fence_off_map(number) }
+
+  heights = @ground.heights()
+  @fences.put_up(fence, @ground.grid, heights)
+  @fences.lay_out_lees(@schedule.winds, @ground.grid, @shadow_slope, heights)
+  number
+}
+
+spec fn Desert.has_lees_that_were_due(self, earlier: Desert) -> Bool {
+  @fences.gains_lees(
+    earlier.fences.layouts,
+    @schedule.winds,
+    @ground.grid,
+    @shadow_slope,
+    @heights(),
+  )
+}
+
 // The slabs that are tipped on each cell.
 pub type Load = Int where 1 <= it <= 10_000
 
@@ -340,7 +372,7 @@ pub data Report {
   // The ids of the last report's crests that have since faded, merged into another or left the map.
   ended_crests: List<Int>,
 
-  // The slabs that each fence holds, in the order that the fences were given.
+  // The slabs that each fence holds, by its number.
   trapped: List<Int>,
 
   // The first two add up to the third.
@@ -403,8 +435,8 @@ pub fn Desert.supplied(self) -> Int { @ground.supplied }
 // Returns how many slabs have left over an open edge.
 pub fn Desert.blown_away(self) -> Int { @ground.blown_away }
 
-// Returns how many slabs each fence holds now, in the order that the fences were given. Those are
-// the slabs that its shadow covers in any of the winds, above the ground that it was put up on.
+// Returns how many slabs each fence holds now, by its number. Those are the slabs that one of its
+// lees covers, above the ground that the lee was laid out on, and that no higher lee does.
 pub fn Desert.trapped(self) -> List<Int> {
   claim @fences.are_counted_by(@heights(), result)
   claim result.sum() <= @sand().sum() and every slabs in result { slabs >= 0 } by {

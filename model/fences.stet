@@ -16,8 +16,8 @@ pub type FenceHeight = Int where 1 <= it < 1 << 31
 pub data Fence { from: Cell, to: Cell, height: FenceHeight }
 
 pub type Fences {
-  pub readonly count: Size,
-  posts: List<Post>,
+  pub readonly count: Size = 0,
+  posts: List<Post> = [],
   pub readonly layouts: List<Layout> = [],
 
   // How many fences have had their lee for each bearing. Those are always the oldest ones.
@@ -91,39 +91,69 @@ pub fn Fences.new(fences: [Fence], grid: Grid, heights: [Int]) -> Fences {
   require fences.all(fence => fits(fence, grid)), heights.size == grid.size()
   claim result.stand_as(fences, grid, heights) and result.layouts.is_empty()
 
-  var posts = List<Post>()
+  var built = Fences {}
   for index, fence in fences {
-    invariant every post in posts { is_part_of(post, fences, grid, heights) }
-    invariant every done in 0..index { is_complete(posts, done, fences[done], grid) }
+    invariant built.stand_as(fences[..index], grid, heights) and built.layouts.is_empty()
 
-    cells = fence.cells()
-    for at, Cell { x, y } in cells {
-      invariant every post in posts { is_part_of(post, fences, grid, heights) }
-      invariant every done in 0..index { is_complete(posts, done, fences[done], grid) }
-      invariant every done in 0..at {
-        has_post(posts, index, cells[done].y * grid.width + cells[done].x)
-      }
-
-      cell = y * grid.width + x
-      posts.push(Post { fence: index, cell, top: heights[cell] + fence.height })
-    }
+    built.put_up(fence, grid, heights)
   }
 
-  Fences { count: fences.size, posts }
+  built
+}
+
+// Adds a fence, with the next number. It has no lee until `lay_out_lees` is called.
+pub fn Fences.put_up(edit self, fence: Fence, grid: Grid, heights: [Int]) {
+  require fits(fence, grid), heights.size == grid.size()
+  claim @gains_fence(old self, fence, grid, heights) and identical(@layouts, old @layouts)
+
+  @posts.append(fence.posts(@count, grid, heights))
+  @count += 1
+}
+
+fn Fence.posts(self, number: Size, grid: Grid, heights: [Int]) -> List<Post> {
+  require fits(self, grid), heights.size == grid.size()
+  claim every post in result {
+    post.fence == number and is_part_of(post, self, grid, heights)
+  }
+
+  claim is_complete(result, number, self, grid)
+
+  @cells().map(at => {
+    cell = at.y * grid.width + at.x
+    Post { fence: number, cell, top: heights[cell] + @height }
+  })
 }
 
 // Each fence has a post of its height on every cell that it covers, and there are no others.
 pub spec fn Fences.stand_as(self, fences: [Fence], grid: Grid, heights: [Int]) -> Bool {
   @count == fences.size
-    and (every post in @posts { is_part_of(post, fences, grid, heights) })
+    and (every post in @posts {
+      post.fence < fences.size and is_part_of(post, fences[post.fence], grid, heights)
+    })
     and every index, fence in fences { is_complete(@posts, index, fence, grid) }
 }
 
-spec fn is_part_of(post: Post, fences: [Fence], grid: Grid, heights: [Int]) -> Bool {
-  post.fence < fences.size
-    and post.cell < heights.size
-    and fences[post.fence].covers(post.cell % grid.width, post.cell / grid.width)
-    and post.top == heights[post.cell] + fences[post.fence].height
+// The same holds of one more fence, and the earlier ones stand as they did.
+pub spec fn Fences.gains_fence(
+  self,
+  earlier: Fences,
+  fence: Fence,
+  grid: Grid,
+  heights: [Int],
+) -> Bool {
+  @count == earlier.count + 1
+    and (every post in earlier.posts { @posts.has(post) })
+    and (every post in @posts {
+      earlier.posts.has(post)
+        or (post.fence == earlier.count and is_part_of(post, fence, grid, heights))
+    })
+    and is_complete(@posts, earlier.count, fence, grid)
+}
+
+spec fn is_part_of(post: Post, fence: Fence, grid: Grid, heights: [Int]) -> Bool {
+  post.cell < heights.size
+    and fence.covers(post.cell % grid.width, post.cell / grid.width)
+    and post.top == heights[post.cell] + fence.height
 }
 
 spec fn is_complete(posts: [Post], index: Int, fence: Fence, grid: Grid) -> Bool {
@@ -144,7 +174,7 @@ pub fn Fences.lay_out_lees(
   slope: ShadowSlope,
   heights: [Int],
 ) {
-  proved require heights.size == grid.size() and every post in @posts { post.cell < heights.size }
+  proved require heights.size == grid.size() and @fit(grid)
   claim @posts == old @posts and @count == old @count
   claim @gains_lees(old @layouts, winds, grid, slope, heights)
 
@@ -244,3 +274,7 @@ pub spec fn Fences.are_counted_by(self, heights: [Int], counts: [Int]) -> Bool {
 }
 
 pub spec fn Fences.stand_on(self, bedrock: [i32]) -> Bool { trapping.stand_on(@lees, bedrock) }
+
+pub spec fn Fences.fit(self, grid: Grid) -> Bool {
+  every post in @posts { post.cell < grid.size() }
+}

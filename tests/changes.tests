@@ -1,12 +1,16 @@
 // Changes a desert while it runs.
 
-import dunes { Cell, Desert, Rectangle, Terrain, Wind }
+import dunes { Cell, Desert, Fence, Rectangle, Terrain, Wind }
 import random
 
 const eastward: List<Wind> = [Wind { toward: 90 }]
 
 fn area(x0: Int, y0: Int, x1: Int, y1: Int) -> Rectangle {
   Rectangle { from: Cell { x: x0, y: y0 }, to: Cell { x: x1, y: y1 } }
+}
+
+fn north_south(x: Int, north: Int, south: Int, height: Int) -> Fence {
+  Fence { from: Cell { x, y: north }, to: Cell { x, y: south }, height }
 }
 
 fn sheet() -> Terrain {
@@ -69,4 +73,50 @@ test "tipped sand slumps at once" {
       }
     }
   }
+}
+
+// A strip of 20 by 3 with a fence across it, and 2 slabs tipped on each cell.
+fn drift_at(x: Int) -> Desert {
+  terrain = Terrain { ..bare(20, 3), fences: [north_south(x, 0, 2, 4)] }
+  var desert = Desert.new(terrain, eastward, random.new(1))
+  desert.tip_sand(area(19, 2, 0, 0), 2)
+  desert
+}
+
+fn shelters_just(desert: Desert, west: Int, east: Int) -> Bool {
+  desert.shelter() == List.filled_by(60, cell => west <= cell % 20 <= east)
+}
+
+test "a fence on a drift stands above it, and the old fence keeps the sand beneath" {
+  var desert = drift_at(4)
+  expect desert.trapped() == [21] and desert.supplied() == 120
+
+  expect desert.put_up_fence(north_south(4, 0, 2, 4)) == 1
+  expect desert.trapped() == [21, 0] and shelters_just(desert, 4, 8)
+
+  desert.tip_sand(area(19, 2, 0, 0), 2)
+  expect desert.heights() == List.filled(60, 4) and desert.supplied() == 240
+  expect desert.trapped() == [21, 21]
+}
+
+const two_winds: List<Wind> = [Wind { toward: 90, steps: 40 }, Wind { toward: 135, steps: 10 }]
+const long_fence = north_south(60, 20, 40, 6)
+
+fn fenced_and_planted() -> Desert {
+  var desert = Desert.new(sheet(), two_winds, random.new(7))
+  _ = desert.put_up_fence(long_fence)
+  desert.set_plant_cover(area(90, 0, 99, 59), 50)
+  desert
+}
+
+test "a fence and cover that are added before the first step are as if it began with them" {
+  plant_cover = List.filled_by(120 * 60, cell => if 90 <= cell % 120 <= 99 { 50 } else { 0 })
+  var changed = fenced_and_planted()
+  expect changed.plant_cover() == plant_cover
+
+  terrain = Terrain { ..sheet(), fences: [long_fence], plant_cover }
+  var unchanged = Desert.new(terrain, two_winds, random.new(7))
+  changed.run(300)
+  unchanged.run(300)
+  expect changed.report() == unchanged.report()
 }
