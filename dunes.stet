@@ -101,7 +101,8 @@ pub type Desert {
   claim @fences.fit(@ground.grid) and @fences.stand_on(@ground.bedrock)
   claim @airflow.is_for(@ground.grid, Heading.new(@schedule.current().toward), @shadow_slope)
   claim every method { @has_setting_of(old self) }
-  claim every method except [put_up_fence] { identical(@fences, old @fences) }
+  claim every method except [put_up_fence, replace_schedule] { identical(@fences, old @fences) }
+  claim every method except [replace_schedule] { @schedule.winds == old @schedule.winds }
   claim every method except [set_plant_cover] { @grip.cover == old @grip.cover }
   claim every method {
     every id: Int {
@@ -216,7 +217,6 @@ spec fn Desert.has_setting_of(self, other: Desert) -> Bool {
     and @shadow_slope == other.shadow_slope
     and @grip.sand == other.grip.sand
     and @grip.rock == other.grip.rock
-    and @schedule.winds == other.schedule.winds
 }
 
 internal spec fn Desert.has_ground_of(self, other: Desert) -> Bool {
@@ -362,6 +362,34 @@ pub fn Desert.set_plant_cover(edit self, area: Rectangle, percent: Percent) fail
 
   if not rectangles.fits(area, @ground.grid) { fail :rectangle_off_map }
   @grip.plant(rectangles.cells(area, @ground.grid), Cover(percent))
+}
+
+// Starts a new schedule from its beginning. Fences keep the lees that they have.
+pub fn Desert.replace_schedule(edit self, schedule: [Wind]) fails Problem {
+  claim if schedule.is_empty() { fails :no_wind } else { succeeds }
+  claim if fails { identical(self, old self) }
+  claim identical(self, Desert {
+    ..old self,
+    fences: @fences,
+    schedule: @schedule,
+    airflow: @airflow,
+  })
+
+  claim if succeeds {
+    @schedule == Schedule.new(schedule) and @wind() == schedule[0]
+  }
+
+  claim @trapped() == (old self).trapped() and @fences.has_posts_of(old @fences)
+  claim if succeeds { @has_lees_that_were_due(old self) }
+
+  if schedule.is_empty() { fail :no_wind }
+
+  @fences.lay_out_lees(schedule, @ground.grid, @shadow_slope, @ground.heights())
+  if schedule[0].toward != @wind().toward {
+    @airflow = Airflow.new(@ground.grid, Heading.new(schedule[0].toward), @shadow_slope)
+  }
+
+  @schedule = Schedule.new(schedule)
 }
 
 pub data Report {

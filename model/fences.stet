@@ -175,7 +175,7 @@ pub fn Fences.lay_out_lees(
   heights: [Int],
 ) {
   proved require heights.size == grid.size() and @fit(grid)
-  claim @posts == old @posts and @count == old @count
+  claim @has_posts_of(old self)
   claim @gains_lees(old @layouts, winds, grid, slope, heights)
 
   var first_fences = Map<Bearing, Size>()
@@ -189,6 +189,10 @@ pub fn Fences.lay_out_lees(
   posts = @posts.filter(post => post.fence >= earliest)
   @layouts.push(Layout.new(Plan { grid, slope, posts, first_fences }, heights))
   @lees = ranked_lees(@layouts)
+}
+
+pub spec fn Fences.has_posts_of(self, other: Fences) -> Bool {
+  @posts == other.posts and @count == other.count
 }
 
 // The earlier layouts stay as they were. If a lee is due, one more has just those that are.

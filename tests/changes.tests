@@ -2,6 +2,7 @@
 
 import dunes { Cell, Desert, Fence, Rectangle, Terrain, Wind }
 import random
+import ./ridges { expect_unchanged }
 
 const eastward: List<Wind> = [Wind { toward: 90 }]
 
@@ -119,4 +120,73 @@ test "a fence and cover that are added before the first step are as if it began 
   changed.run(300)
   unchanged.run(300)
   expect changed.report() == unchanged.report()
+}
+
+test "a new wind gives a fence a lee on the ground of that moment, and it keeps its old one" {
+  var desert = drift_at(10)
+  expect desert.trapped() == [21] and shelters_just(desert, 10, 12)
+
+  desert.replace_schedule([Wind { toward: 270 }])
+  expect desert.wind() == Wind { toward: 270 }
+  expect desert.trapped() == [21] and shelters_just(desert, 8, 10)
+
+  desert.tip_sand(area(0, 0, 19, 2), 1)
+  expect desert.trapped() == [30]
+}
+
+test "replacing the schedule by hand is the same as scheduling the winds" {
+  var by_hand = Desert.new(sheet(), eastward, random.new(7))
+  for (step, toward) in [(40, 135), (50, 90), (90, 135)] {
+    by_hand.run(step - by_hand.steps)
+    by_hand.replace_schedule([Wind { toward }])
+  }
+
+  by_hand.run(10)
+  var scheduled = Desert.new(sheet(), two_winds, random.new(7))
+  scheduled.run(100)
+  expect by_hand.report() == scheduled.report()
+}
+
+test "a schedule starts from its beginning, even if it's the one that was running" {
+  var desert = Desert.new(bare(1, 1), two_winds, random.new(1))
+  desert.run(45)
+  desert.replace_schedule(two_winds)
+  desert.run(39)
+  expect desert.wind().toward == 90
+  desert.step()
+  expect desert.wind().toward == 135
+}
+
+test "crests stay as they were across changes, and plants hold the sand until they're cleared" {
+  var desert = Desert.new(sheet(), eastward, random.new(7))
+  desert.run(300)
+  earlier = desert.report()
+  expect earlier.crests.size == 4
+
+  _ = desert.put_up_fence(long_fence)
+  desert.set_plant_cover(area(0, 0, 119, 59), 100)
+  desert.replace_schedule([Wind { toward: 0 }])
+  later = desert.report()
+  expect_unchanged(earlier, later)
+  expect later.steps == 300 and later.trapped == [0]
+
+  desert.run(50)
+  expect desert.heights() == earlier.heights
+  desert.set_plant_cover(area(0, 0, 119, 59), 0)
+  desert.run(10)
+  expect desert.heights() != earlier.heights
+}
+
+test "refused changes leave no trace" {
+  var desert = fenced_and_planted(), untouched = fenced_and_planted()
+  desert.run(45)
+  expect desert.put_up_fence(north_south(60, 20, 60, 6)) fails :fence_off_map(1)
+  expect desert.tip_sand(area(110, 0, 120, 5), 1) fails :rectangle_off_map
+  expect desert.set_plant_cover(area(-1, 0, 5, 5), 100) fails :rectangle_off_map
+  expect desert.replace_schedule([]) fails :no_wind
+
+  desert.run(55)
+  untouched.run(100)
+  expect desert.report() == untouched.report()
+  expect desert.put_up_fence(long_fence) == 1
 }
