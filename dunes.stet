@@ -73,6 +73,7 @@ pub type Problem =
   | out_of_range(Layer, Int)  // This is the first cell whose number is outside the layer's range.
   | fence_off_map(Int)        // This is the number that the fence would have had.
   | rectangle_off_map
+  | no_such_fence(Int)  // No fence that's standing has this number.
 
 Problem is Shown {
   fn text(self) -> Text {
@@ -82,6 +83,7 @@ Problem is Shown {
       :out_of_range(layer, cell) => "cell {cell} of the {layer.name} layer is out of range"
       :fence_off_map(fence) => "fence {fence} has an end that's off the map"
       :rectangle_off_map => "the rectangle has a corner that's off the map"
+      :no_such_fence(fence) => "no standing fence has the number {fence}"
     }
   }
 }
@@ -101,7 +103,9 @@ pub type Desert {
   claim @fences.fit(@ground.grid) and @fences.stand_on(@ground.bedrock)
   claim @airflow.is_for(@ground.grid, Heading.new(@schedule.current().toward), @shadow_slope)
   claim every method { @has_setting_of(old self) }
-  claim every method except [put_up_fence, replace_schedule] { identical(@fences, old @fences) }
+  claim every method except [put_up_fence, take_down_fence, replace_schedule] {
+    identical(@fences, old @fences)
+  }
   claim every method except [replace_schedule] { @schedule.winds == old @schedule.winds }
   claim every method except [set_plant_cover] { @grip.cover == old @grip.cover }
   claim every method {
@@ -317,6 +321,19 @@ spec fn Desert.has_lees_that_were_due(self, earlier: Desert) -> Bool {
     @shadow_slope,
     @heights(),
   )
+}
+
+// Takes down a fence. It keeps its place in the counts, and its sand goes to any lee that's left.
+pub fn Desert.take_down_fence(edit self, number: Int) fails Problem {
+  claim if (old @fences).is_standing(number) { succeeds } else { fails :no_such_fence(_) }
+  claim if fails { identical(self, old self) }
+  claim identical(self, Desert { ..old self, fences: @fences })
+  claim if succeeds {
+    @fences.are_without(old @fences, number) and @trapped()[number] == 0
+  }
+
+  if not @fences.is_standing(number) { fail :no_such_fence(number) }
+  @fences.take_down(number)
 }
 
 // The slabs that are tipped on each cell.

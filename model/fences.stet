@@ -2,7 +2,7 @@
 // ground of its height would.
 
 import ./grid { Cell, Grid }
-import ./layout { Layout, Plan, Post }
+import ./layout as laying { Layout, Plan, Post }
 import ./shelter { ShadowSlope }
 import ./trapping { Lee }
 import ./wind { Bearing, Wind }
@@ -233,6 +233,25 @@ spec fn blows(winds: [Wind], toward: Bearing) -> Bool {
 
 spec fn has_lee(layouts: [Layout], post: Post, toward: Bearing) -> Bool {
   any layout in layouts { layout.plan.includes(post, toward) }
+}
+
+pub fn Fences.is_standing(self, number: Int) -> Bool { @posts.any(post => post.fence == number) }
+
+// Removes a fence's posts and lees. Its number stays taken.
+pub fn Fences.take_down(edit self, number: Int) {
+  claim @are_without(old self, number)
+
+  @posts.retain(post => post.fence != number)
+  for edit layout in @layouts { layout.take_down(number) }
+  @lees = ranked_lees(@layouts)
+}
+
+// The other fences stand as they did, with the same lees on the same ground.
+pub spec fn Fences.are_without(self, earlier: Fences, number: Int) -> Bool {
+  @count == earlier.count
+    and laying.are_without(@posts, earlier.posts, number)
+    and @layouts.size == earlier.layouts.size
+    and every at, layout in @layouts { layout.is_without(earlier.layouts[at], number) }
 }
 
 fn ranked_lees(layouts: [Layout]) -> List<Lee> {

@@ -40,6 +40,33 @@ pub fn Layout.new(take plan: Plan, heights: [Int]) -> Layout {
   Layout { plan, ground: proof_only(heights), lees }
 }
 
+// Removes a fence's shadows, and brings back any that they were hiding.
+pub fn Layout.take_down(edit self, fence: Int) {
+  claim @is_without(old self, fence)
+
+  if not @plan.posts.any(post => post.fence == fence) { return }
+  @plan.posts.retain(post => post.fence != fence)
+
+  // The ground is only remembered where a shadow reached, so a wall can stand in for the rest.
+  wall = @plan.posts.map(post => post.top).max() else 0
+  var heights = List.filled(@plan.grid.size(), wall)
+  for cell, lee in @lees { heights[cell] = lee.floor }
+  @lees = @plan.lay_out(heights)
+}
+
+// It has the same ground and the same plan, apart from one fence's posts.
+pub spec fn Layout.is_without(self, earlier: Layout, fence: Int) -> Bool {
+  @ground == earlier.ground
+    and identical(@plan, Plan { ..earlier.plan, posts: @plan.posts })
+    and are_without(@plan.posts, earlier.plan.posts, fence)
+}
+
+pub spec fn are_without(posts: [Post], earlier: [Post], fence: Int) -> Bool {
+  every post: Post {
+    posts.has(post) == (earlier.has(post) and post.fence != fence)
+  }
+}
+
 fn Plan.airflow(self, toward: Bearing) -> Airflow {
   Airflow.new(@grid, Heading.new(toward), @slope)
 }

@@ -100,6 +100,37 @@ test "a fence on a drift stands above it, and the old fence keeps the sand benea
   expect desert.trapped() == [21, 21]
 }
 
+test "a fence that's taken down gives up its shelter and its sand, but not its number" {
+  var desert = drift_at(4)
+  _ = desert.put_up_fence(north_south(4, 0, 2, 4))
+  desert.tip_sand(area(19, 2, 0, 0), 2)
+
+  desert.take_down_fence(1)
+  expect desert.heights() == List.filled(60, 4) and not desert.shelter().has(true)
+  expect desert.trapped() == [27, 0]
+  expect desert.take_down_fence(1) fails :no_such_fence(1)
+  expect desert.take_down_fence(2) fails :no_such_fence(2)
+  expect desert.take_down_fence(-1) fails :no_such_fence(-1)
+
+  expect desert.put_up_fence(north_south(12, 0, 2, 2)) == 2
+  expect desert.trapped() == [27, 0, 0]
+}
+
+test "a fence that was hidden by one of its own age gets its lee as it was first laid out" {
+  // The rock at x = 7 stops the lower fence's shadow, and not the higher one's.
+  terrain = Terrain {
+    ..bare(20, 3),
+    bedrock: List.filled_by(60, cell => 2 * Int(cell % 20 == 7)),
+    fences: [north_south(4, 0, 2, 4), north_south(4, 0, 2, 9)],
+  }
+
+  var desert = Desert.new(terrain, eastward, random.new(1))
+  desert.tip_sand(area(0, 0, 19, 2), 3)
+  expect desert.trapped()[0] == 0
+  desert.take_down_fence(1)
+  expect desert.trapped() == [3 * (3 + 3 + 2), 0]
+}
+
 const two_winds: List<Wind> = [Wind { toward: 90, steps: 40 }, Wind { toward: 135, steps: 10 }]
 const long_fence = north_south(60, 20, 40, 6)
 
