@@ -1,7 +1,7 @@
 // Checks shelter and the fences' counts against a plain model that's written from NOTES.md. Its
 // winds blow along the axes and its fences run along them, so it needs none of the real geometry.
 
-import dunes { Cell, Desert, Edges, Fence, Settings, Terrain, Wind }
+import dunes { Cell, Desert, Edges, Fence, Rectangle, Settings, Terrain, Wind }
 import random { Rng }
 
 type Small = Int where 1 <= it <= 7
@@ -18,14 +18,19 @@ fn Site.terrain(self, edit rng: Rng) -> Terrain {
     terrain.bedrock.push(if rng.chance(0.15) { rng.between(-9, 9) } else { -3 })
   }
 
-  for _ in 0..=rng.below(4) {
-    from = Cell { x: rng.below(@width), y: rng.below(@height) }
-    var to = from
-    if rng.chance(0.5) { to.x = rng.below(@width) } else { to.y = rng.below(@height) }
-    terrain.fences.push(Fence { from, to, height: rng.between(1, 8) })
-  }
-
+  for _ in 0..=rng.below(4) { terrain.fences.push(@any_fence(edit rng)) }
   terrain
+}
+
+fn Site.any_cell(self, edit rng: Rng) -> Cell {
+  Cell { x: rng.below(@width), y: rng.below(@height) }
+}
+
+fn Site.any_fence(self, edit rng: Rng) -> Fence {
+  from = @any_cell(edit rng)
+  var to = from
+  if rng.chance(0.5) { to.x = rng.below(@width) } else { to.y = rng.below(@height) }
+  Fence { from, to, height: rng.between(1, 8) }
 }
 
 fn Site.has_post(self, fence: Fence, cell: Int) -> Bool {
@@ -46,13 +51,28 @@ fn Site.upwind(self, cell: Int, toward: Int) -> List<Int> {
   cells
 }
 
-data Model { site: Site, fences: List<Fence>, winds: List<Wind>, start: List<Int> }
+// For each bearing that it has a lee for, `lees` has the ground that the lee was laid out on.
+data ModelFence { fence: Fence, footing: List<Int>, lees: Map<Int, List<Int>> = Map() }
+
+// A fence that has been taken down is none.
+data Model { site: Site, fences: List<ModelFence?>, winds: List<Wind> }
+
+fn Model.give_lees(edit self, heights: [Int]) {
+  for wind in @winds.filter(wind => wind.strength > 0 or wind.supply > 0) {
+    for edit place in @fences {
+      if edit place is some(standing) and not standing.lees.has(wind.toward) {
+        standing.lees[wind.toward] = copy heights
+      }
+    }
+  }
+}
 
 fn Model.is_sheltered(self, cell: Int, toward: Int, heights: [Int]) -> Bool {
   for distance, source in @site.upwind(cell, toward) {
     var top = heights[source]
-    for fence in @fences {
-      if @site.has_post(fence, source) { top = max(top, @start[source] + fence.height) }
+    for place in @fences {
+      ModelFence { fence, footing, .. } = place else continue
+      if @site.has_post(fence, source) { top = max(top, footing[source] + fence.height) }
     }
 
     if 100 * top - distance * @site.fall() > 100 * heights[cell] { return true }
@@ -61,61 +81,110 @@ fn Model.is_sheltered(self, cell: Int, toward: Int, heights: [Int]) -> Bool {
   false
 }
 
-// Returns the levels of a fence's shadows on a cell, unless the first ground was in their way.
-fn Model.shadows(self, fence: Fence, cell: Int) -> List<Int> {
-  var levels = List<Int>()
-  for wind in @winds.filter(wind => wind.strength > 0 or wind.supply > 0) {
-    line = @site.upwind(cell, wind.toward)
+// Returns the level of each of a fence's shadows on a cell, and the ground that it starts from,
+// unless that ground was in its way.
+fn Model.shadows(self, standing: ModelFence, cell: Int) -> List<(Int, Int)> {
+  var shadows = List<(Int, Int)>()
+  for toward, ground in standing.lees {
+    line = @site.upwind(cell, toward)
     for distance, source in line {
-      level = 100 * (@start[source] + fence.height) - distance * @site.fall()
+      level = 100 * (standing.footing[source] + standing.fence.height) - distance * @site.fall()
       is_clear = every back in 0..=distance {
-        level + back * @site.fall() > 100 * @start[line[back]]
+        level + back * @site.fall() > 100 * ground[line[back]]
       }
 
-      if @site.has_post(fence, source) and is_clear { levels.push(level) }
+      if @site.has_post(standing.fence, source) and is_clear { shadows.push((level, ground[cell])) }
     }
   }
 
-  levels
+  shadows
 }
 
-// Each slab in turn goes to the highest shadow over it, or on a tie to the first fence.
-fn Model.trapped(self, heights: [Int]) -> List<Int> {
+// Each slab in turn goes to the highest shadow that covers it, or on a tie to the first fence.
+fn Model.trapped(self, desert: Desert) -> List<Int> {
   var counts = List.filled(@fences.size, 0)
-  for cell, height in heights {
-    for below in @start[cell]..height {
+  for cell, height in desert.heights() {
+    shadows =
+      @fences.map(place => if place is some(standing) { @shadows(standing, cell) } else { [] })
+    for below in Int(desert.bedrock()[cell])..height {
       var highest = 100 * (below + 1), owner: Int? = none
-      for index, fence in @fences {
-        for level in @shadows(fence, cell) {
-          if level > highest { (highest, owner) = (level, index) }
+      for number, own in shadows {
+        for (level, ground) in own {
+          if below >= ground and level > highest { (highest, owner) = (level, number) }
         }
       }
 
-      if owner is some(index) { counts[index] += 1 }
+      if owner is some(number) { counts[number] += 1 }
     }
   }
 
   counts
 }
 
-test "shelter and the fences' counts agree with a plain model" (site: Site) {
-  var rng = random.new(site.seed), winds = List<Wind>()
-  for _ in 0..=rng.below(3) {
-    winds.push(Wind {
-      toward: 90 * rng.below(4),
-      strength: 50 * rng.below(3),
-      supply: 20 * rng.below(2),
-    })
-  }
+fn any_winds(edit rng: Rng) -> List<Wind> {
+  List.filled_by(rng.between(1, 3), _ => {
+    Wind { toward: 90 * rng.below(4), strength: 50 * rng.below(3), supply: 20 * rng.below(2) }
+  })
+}
 
+type Action = step | put_up | take_down | tip | replace_schedule
+
+fn expect_agreement(site: Site, actions: [Action]) {
+  var rng = random.new(site.seed), steps = 0
+  winds = any_winds(edit rng)
   terrain = site.terrain(edit rng)
   var desert = Desert.new(terrain, winds, rng, Settings { shadow_slope: site.fall() })
-  model = Model { site, fences: terrain.fences, winds, start: desert.heights() }
-  for step in 0..6 {
-    (heights, toward) = (desert.heights(), winds[step % winds.size].toward)
+  var model = Model { site, fences: [], winds }
+  for fence in terrain.fences {
+    model.fences.push(ModelFence { fence, footing: desert.heights() })
+  }
+
+  for action in actions {
+    (heights, toward) = (desert.heights(), model.winds[steps % model.winds.size].toward)
+    model.give_lees(heights)
     expect desert.shelter()
       == List.filled_by(heights.size, cell => model.is_sheltered(cell, toward, heights))
-    expect desert.trapped() == model.trapped(heights)
-    desert.step()
+    expect desert.trapped() == model.trapped(desert)
+
+    match action {
+      :step => {
+        desert.step()
+        steps += 1
+      }
+
+      :put_up => {
+        fence = site.any_fence(edit rng)
+        expect desert.put_up_fence(fence) == model.fences.size
+        model.fences.push(ModelFence { fence, footing: heights })
+      }
+
+      :take_down => {
+        number = rng.below(model.fences.size)
+        if model.fences[number].take() is none {
+          expect desert.take_down_fence(number) fails :no_such_fence(_)
+        } else {
+          desert.take_down_fence(number)
+        }
+      }
+
+      :tip => {
+        area = Rectangle { from: site.any_cell(edit rng), to: site.any_cell(edit rng) }
+        desert.tip_sand(area, rng.between(1, 4))
+      }
+
+      :replace_schedule => {
+        (model.winds, steps) = (any_winds(edit rng), 0)
+        desert.replace_schedule(model.winds)
+      }
+    }
   }
+}
+
+test "shelter and the fences' counts agree with a plain model" (site: Site) {
+  expect_agreement(site, List.filled(6, Action.step))
+}
+
+test "they still agree as fences and winds come and go" (site: Site, seed: u32) {
+  var rng = random.new(seed)
+  expect_agreement(site, List.filled_by(24, _ => Action.all[rng.below(Action.all.size)]))
 }
