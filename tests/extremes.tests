@@ -1,7 +1,7 @@
 // Tries the ends of the ranges. The proofs cover calls that return, so this looks for a
 // valid input that makes one panic.
 
-import dunes { Cell, Desert, Edges, Fence, Settings, Survey, Terrain, Wind }
+import dunes { Cell, Desert, Edges, Fence, Rectangle, Settings, Survey, Terrain, Wind }
 import random { Rng }
 
 type Tiny = Int where 1 <= it <= 4
@@ -55,7 +55,8 @@ test "the ends of every range can be run and reported" (
 
   terrain = extreme_terrain(width, height, edges, edit rng)
   var desert = Desert.new(terrain, winds, rng, settings)
-  for _ in 0..3 {
+  is_changed = each(false, true)
+  for round in 0..3 {
     report = desert.report(Survey {
       min_relief: if rng.chance(0.7) { 0.01 } else { 1e12 },
       min_length: one_of(edit rng, [1, 1 << 24]),
@@ -69,5 +70,13 @@ test "the ends of every range can be run and reported" (
     }
 
     desert.step()
+    if not is_changed { continue }
+
+    (from, to) = (Cell { x: width - 1, y: 0 }, Cell { x: rng.below(width), y: height - 1 })
+    _ = desert.put_up_fence(Fence { from, to, height: one_of(edit rng, [1, most]) })
+    desert.tip_sand(Rectangle { from, to }, one_of(edit rng, [1, 10_000]))
+    desert.set_plant_cover(Rectangle { from, to }, one_of(edit rng, [0, 100]))
+    desert.replace_schedule([Wind { ..winds[round % 2], toward: rng.below(360) }])
+    desert.take_down_fence(round)
   }
 }

@@ -1,6 +1,6 @@
 // Checks the rules in NOTES.md on small, rough, random worlds, from outside the package.
 
-import dunes { Cell, Desert, Edges, Fence, Settings, Survey, Terrain, Wind }
+import dunes { Cell, Desert, Edges, Fence, Problem, Rectangle, Settings, Survey, Terrain, Wind }
 import random { Rng }
 import ./ridges { calm, expect_unchanged }
 
@@ -31,8 +31,8 @@ fn World.any_cell(self, edit rng: Rng) -> Cell {
   Cell { x: rng.below(@width), y: rng.below(@height) }
 }
 
-fn World.build(self) -> (Terrain, Desert) {
-  var rng = random.new(@seed), winds = List<Wind>()
+fn any_winds(edit rng: Rng) -> List<Wind> {
+  var winds = List<Wind>()
   for _ in 0..=rng.below(3) {
     winds.push(Wind {
       toward: rng.below(360),
@@ -43,6 +43,12 @@ fn World.build(self) -> (Terrain, Desert) {
     })
   }
 
+  winds
+}
+
+fn World.build(self) -> (Terrain, Desert) {
+  var rng = random.new(@seed)
+  winds = any_winds(edit rng)
   settings = Settings {
     slope_limit: @slope_limit,
     shadow_slope: rng.between(1, 300),
@@ -180,5 +186,100 @@ test "the same ground has the same crest lines, whatever has blown or will" (wor
     var twin = Desert.new(copied, winds, rng, Settings { slope_limit: world.slope_limit })
     expect twin.report(survey).crests.map(crest => (crest.points, crest.is_loop))
       == desert.report(survey).crests.map(crest => (crest.points, crest.is_loop))
+  }
+}
+
+type Change =
+  | put_up(Fence)
+  | take_down(Int)
+  | tip(Rectangle, Int)
+  | plant(Rectangle, Int)
+  | schedule(List<Wind>)
+
+// Some of these have to be refused.
+fn World.any_change(self, edit rng: Rng) -> Change {
+  from = @any_cell(edit rng)
+  to = Cell { x: rng.between(-1, @width), y: rng.between(-1, @height) }
+  match rng.below(5) {
+    0 => :put_up(Fence { from, to, height: rng.between(1, 30) })
+    1 => :take_down(rng.between(-1, 4))
+    2 => :tip(Rectangle { from, to }, rng.between(1, 20))
+    3 => :plant(Rectangle { from, to }, rng.between(0, 100))
+    else => :schedule(if rng.chance(0.2) { [] } else { any_winds(edit rng) })
+  }
+}
+
+fn Change.make(self, edit desert: Desert) fails Problem {
+  match self {
+    :put_up(fence) => _ = desert.put_up_fence(fence)
+    :take_down(number) => desert.take_down_fence(number)
+    :tip(area, slabs) => desert.tip_sand(area, slabs)
+    :plant(area, percent) => desert.set_plant_cover(area, percent)
+    :schedule(winds) => desert.replace_schedule(winds)
+  }
+}
+
+test "every change keeps the rules, and refusals and reports leave no trace" (world: World) {
+  var rng = random.new(world.seed), watched = world.build().1, unwatched = world.build().1
+  survey = any_survey(edit rng)
+  for _ in 0..20 {
+    if rng.chance(0.3) {
+      watched.step()
+      unwatched.step()
+    }
+
+    earlier = watched.report(survey)
+    change = world.any_change(edit rng)
+    change.make(edit watched) catch _ { continue }
+    change.make(edit unwatched)
+
+    later = watched.report(survey)
+    expect world.is_at_rest(watched) and later.steps == earlier.steps
+    expect later.on_map + later.blown_away == later.supplied and later.trapped.sum() <= later.on_map
+    if change is not :tip(_, _) { expect_unchanged(earlier, later) }
+    match change {
+      :put_up(_) => expect later.trapped == earlier.trapped + [0]
+      :plant(_, _) | :schedule(_) => expect later.trapped == earlier.trapped
+      :take_down(gone) => {
+        for fence, slabs in later.trapped {
+          expect if fence == gone { slabs == 0 } else { slabs >= earlier.trapped[fence] }
+        }
+      }
+
+      :tip(Rectangle { from, to }, slabs) => {
+        cells = ((to.x - from.x).abs() + 1) * ((to.y - from.y).abs() + 1)
+        expect later.supplied == earlier.supplied + cells * slabs
+      }
+    }
+  }
+
+  expect watched.heights() == unwatched.heights() and watched.trapped() == unwatched.trapped()
+  expect watched.plant_cover() == unwatched.plant_cover() and watched.wind() == unwatched.wind()
+}
+
+// The plain model in fences.tests has no slanting winds or fences, and this does.
+test "once a fence is down, the others count the same sand as if it had never stood" (
+  world: World,
+) {
+  var rng = random.new(world.seed)
+  terrain = world.terrain(edit rng)
+  extra = Fence { from: world.any_cell(edit rng), to: world.any_cell(edit rng), height: 30 }
+  winds = any_winds(edit rng)
+  var without = Desert.new(terrain, winds, rng)
+  var with_it = Desert.new(Terrain { ..terrain, fences: terrain.fences + [extra] }, winds, rng)
+  for _ in 0..3 {
+    area = Rectangle { from: world.any_cell(edit rng), to: world.any_cell(edit rng) }
+    changes: List<Change> = [:tip(area, rng.between(1, 9)), :schedule(any_winds(edit rng))]
+    for change in changes {
+      change.make(edit without)
+      change.make(edit with_it)
+    }
+  }
+
+  with_it.take_down_fence(terrain.fences.size)
+  for _ in 0..4 {
+    expect with_it.trapped() == without.trapped() + [0] and with_it.shelter() == without.shelter()
+    with_it.step()
+    without.step()
   }
 }
