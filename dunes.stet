@@ -296,8 +296,15 @@ pub fn Desert.put_up_fence(edit self, fence: Fence) -> Int fails Problem {
   claim if fencing.fits(fence, @ground.grid) { succeeds } else { fails :fence_off_map(_) }
   claim if fails { identical(self, old self) }
   claim identical(self, Desert { ..old self, fences: @fences })
-  claim if succeeds { result == (old self).trapped().size }
-  claim if succeeds { @trapped() == (old self).trapped() + [0] }
+  claim if succeeds { result == old @fences.count }
+  claim if succeeds and (old self).trapped() returns earlier and @trapped() returns later {
+    later == earlier + [0]
+  } by {
+    if (old self).trapped() returns earlier and @trapped() returns later {
+      fencing.new_lees_alter_no_count(old @fences, @fences, @heights(), earlier, later)
+    }
+  }
+
   claim if succeeds {
     @fences.gains_fence(old @fences, fence, @ground.grid, @heights())
   }
@@ -328,8 +335,11 @@ pub fn Desert.take_down_fence(edit self, number: Int) fails Problem {
   claim if (old @fences).is_standing(number) { succeeds } else { fails :no_such_fence(_) }
   claim if fails { identical(self, old self) }
   claim identical(self, Desert { ..old self, fences: @fences })
-  claim if succeeds {
-    @fences.are_without(old @fences, number) and @trapped()[number] == 0
+  claim if succeeds { @fences.are_without(old @fences, number) }
+  claim if succeeds and @trapped() returns counts { counts[number] == 0 } by {
+    if @trapped() returns counts {
+      fencing.fallen_fence_holds_nothing(@fences, @heights(), counts, number)
+    }
   }
 
   if not @fences.is_standing(number) { fail :no_such_fence(number) }
@@ -396,7 +406,15 @@ pub fn Desert.replace_schedule(edit self, schedule: [Wind]) fails Problem {
     @schedule == Schedule.new(schedule) and @wind() == schedule[0]
   }
 
-  claim @trapped() == (old self).trapped() and @fences.has_posts_of(old @fences)
+  claim @fences.has_posts_of(old @fences)
+  claim if (old self).trapped() returns earlier and @trapped() returns later {
+    later == earlier
+  } by {
+    if (old self).trapped() returns earlier and @trapped() returns later {
+      fencing.new_lees_alter_no_count(old @fences, @fences, @heights(), earlier, later)
+    }
+  }
+
   claim if succeeds { @has_lees_that_were_due(old self) }
 
   if schedule.is_empty() { fail :no_wind }

@@ -1,7 +1,9 @@
 // Rules about several calls. Each function makes the real calls, and claims that its rule held.
 
 import random { Rng }
-import ./dunes { Crest, Desert, Problem, Settings, Survey, Terrain, Wind }
+import ./dunes {
+  Crest, Desert, Fence, Load, Percent, Problem, Rectangle, Settings, Survey, Terrain, Wind,
+}
 
 spec fn has_line_of(crest: Crest, other: Crest) -> Bool {
   identical(crest.points, other.points) and crest.is_loop == other.is_loop
@@ -113,4 +115,41 @@ proof fn twins_stay_twins(start: Desert, lead: Int, other: Desert, steps: Int) {
   decreases steps
 
   if steps > 0 { twins_stay_twins(start, lead, other, steps - 1) }
+}
+
+pub type Change =
+  | put_up(Fence)
+  | take_down(Int)
+  | tip(Rectangle, Load)
+  | plant(Rectangle, Percent)
+  | schedule(List<Wind>)
+
+// Deserts that differ only in their past reports still do after the same change, made or refused.
+pub fn reports_dont_alter_a_change(
+  edit one: Desert,
+  edit other: Desert,
+  change: Change,
+) -> ProofOnly<Bool> {
+  proved require one.is_twin_of(other)
+  claim result
+
+  is_made = try_change(edit one, change)
+  is_made_too = try_change(edit other, change)
+  proof_only(is_made == is_made_too and one.is_twin_of(other))
+}
+
+fn try_change(edit desert: Desert, change: Change) -> Bool {
+  {
+    match change {
+      :put_up(fence) => _ = desert.put_up_fence(fence)
+      :take_down(number) => desert.take_down_fence(number)
+      :tip(area, slabs) => desert.tip_sand(area, slabs)
+      :plant(area, percent) => desert.set_plant_cover(area, percent)
+      :schedule(winds) => desert.replace_schedule(winds)
+    }
+  } catch _ {
+    return false
+  }
+
+  true
 }

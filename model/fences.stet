@@ -179,13 +179,31 @@ pub fn Fences.lay_out_lees(
   claim @gains_lees(old @layouts, winds, grid, slope, heights)
 
   var first_fences = Map<Bearing, Size>()
-  for wind in winds {
+  for at, wind in winds {
+    invariant every toward: Bearing {
+      served = @served.get(toward) else 0
+      first_fences.get(toward)
+        == if blows(winds[..at], toward) and served < @count { served } else { none }
+    }
+
     first = @served.get(wind.toward) else 0
     if first < @count and not wind.is_calm() { first_fences[wind.toward] = first }
   }
 
   earliest = first_fences.values().min() else return
-  for toward, _ in first_fences { @served[toward] = @count }
+  for toward, _ in first_fences {
+    invariant every bearing: Bearing {
+      @served.get(bearing)
+        == if first_fences.has(bearing) and not _rest.has(bearing) {
+          @count
+        } else {
+          (old @served).get(bearing)
+        }
+    }
+
+    @served[toward] = @count
+  }
+
   posts = @posts.filter(post => post.fence >= earliest)
   @layouts.push(Layout.new(Plan { grid, slope, posts, first_fences }, heights))
   @lees = ranked_lees(@layouts)
@@ -296,7 +314,13 @@ pub spec fn Fences.are_counted_by(self, heights: [Int], counts: [Int]) -> Bool {
   counts.size == @count and trapping.are_counted_by(@lees, heights, counts)
 }
 
-pub spec fn Fences.stand_on(self, bedrock: [i32]) -> Bool { trapping.stand_on(@lees, bedrock) }
+// No lee starts from below the rock.
+pub spec fn Fences.stand_on(self, bedrock: [i32]) -> Bool {
+  every layout in @layouts {
+    layout.ground.size == bedrock.size
+      and every cell, height in layout.ground { height >= bedrock[cell] }
+  }
+}
 
 pub spec fn Fences.fit(self, grid: Grid) -> Bool {
   every post in @posts { post.cell < grid.size() }

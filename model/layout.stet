@@ -50,8 +50,16 @@ pub fn Layout.take_down(edit self, fence: Int) {
   // The ground is only remembered where a shadow reached, so a wall can stand in for the rest.
   wall = @plan.posts.map(post => post.top).max() else 0
   var heights = List.filled(@plan.grid.size(), wall)
-  for cell, lee in @lees { heights[cell] = lee.floor }
+  for cell, lee in @lees {
+    invariant heights.size == @ground.size and every at, height in heights {
+      height == if @lees.has(at) and not _rest.has(at) { @ground[at] } else { wall }
+    }
+
+    heights[cell] = lee.floor
+  }
+
   @lees = @plan.lay_out(heights)
+  proof wall_changes_no_lee(old @plan, old @lees, @plan, @lees, @ground, heights, wall)
 }
 
 // It has the same ground and the same plan, apart from one fence's posts.
@@ -67,7 +75,8 @@ pub spec fn are_without(posts: [Post], earlier: [Post], fence: Int) -> Bool {
   }
 }
 
-fn Plan.airflow(self, toward: Bearing) -> Airflow {
+// This is only for claims, which read a call that wouldn't return as none.
+fn Plan.airflow(self, toward: Bearing) -> Airflow? {
   Airflow.new(@grid, Heading.new(toward), @slope)
 }
 
@@ -77,9 +86,28 @@ fn Plan.lay_out(self, heights: [Int]) -> Map<Size, Lee> {
 
   var lees = Map<Size, Lee>()
   for toward, first in @first_fences {
+    invariant @has_only_shadows(lees, heights)
+    invariant every post: Post {
+      every done: Bearing {
+        if @includes(post, done) and not _rest.has(done) and @airflow(done) is some(airflow) {
+          has_shadow_of(lees, post, airflow, heights, heights.size)
+        }
+      }
+    }
+
     posts = @posts.filter(post => post.fence >= first)
     if posts.is_empty() { continue }
-    mark_lees(edit lees, posts, @airflow(toward), heights)
+    spec before = lees
+    mark_lees(edit lees, posts, Airflow.new(@grid, Heading.new(toward), @slope), heights)
+    prove every airflow: Airflow {
+      every post in @posts {
+        if has_shadow_of(before, post, airflow, heights, heights.size) {
+          has_shadow_of(lees, post, airflow, heights, heights.size)
+        }
+      }
+    } by {
+      shadows_are_kept(before, lees, @posts, airflow, heights)
+    }
   }
 
   lees
@@ -89,8 +117,8 @@ fn Plan.lay_out(self, heights: [Int]) -> Map<Size, Lee> {
 spec fn Plan.has_every_shadow(self, lees: Map<Size, Lee>, heights: [Int]) -> Bool {
   every post: Post {
     every toward: Bearing {
-      if @includes(post, toward) {
-        has_shadow_of(lees, post, @airflow(toward), heights, heights.size)
+      if @includes(post, toward) and @airflow(toward) is some(airflow) {
+        has_shadow_of(lees, post, airflow, heights, heights.size)
       }
     }
   }
@@ -101,7 +129,9 @@ spec fn Plan.has_only_shadows(self, lees: Map<Size, Lee>, heights: [Int]) -> Boo
   every cell, lee in lees {
     lee.cell == cell and any post: Post {
       any toward: Bearing {
-        @includes(post, toward) and post.casts(lee, @airflow(toward), heights)
+        @includes(post, toward)
+          and @airflow(toward) is some(airflow)
+          and post.casts(lee, airflow, heights)
       }
     }
   }

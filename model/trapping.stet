@@ -40,13 +40,26 @@ pub fn count(lees: [Lee], fences: Size, take heights: List<Int>) -> List<Int> {
 
   var slabs = List.filled(fences, 0)
   for at, lee in lees {
-    slabs[lee.fence] += lee.slabs_under(heights[lee.cell])
+    invariant slabs.size == fences and are_counted_by(lees[..at], old heights, slabs)
+    invariant heights.size == old heights.size
+      and every cell, left in heights { is_beneath(lees[..at], cell, old heights[cell], left) }
+
+    left = heights[lee.cell]
+    proof next_lee_gets_what_is_left(lees, at, old heights, left)
+    slabs[lee.fence] += lee.slabs_under(left)
 
     // Later lees have lower shadows, so all that's left for them is what's beneath this one.
-    heights[lee.cell] = min(heights[lee.cell], lee.floor)
+    heights[lee.cell] = min(left, lee.floor)
   }
 
   slabs
+}
+
+// `left` is the lowest of a cell's height and the floors of the lees on it.
+spec fn is_beneath(lees: [Lee], cell: Int, height: Int, left: Int) -> Bool {
+  left <= height
+    and (every lee in lees { lee.cell != cell or left <= lee.floor })
+    and (left == height or any lee in lees { lee.cell == cell and lee.floor == left })
 }
 
 fn Lee.slabs_under(self, height: Int) -> Int {
