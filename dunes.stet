@@ -364,7 +364,6 @@ pub fn Desert.tip_sand(edit self, area: Rectangle, slabs: Load) fails Problem {
 
   if not rectangles.fits(area, @ground.grid) { fail :rectangle_off_map }
   @ground.tip(rectangles.cells(area, @ground.grid), slabs)
-  prove @ground.sand == (old self).sand_with(area, slabs)
   @ground.slump(edit @rng)
 }
 

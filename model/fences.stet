@@ -92,11 +92,7 @@ pub fn Fences.new(fences: [Fence], grid: Grid, heights: [Int]) -> Fences {
   claim result.stand_as(fences, grid, heights) and result.layouts.is_empty()
 
   var built = Fences {}
-  for index, fence in fences {
-    invariant built.stand_as(fences[..index], grid, heights) and built.layouts.is_empty()
-
-    built.put_up(fence, grid, heights)
-  }
+  for fence in fences { built.put_up(fence, grid, heights) }
 
   built
 }

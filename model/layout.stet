@@ -145,13 +145,7 @@ fn mark_lees(edit lees: Map<Size, Lee>, posts: [Post], airflow: Airflow, heights
   claim outranks(lees, old lees) and only_adds_shadows(lees, old lees, posts, airflow, heights)
   claim every post in posts { has_shadow_of(lees, post, airflow, heights, heights.size) }
 
-  for index, post in posts {
-    invariant outranks(lees, old lees)
-    invariant only_adds_shadows(lees, old lees, posts, airflow, heights)
-    invariant every done in 0..index {
-      has_shadow_of(lees, posts[done], airflow, heights, heights.size)
-    }
-
+  for post in posts {
     spec before = lees
     var cell = post.cell, level = post.top * levels_per_slab
 

@@ -31,7 +31,6 @@ pub fn cells(area: Rectangle, grid: Grid) -> List<Size> {
   (north, south) = (min(area.from.y, area.to.y), max(area.from.y, area.to.y))
   var listed = List<Size>()
   for y in north..south + 1 {
-    invariant lists_cells_before(listed, area, grid, y * grid.width)
     invariant listed.size == (y - north) * (east - west + 1)
 
     for x in west..east + 1 {

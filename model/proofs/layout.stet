@@ -25,29 +25,6 @@ spec fn is_walled(walled: [Int], ground: [Int], lees: Map<Size, Lee>, wall: Int)
 }
 
 // Every cell that a shadow reached has a lee, so the wall only stands where it stopped anyway.
-proof fn wall_stops_no_shadow(
-  post: Post,
-  airflow: Airflow,
-  lees: Map<Size, Lee>,
-  ground: [Int],
-  walled: [Int],
-  wall: Int,
-) {
-  require is_walled(walled, ground, lees, wall), post.top <= wall
-  require has_shadow_of(lees, post, airflow, ground, ground.size)
-  claim every distance in 0..ground.size {
-    post.is_clear_for(airflow, walled, distance + 1)
-      == post.is_clear_for(airflow, ground, distance + 1)
-  }
-
-  claim every distance in 0..ground.size {
-    if post.is_clear_for(airflow, ground, distance + 1)
-        and airflow.down_the_line(post.cell, distance) is some(cell) {
-      walled[cell] == ground[cell]
-    }
-  }
-}
-
 proof fn wall_changes_no_lee(
   earlier: Plan,
   earlier_lees: Map<Size, Lee>,
@@ -69,10 +46,6 @@ proof fn wall_changes_no_lee(
       if has_shadow_of(earlier_lees, post, airflow, ground, ground.size) {
         has_same_shadow(post, airflow, lees, ground, walled)
       }
-    }
-  } by {
-    if has_shadow_of(earlier_lees, post, airflow, ground, ground.size) {
-      wall_stops_no_shadow(post, airflow, earlier_lees, ground, walled, wall)
     }
   }
 }

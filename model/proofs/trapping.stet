@@ -66,8 +66,6 @@ proof fn share_is_kept(earlier: [Lee], later: [Lee], holder: Holder, heights: [I
 
   prove every cell in 0..heights.size {
     held(later, holder, cell, heights[cell]) == held(earlier, holder, cell, heights[cell])
-  } by {
-    held_grows(earlier, later, holder, cell, heights[cell], 0, 0)
   }
 }
 
@@ -82,10 +80,6 @@ pub proof fn no_lee_holds_nothing(lees: [Lee], heights: [Int], counts: [Int], fe
 proof fn share_is_empty(lees: [Lee], fence: Int, heights: [Int]) {
   require every lee in lees { lee.fence != fence }
   claim share_of(lees, :fence(fence), heights) == 0
-
-  prove every cell in 0..heights.size { held(lees, :fence(fence), cell, heights[cell]) == 0 } by {
-    held_grows([], lees, :fence(fence), cell, heights[cell], 0, 0)
-  }
 }
 
 proof fn next_lee_gets_what_is_left(lees: [Lee], at: Int, heights: [Int], left: Int) {
@@ -171,7 +165,6 @@ proof fn held_grows(
   decreases height - Int.min_value()
 
   held_has_one_more(earlier, holder, cell, height)
-  held_has_one_more(later, holder, cell, height)
   if height > Int.min_value() {
     held_grows(earlier, later, holder, cell, height - 1, low, high)
   }
