@@ -1,7 +1,8 @@
 # dunes
 Builds ripples and dunes by wind, for desert scenery and classroom models. You give it sand,
 bedrock, fences, plant cover, a wind schedule and a random number generator. It gives you heights,
-crest lines that keep their ids as they migrate, and the sand that each fence has trapped.
+crest lines that keep their ids as they migrate, and the sand that each fence has trapped. You can
+change its fences, sand, plants and winds while it runs.
 
 Add it to a Stet project with `stet add PATH/TO/THIS/FOLDER local/dunes`, and then:
 
@@ -62,8 +63,57 @@ Short hops on deep sand make ripples, which merge into ridges. A thin sheet brea
 | `Desert.new(terrain, winds, rng, settings)` | Sets up a desert, or fails with a `Problem`. The settings are optional. |
 | `step()`, `run(steps)` | Lets the wind blow. |
 | `report(survey)` | Returns the heights, the crests, the trapped sand and the totals. The survey is optional. |
-| `heights()`, `sand()`, `bedrock()`, `shelter()` | Return one layer. |
+| `heights()`, `sand()`, `bedrock()`, `plant_cover()`, `shelter()` | Return one layer. |
 | `trapped()`, `supplied()`, `blown_away()`, `wind()` | Return the counts, and the next step's wind. |
+
+## Changing a desert
+Make a change between steps, or before the first. It takes effect at once, and takes no step. Only
+tipping moves sand or uses random numbers, and crests are matched across a change as usual.
+
+| Call | What it does | It fails with |
+|-|-|-|
+| `put_up_fence(fence)` | Puts up a fence on the ground as it is now. Returns its number, which is its place in the counts and is never reused. | `:fence_off_map` |
+| `take_down_fence(number)` | Takes one down. It keeps its place, with a count of 0. | `:no_such_fence` |
+| `tip_sand(area, slabs)` | Adds 1 to 10,000 slabs to each cell of a `Rectangle`. They count as supplied, and slump at once. | `:rectangle_off_map` |
+| `set_plant_cover(area, percent)` | Replaces the cover on a `Rectangle`. | `:rectangle_off_map` |
+| `replace_schedule(winds)` | Starts a new schedule from its beginning. | `:no_wind` |
+
+A `Rectangle` is any two opposite corner cells, both included, and never wraps. A change that fails
+changes nothing. This builds a fence on a drift, and prints counts of 180 and 416:
+
+```stet
+import random
+import local/dunes { Cell, Desert, Fence, Rectangle, Terrain, Wind }
+
+fn main() {
+  beach = Terrain { width: 60, height: 20, sand: List.filled(60 * 20, 0), edges: :open }
+  var desert = Desert.new(beach, [Wind { toward: 90, supply: 10 }], random.new(7))
+
+  // Let a fence fill.
+  fence = Fence { from: Cell { x: 20, y: 0 }, to: Cell { x: 20, y: 19 }, height: 4 }
+  first = desert.put_up_fence(fence)
+  desert.run(300)
+
+  // Put another on its drift. Its height is above the sand that's there now.
+  on_drift = Fence { from: Cell { x: 21, y: 0 }, to: Cell { x: 21, y: 19 }, height: 4 }
+  second = desert.put_up_fence(on_drift)
+  desert.run(300)
+
+  // Plant the dune, and turn the wind around.
+  desert.set_plant_cover(Rectangle { from: Cell { x: 18, y: 0 }, to: Cell { x: 30, y: 19 } }, 100)
+  desert.replace_schedule([Wind { toward: 270 }])
+  desert.run(100)
+
+  trapped = desert.trapped()
+  Console.print("the old fence holds {trapped[first]} slabs, and the new one {trapped[second]}")
+}
+```
+
+A fence gets its *lee* for a bearing the first time that it stands while the schedule has a wind that
+way, other than a calm. The lee is its shadow on the ground of that moment, and stays until the fence
+comes down. It covers the slabs that are above that ground and under that shadow, however they got
+there. Each covered slab counts for the highest shadow among the lees that cover it, or on a tie for the
+lowest number. So an old fence keeps the sand beneath a newer one.
 
 ## Crests
 A ridge of sand gets one crest along its top, whichever way it runs or bends, and a ring gets a loop.
@@ -118,22 +168,30 @@ hillside that's too steep to hold them take 3 s on 256 by 256, and 20 s on 512 b
 each fence's shadow to its end, so give a fence its real height: one of 2 billion slabs across a
 wrapping map of 1,024 by 1,024 takes 40 s.
 
+Most changes take less time than a step. These can take longer:
+- Tipping is slow if much sand has far to slump. On 10 by 10 cells of a large map, 10,000 slabs each
+  take 1 s, and on 40 by 40 they take 40 s.
+- Laying out lees takes about a fifth of a step for each bearing, plus the time to follow the shadows.
+  On 1,024 by 1,024, giving 1,000 fences of 100 cells their lees for all 360 bearings takes 14 s.
+- Taking down a fence lays out again the lees that were laid out along with its own, since it may have
+  hidden them. That takes about as long as it did the first time.
+
 ## What's proved
 These hold for every call that returns.
 
 **Sand and rock**
 - The slabs on the map plus those blown away equal those supplied, which are the starting sand plus
-  each step's supply. None blows away from a wrapping map.
+  each step's supply and what's tipped. None blows away from a wrapping map.
 - The bedrock is what you gave, and never changes. A reported height is the bedrock plus a depth of
   sand that's never negative.
-- At the start and after each step, no cell with sand on it stands higher above any of its eight
-  neighbors than the slope limit allows.
+- At the start and after each step or change, no cell with sand on it stands higher above any of its
+  eight neighbors than the slope limit allows.
 - Slumping only moves sand to a neighbor, down a face that's too steep, and by no more than the
   excess. A new desert's sand lies where you gave it apart from such slides, and exactly there if
   none was too steep. Which of several steep faces gives way is only tested.
 - The wind takes at most one slab from a cell in a step, and a calm moves no sand. A calm has no
   strength and no supply.
-- Slumping ends, and so do `Desert.new`, `step` and `run`.
+- Slumping ends, and so do `Desert.new`, `step`, `run` and `tip_sand`.
 - `Desert.new` fails only for an empty schedule, a layer of the wrong size or with a number out of
   range, or a fence that's off the map, and always does for those.
 
@@ -144,15 +202,30 @@ These hold for every call that returns.
   away, even in a slanting wind. It goes from cell to cell along the axis that's nearest to the wind,
   and only steps aside the way the wind leans. How often it steps aside, and turning a bearing into a
   direction, are only tested.
-- A fence stands on just the cells that its line passes through, at its height above the first ground.
-- A fence's count is the slabs under its shadow and above the first ground, on the cells where its
-  shadow is the highest in any wind but a calm. A tie goes to the first fence, and a shadow stops
-  where it met the first ground. So no slab is credited twice, no count is negative, and together
-  they're never more than the sand on the map.
+- A fence stands on just the cells that its line passes through, at its height above the ground that
+  it was put up on.
+- A fence gets its lee for a bearing once, when it first stands in a schedule with a wind that way
+  that's no calm. The lee starts from the ground of that moment, and stops where its shadow met it.
+- A fence's count is the slabs for which it has the highest of the lees that cover them. A tie goes to
+  the lowest number. So no slab is credited twice, no count is negative, and together they're never
+  more than the sand on the map.
+
+**Changes**
+- A change fails just for a fence or rectangle that's partly off the map, an empty schedule, or a
+  number that's no standing fence's. It says which, and changes nothing.
+- No change takes a step or alters what the next report is matched with, and only tipping moves sand or
+  uses random numbers.
+- Putting up a fence, setting the cover or replacing the schedule alters no fence's count. A new fence
+  gets the next number, and a count of 0.
+- A fence that's taken down has no posts left and a count of 0. The others keep their posts and their
+  lees, including any that it hid.
+- Tipping adds its slabs to just the rectangle's cells, and they then only move by slumping. Setting the
+  cover changes just those cells. A new schedule starts from its beginning.
 
 **Reports**
 - The same inputs and random numbers give the same desert, however you cut the run up and whatever
-  reports you ask for. A report changes nothing but what the next one is matched with.
+  reports you ask for. Past reports make no difference to what a change does, either. A report
+  changes nothing but what the next one is matched with.
 - No two crests in a report share an id. The ended ids are exactly those that the last report had and
   this one hasn't, and none of them ever comes back or ends again.
 - A crest has a migration just if its id was in the last report, and that gives the steps since then.
@@ -172,9 +245,9 @@ These hold for every call that returns.
   in winds from all sides and of several strengths and hops, with the default survey every 10 steps.
   Limits, above, says where this falls short.
 - That ripples form, grow and move downwind.
-- That `report` ends, and that no valid input makes a call panic. Those are tried on small, rough
-  maps, and at the ends of the ranges.
+- That `report` and the changes other than tipping end, and that no valid input makes a call panic.
+  Those are tried on small, rough maps, and at the ends of the ranges.
 
 ## What's checked at run time
-The ranges of single numbers, such as a bearing from 0 to 359, are in their types, and a number
-outside one panics.
+The ranges of single numbers, such as a bearing from 0 to 359 or the 1 to 10,000 slabs that are
+tipped, are in their types, and a number outside one panics.

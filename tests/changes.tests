@@ -221,3 +221,17 @@ test "refused changes leave no trace" {
   expect desert.report() == untouched.report()
   expect desert.put_up_fence(long_fence) == 1
 }
+
+test "the README's fence on a drift" {
+  var desert = Desert.new(bare(60, 20), [Wind { toward: 90, supply: 10 }], random.new(7))
+  _ = desert.put_up_fence(north_south(20, 0, 19, 4))
+  desert.run(300)
+  _ = desert.put_up_fence(north_south(21, 0, 19, 4))
+  desert.run(300)
+  desert.set_plant_cover(area(18, 0, 30, 19), 100)
+  desert.replace_schedule([Wind { toward: 270 }])
+  desert.run(100)
+
+  // The old fence's lee is full, with 3, 3, 2 and 1 slabs in each row.
+  expect desert.trapped() == [20 * 9, 416]
+}
