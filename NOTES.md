@@ -1,7 +1,10 @@
 # Notes
 
 ## Open questions about the spec
-None.
+- Should a road through deep sand be bare after one clearing? Beside it, the sand would be left steeper
+  than the limit, and rule 4 forbids that. Keeping the road bare would take sand that lay on other cells,
+  and the ticket forbids that. So for now that sand slumps onto the road, stays there, and isn't in the
+  number that's told. Clearing until it says 0 gives a bare road.
 
 ## Rules that must always hold
 Each holds after every change to a desert, as well as after every step.
@@ -22,20 +25,29 @@ Each holds after every change to a desert, as well as after every step.
 11. Putting up a fence, setting the cover or replacing the schedule moves no slab and alters no
     fence's count. A new fence's count starts at 0.
 12. A refused change changes nothing, now or in any later step.
+13. The number that a clearing tells me is exactly the number of slabs that the map has lost.
+14. Clearing a rectangle that has no sand on it changes nothing, now or in any later step.
 
 ## Other rules that a user would notice
-- A change takes effect at once, and takes no step. Only tipping moves sand or uses random numbers.
+- A change takes effect at once, and takes no step. Only tipping and clearing move sand or use random
+  numbers.
 - A rectangle is any two opposite corner cells, both included, and never wraps.
 - A fence's number is its place in the counts, and is never reused. One that's taken down keeps its
   place, with a count of 0. One that's refused is named by the number that it would have had.
 - A new schedule starts from its beginning, even if it's the same as the old one.
-- What's supplied is the sand that the map starts with, what the wind brings in, and what's tipped.
+- What's supplied is the sand that the map starts with, what the wind brings in, and what's tipped,
+  less what's cleared. Cleared slabs don't count as blown away.
+- A clearing takes the sand that's on its rectangle at that moment, down to the rock, and no other. Any
+  face that this leaves too steep then slumps, so sand may slide onto the rectangle.
+- Fences keep their tops and lees across a clearing, so a count falls when sand that it held is cleared.
+  Sand that's put back below the ground that a lee was laid out on isn't counted.
 - A slab is sheltered if it's in shadow at the start of the step, since all of a step's slabs leave
   the ground together. A sheltered slab may still slump.
 - A fence traps the sand that lies in its lees now, however it got there. That isn't a running count,
   so it can go down.
 - Sand that's given too steep slumps when the desert is made, before the fences go up.
-- Sand slides a cell at a time, so making a desert or tipping may be slow if it has far to slump.
+- Sand slides a cell at a time, so making a desert, tipping or clearing may be slow if it has far to
+  slump.
 - A shadow falls by one cell's slope to the next cell, even a diagonal one, so that a single slab can
   start a ripple. So a smooth hillside may shelter itself in a slanting wind.
 - The slope limit is measured over true distance: a diagonal drop may be √2 times it, rounded down.
