@@ -374,6 +374,16 @@ spec fn Desert.sand_with(self, area: Rectangle, slabs: Int) -> [Int] {
   })
 }
 
+// Takes away all the sand that's on a rectangle, and returns how many slabs that was. Sand beside
+// it that's left too steep then slumps, so some may slide onto the rectangle.
+pub fn Desert.clear_sand(edit self, area: Rectangle) -> Int fails Problem {
+  if not rectangles.fits(area, @ground.grid) { fail :rectangle_off_map }
+
+  cleared = @ground.clear(rectangles.cells(area, @ground.grid))
+  @ground.slump(edit @rng)
+  cleared
+}
+
 // Replaces the plant cover on each cell of a rectangle.
 pub fn Desert.set_plant_cover(edit self, area: Rectangle, percent: Percent) fails Problem {
   claim if rectangles.fits(area, @ground.grid) { succeeds } else { fails :rectangle_off_map }
@@ -491,7 +501,7 @@ pub fn Desert.bedrock(self) -> [i32] { @ground.bedrock }
 // Returns the percentage of each cell that plants cover.
 pub fn Desert.plant_cover(self) -> List<Int> { @grip.cover.map(percent => Int(percent)) }
 
-// Returns how many slabs the map started with, plus those that were blown in or tipped.
+// Returns how many slabs the map started with, plus those blown in or tipped, less those cleared.
 pub fn Desert.supplied(self) -> Int { @ground.supplied }
 
 // Returns how many slabs have left over an open edge.

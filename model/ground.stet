@@ -93,6 +93,18 @@ pub fn Ground.tip(edit self, cells: [Size], slabs: Size) {
   }
 }
 
+// Takes all the sand on some cells out of the supply, and returns how many slabs that was.
+pub fn Ground.clear(edit self, cells: [Size]) -> Int {
+  var cleared = 0
+  for cell in cells {
+    cleared += @sand[cell]
+    @supplied -= @sand[cell]
+    @sand[cell] = 0
+  }
+
+  cleared
+}
+
 // No loose slab stands higher above any of its eight neighbors than the limit allows.
 pub spec fn Ground.is_at_rest(self) -> Bool {
   every cell in 0..@sand.size { @rests(cell) }

@@ -1,6 +1,6 @@
 // Changes a desert while it runs.
 
-import dunes { Cell, Desert, Fence, Rectangle, Terrain, Wind }
+import dunes { Cell, Desert, Edges, Fence, Rectangle, Terrain, Wind }
 import random
 import ./ridges { expect_unchanged }
 
@@ -49,6 +49,7 @@ test "a rectangle that's partly off the map is refused, even if the map wraps" {
   )
   expect desert.set_plant_cover(off, 50) fails :rectangle_off_map
   expect desert.tip_sand(off, 5) fails :rectangle_off_map
+  expect desert.clear_sand(off) fails :rectangle_off_map
   expect desert.supplied() == 3 * 120 * 60
   expect desert.plant_cover().all(percent => percent == 0)
 }
@@ -220,6 +221,119 @@ test "refused changes leave no trace" {
   untouched.run(100)
   expect desert.report() == untouched.report()
   expect desert.put_up_fence(long_fence) == 1
+}
+
+// A strip of 20 by 3 that's the same depth all over.
+fn strip(depth: Int) -> Terrain { Terrain { ..bare(20, 3), sand: List.filled(60, depth) } }
+
+test "clearing takes the sand off just a rectangle, and off the number supplied" {
+  var desert = Desert.new(strip(2), eastward, random.new(1))
+  expect desert.clear_sand(area(12, 2, 10, 0)) == 18
+  expect desert.heights() == List.filled_by(60, cell => if 10 <= cell % 20 <= 12 { 0 } else { 2 })
+
+  report = desert.report()
+  expect (report.steps, report.on_map, report.supplied, report.blown_away) == (0, 102, 102, 0)
+  expect desert.clear_sand(area(12, 2, 10, 0)) == 0
+}
+
+test "a cleared rectangle doesn't wrap, even if the map does" {
+  var desert = Desert.new(Terrain { ..strip(2), edges: :wrap }, eastward, random.new(1))
+  expect desert.clear_sand(area(18, 0, 1, 0)) == 36
+  expect desert.heights() == List.filled_by(60, cell => if 1 <= cell <= 18 { 0 } else { 2 })
+}
+
+test "clearing leaves the rock and the plants" {
+  terrain = Terrain {
+    ..strip(1),
+    bedrock: List.filled_by(60, cell => cell % 20),
+    plant_cover: List.filled(60, 50),
+  }
+
+  var desert = Desert.new(terrain, eastward, random.new(1))
+  expect desert.clear_sand(area(5, 0, 9, 2)) == 15
+  for row in desert.heights().chunks(20) { expect row[4..11] == [5, 5, 6, 7, 8, 9, 11] }
+  expect desert.plant_cover() == List.filled(60, 50)
+}
+
+test "a fence's count falls when its sand is cleared, and rises when that's put back" {
+  var desert = drift_at(4)
+  expect desert.trapped() == [21]
+  expect desert.clear_sand(area(5, 0, 6, 2)) == 12
+  expect desert.trapped() == [9] and desert.supplied() == 108
+
+  desert.tip_sand(area(5, 0, 6, 2), 2)
+  expect desert.trapped() == [21] and desert.supplied() == 120
+}
+
+test "a fence keeps its top and its lee when the ground that it was put up on is cleared" {
+  terrain = Terrain { ..strip(2), fences: [north_south(4, 0, 2, 4)] }
+  var desert = Desert.new(terrain, eastward, random.new(1))
+  expect desert.clear_sand(area(0, 0, 19, 2)) == 120
+  expect desert.trapped() == [0] and shelters_just(desert, 4, 11)
+
+  desert.tip_sand(area(0, 0, 19, 2), 2)
+  expect desert.trapped() == [0]
+  desert.tip_sand(area(0, 0, 19, 2), 1)
+  expect desert.trapped() == [12]
+}
+
+test "crests end when their sand is cleared" {
+  var desert = Desert.new(sheet(), eastward, random.new(7))
+  desert.run(300)
+  ids = desert.report().crests.map(crest => crest.id)
+  expect ids.size == 4
+
+  expect desert.clear_sand(area(0, 0, 119, 59)) == 21_600
+  report = desert.report()
+  expect (report.steps, report.on_map, report.supplied) == (300, 0, 0)
+  expect report.crests.is_empty() and report.ended_crests.sorted() == ids.sorted()
+}
+
+test "a refused clearing leaves no trace" {
+  var desert = Desert.new(sheet(), eastward, random.new(7)), untouched = copy desert
+  desert.run(45)
+  expect desert.clear_sand(area(110, 0, 120, 5)) fails :rectangle_off_map
+  expect desert.clear_sand(area(-1, 0, 5, 5)) fails :rectangle_off_map
+
+  desert.run(55)
+  untouched.run(100)
+  expect desert.report() == untouched.report()
+}
+
+test "deep sand slumps onto a cleared road, and is only taken by the next clearing" {
+  terrain = Terrain { ..bare(8, 1), sand: List.filled(8, 3) }
+  var desert = Desert.new(terrain, eastward, random.new(1))
+  road = area(2, 0, 5, 0)
+  expect desert.clear_sand(road) == 12
+  expect desert.sand() == [3, 2, 1, 0, 0, 1, 2, 3] and desert.supplied() == 12
+
+  expect desert.clear_sand(road) == 2
+  expect desert.sand() == [3, 2, 0, 0, 0, 0, 2, 3] and desert.supplied() == 10
+  expect desert.clear_sand(road) == 0
+}
+
+test "sand slumps onto a cleared road over a wrapping edge, and not over an open one" {
+  (edges, left) = each((Edges.wrap, [1, 0, 2, 2]), (Edges.open, [0, 0, 2, 3]))
+  terrain = Terrain { width: 4, height: 1, sand: [3, 2, 2, 3], edges }
+  var desert = Desert.new(terrain, eastward, random.new(1))
+  expect desert.clear_sand(area(0, 0, 1, 0)) == 5
+  expect desert.sand() == left and desert.blown_away() == 0
+}
+
+test "clearing bare ground leaves no trace" {
+  var desert = Desert.new(sheet(), eastward, random.new(7))
+  desert.run(300)
+  _ = desert.report()
+  var untouched = copy desert
+  for cell, depth in untouched.sand() {
+    (x, y) = (cell % 120, cell / 120)
+    if y == 30 and depth == 0 { expect desert.clear_sand(area(x, y, x, y)) == 0 }
+  }
+
+  expect untouched.sand()[30 * 120..31 * 120].has(0)
+  desert.run(10)
+  untouched.run(10)
+  expect desert.report() == untouched.report()
 }
 
 test "the README's fence on a drift" {
