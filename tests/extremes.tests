@@ -55,7 +55,7 @@ test "the ends of every range can be run and reported" (
 
   terrain = extreme_terrain(width, height, edges, edit rng)
   var desert = Desert.new(terrain, winds, rng, settings)
-  is_changed = each(false, true)
+  (is_changed, is_cleared) = each((false, false), (true, false), (true, true))
   for round in 0..3 {
     report = desert.report(Survey {
       min_relief: if rng.chance(0.7) { 0.01 } else { 1e12 },
@@ -78,5 +78,6 @@ test "the ends of every range can be run and reported" (
     desert.set_plant_cover(Rectangle { from, to }, one_of(edit rng, [0, 100]))
     desert.replace_schedule([Wind { ..winds[round % 2], toward: rng.below(360) }])
     desert.take_down_fence(round)
+    if is_cleared { _ = desert.clear_sand(Rectangle { from, to }) }
   }
 }

@@ -127,7 +127,7 @@ fn any_winds(edit rng: Rng) -> List<Wind> {
   })
 }
 
-type Action = step | put_up | take_down | tip | replace_schedule
+type Action = step | put_up | take_down | tip | clear | replace_schedule
 
 fn expect_agreement(site: Site, actions: [Action]) {
   var rng = random.new(site.seed), steps = 0
@@ -172,6 +172,11 @@ fn expect_agreement(site: Site, actions: [Action]) {
         desert.tip_sand(area, rng.between(1, 4))
       }
 
+      :clear => {
+        area = Rectangle { from: site.any_cell(edit rng), to: site.any_cell(edit rng) }
+        _ = desert.clear_sand(area)
+      }
+
       :replace_schedule => {
         (model.winds, steps) = (any_winds(edit rng), 0)
         desert.replace_schedule(model.winds)
@@ -184,7 +189,7 @@ test "shelter and the fences' counts agree with a plain model" (site: Site) {
   expect_agreement(site, List.filled(6, Action.step))
 }
 
-test "they still agree as fences and winds come and go" (site: Site, seed: u32) {
+test "they still agree as fences, sand and winds come and go" (site: Site, seed: u32) {
   var rng = random.new(seed)
   expect_agreement(site, List.filled_by(24, _ => Action.all[rng.below(Action.all.size)]))
 }

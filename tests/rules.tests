@@ -193,6 +193,7 @@ type Change =
   | put_up(Fence)
   | take_down(Int)
   | tip(Rectangle, Int)
+  | clear(Rectangle)
   | plant(Rectangle, Int)
   | schedule(List<Wind>)
 
@@ -200,11 +201,12 @@ type Change =
 fn World.any_change(self, edit rng: Rng) -> Change {
   from = @any_cell(edit rng)
   to = Cell { x: rng.between(-1, @width), y: rng.between(-1, @height) }
-  match rng.below(5) {
+  match rng.below(6) {
     0 => :put_up(Fence { from, to, height: rng.between(1, 30) })
     1 => :take_down(rng.between(-1, 4))
     2 => :tip(Rectangle { from, to }, rng.between(1, 20))
-    3 => :plant(Rectangle { from, to }, rng.between(0, 100))
+    3 => :clear(Rectangle { from, to })
+    4 => :plant(Rectangle { from, to }, rng.between(0, 100))
     else => :schedule(if rng.chance(0.2) { [] } else { any_winds(edit rng) })
   }
 }
@@ -214,6 +216,7 @@ fn Change.make(self, edit desert: Desert) fails Problem {
     :put_up(fence) => _ = desert.put_up_fence(fence)
     :take_down(number) => desert.take_down_fence(number)
     :tip(area, slabs) => desert.tip_sand(area, slabs)
+    :clear(area) => _ = desert.clear_sand(area)
     :plant(area, percent) => desert.set_plant_cover(area, percent)
     :schedule(winds) => desert.replace_schedule(winds)
   }
@@ -236,7 +239,7 @@ test "every change keeps the rules, and refusals and reports leave no trace" (wo
     later = watched.report(survey)
     expect world.is_at_rest(watched) and later.steps == earlier.steps
     expect later.on_map + later.blown_away == later.supplied and later.trapped.sum() <= later.on_map
-    if change is not :tip(_, _) { expect_unchanged(earlier, later) }
+    if change is not (:tip(_, _) | :clear(_)) { expect_unchanged(earlier, later) }
     match change {
       :put_up(_) => expect later.trapped == earlier.trapped + [0]
       :plant(_, _) | :schedule(_) => expect later.trapped == earlier.trapped
@@ -250,11 +253,47 @@ test "every change keeps the rules, and refusals and reports leave no trace" (wo
         cells = ((to.x - from.x).abs() + 1) * ((to.y - from.y).abs() + 1)
         expect later.supplied == earlier.supplied + cells * slabs
       }
+
+      :clear(_) => expect later.blown_away == earlier.blown_away
     }
   }
 
   expect watched.heights() == unwatched.heights() and watched.trapped() == unwatched.trapped()
   expect watched.plant_cover() == unwatched.plant_cover() and watched.wind() == unwatched.wind()
+}
+
+fn World.is_in(self, area: Rectangle, cell: Int) -> Bool {
+  min(area.from.x, area.to.x) <= cell % @width <= max(area.from.x, area.to.x)
+    and min(area.from.y, area.to.y) <= cell / @width <= max(area.from.y, area.to.y)
+}
+
+test "a clearing tells what lay on its rectangle, and the map loses just that" (world: World) {
+  var rng = random.new(world.seed), desert = world.build().1
+  for _ in 0..4 {
+    desert.step()
+    area = Rectangle { from: world.any_cell(edit rng), to: world.any_cell(edit rng) }
+    earlier = copy desert.sand()
+    rest =
+      List.filled_by(earlier.size, cell => if world.is_in(area, cell) { 0 } else { earlier[cell] })
+    told = desert.clear_sand(area)
+    expect told == earlier.sum() - rest.sum() and told == earlier.sum() - desert.sand().sum()
+  }
+}
+
+test "clearing until none is left bares a rectangle, and once more leaves no trace" (world: World) {
+  var rng = random.new(world.seed), desert = world.build().1
+  area = Rectangle { from: world.any_cell(edit rng), to: world.any_cell(edit rng) }
+  while any cell, depth in desert.sand() { depth > 0 and world.is_in(area, cell) } {
+    expect desert.clear_sand(area) > 0
+  }
+
+  var untouched = copy desert
+  expect desert.clear_sand(area) == 0
+  for _ in 0..4 {
+    expect desert.report() == untouched.report()
+    desert.step()
+    untouched.step()
+  }
 }
 
 // The plain model in fences.tests has no slanting winds or fences, and this does.
