@@ -377,11 +377,37 @@ spec fn Desert.sand_with(self, area: Rectangle, slabs: Int) -> [Int] {
 // Takes away all the sand that's on a rectangle, and returns how many slabs that was. Sand beside
 // it that's left too steep then slumps, so some may slide onto the rectangle.
 pub fn Desert.clear_sand(edit self, area: Rectangle) -> Int fails Problem {
+  claim if rectangles.fits(area, @ground.grid) { succeeds } else { fails :rectangle_off_map }
+  claim if fails { identical(self, old self) }
+  claim identical(self, Desert { ..old self, ground: @ground, rng: @rng })
+  claim if succeeds { result == (old self).sand().sum() - @sand().sum() }
+  claim if succeeds { @supplied() == (old self).supplied() - result }
+  claim @blown_away() == (old self).blown_away()
+
+  spec rest = (old self).sand_without(area)
+  claim if succeeds { result == (old self).sand().sum() - rest.sum() }
+  claim if succeeds { @ground.has_slumped_from(rest) }
+  claim if (old self).has_no_sand_on(area) { identical(self, old self) }
+  claim terminates
+
   if not rectangles.fits(area, @ground.grid) { fail :rectangle_off_map }
 
   cleared = @ground.clear(rectangles.cells(area, @ground.grid))
+  prove @ground.sand == rest
+  prove if (old self).has_no_sand_on(area) { @ground.sand == old @ground.sand }
+  prove if (old self).has_no_sand_on(area) { identical(@ground, old @ground) }
   @ground.slump(edit @rng)
   cleared
+}
+
+spec fn Desert.sand_without(self, area: Rectangle) -> [Int] {
+  range_list(0, @ground.sand.size).map(cell => {
+    if rectangles.has(area, @ground.grid, cell) { 0 } else { @ground.sand.get(cell) else 0 }
+  })
+}
+
+spec fn Desert.has_no_sand_on(self, area: Rectangle) -> Bool {
+  every cell, depth in @ground.sand { depth == 0 or not rectangles.has(area, @ground.grid, cell) }
 }
 
 // Replaces the plant cover on each cell of a rectangle.

@@ -121,6 +121,7 @@ pub type Change =
   | put_up(Fence)
   | take_down(Int)
   | tip(Rectangle, Load)
+  | clear(Rectangle)
   | plant(Rectangle, Percent)
   | schedule(List<Wind>)
 
@@ -144,6 +145,7 @@ fn try_change(edit desert: Desert, change: Change) -> Bool {
       :put_up(fence) => _ = desert.put_up_fence(fence)
       :take_down(number) => desert.take_down_fence(number)
       :tip(area, slabs) => desert.tip_sand(area, slabs)
+      :clear(area) => _ = desert.clear_sand(area)
       :plant(area, percent) => desert.set_plant_cover(area, percent)
       :schedule(winds) => desert.replace_schedule(winds)
     }

@@ -95,6 +95,12 @@ pub fn Ground.tip(edit self, cells: [Size], slabs: Size) {
 
 // Takes all the sand on some cells out of the supply, and returns how many slabs that was.
 pub fn Ground.clear(edit self, cells: [Size]) -> Int {
+  claim every cell, depth in @sand {
+    depth == if cells.has(cell) { 0 } else { old @sand[cell] }
+  }
+
+  claim @supplied == old @supplied - result and @blown_away == old @blown_away
+
   var cleared = 0
   for cell in cells {
     cleared += @sand[cell]
