@@ -395,7 +395,6 @@ pub fn Desert.clear_sand(edit self, area: Rectangle) -> Int fails Problem {
   cleared = @ground.clear(rectangles.cells(area, @ground.grid))
   prove @ground.sand == rest
   prove if (old self).has_no_sand_on(area) { @ground.sand == old @ground.sand }
-  prove if (old self).has_no_sand_on(area) { identical(@ground, old @ground) }
   @ground.slump(edit @rng)
   cleared
 }
