@@ -92,5 +92,5 @@ Each holds after every change to a desert, as well as after every step.
   A crescent with one short horn may bend less than that, and then isn't measured as a crescent.
 - `max_shift` is measured square to the crest.
 - A report is matched with the one just before it, even across a change, so a report with another
-  survey may end ids.
+  survey may end ids. Where a clearing shifts a crest, that counts as migration, even upwind.
 - A limit on a report's time is for grown dunes and the default survey.

@@ -68,13 +68,14 @@ Short hops on deep sand make ripples, which merge into ridges. A thin sheet brea
 
 ## Changing a desert
 Make a change between steps, or before the first. It takes effect at once, and takes no step. Only
-tipping moves sand or uses random numbers, and crests are matched across a change as usual.
+tipping and clearing move sand or use random numbers, and crests are matched across a change as usual.
 
 | Call | What it does | It fails with |
 |-|-|-|
 | `put_up_fence(fence)` | Puts up a fence on the ground as it is now. Returns its number, which is its place in the counts and is never reused. | `:fence_off_map` |
 | `take_down_fence(number)` | Takes one down. It keeps its place, with a count of 0. | `:no_such_fence` |
 | `tip_sand(area, slabs)` | Adds 1 to 10,000 slabs to each cell of a `Rectangle`. They count as supplied, and slump at once. | `:rectangle_off_map` |
+| `clear_sand(area)` | Takes away all the sand that's on a `Rectangle`, and returns how many slabs that was. They come off the number supplied. | `:rectangle_off_map` |
 | `set_plant_cover(area, percent)` | Replaces the cover on a `Rectangle`. | `:rectangle_off_map` |
 | `replace_schedule(winds)` | Starts a new schedule from its beginning. | `:no_wind` |
 
@@ -115,6 +116,11 @@ comes down. It covers the slabs that are above that ground and under that shadow
 there. Each covered slab counts for the highest shadow among the lees that cover it, or on a tie for the
 lowest number. So an old fence keeps the sand beneath a newer one.
 
+**A road that's cleared through deep sand doesn't stay bare.** Any face that's left steeper than the
+slope limit slumps at once, and what slides onto the road stays there and isn't in the number returned.
+For a bare road, call `clear_sand` until it returns 0, and add up the numbers. Fences keep their tops
+and their lees, so a fence's count falls when sand that it held is cleared.
+
 ## Crests
 A ridge of sand gets one crest along its top, whichever way it runs or bends, and a ring gets a loop.
 A crescent's crest runs from horn to horn, and its migration is the whole dune's movement. The lines
@@ -142,7 +148,9 @@ on the map and are their longest arms. Outside that:
     in 70)
   - an arrowhead, which a hop of 5 makes of a heap of 15 (1 report in 4 to 35), and a hop of 8 makes of
     a heap of 20 to 28 (1 in 80 to 250)
-  - one whose horns have left over an open edge (about 1 run in 12, in its last reports).
+  - one whose horns have left over an open edge (about 1 run in 12, in its last reports)
+  - one that a clearing has cut into pieces, or cut the horns off (in the next report, since the shift
+    in its crest counts as migration).
 
 A crescent that keeps its id can still be drawn or measured badly:
 - In a strong wind with long hops, its crest may take the upwind flank in place of a horn. At a
@@ -171,6 +179,8 @@ wrapping map of 1,024 by 1,024 takes 40 s.
 Most changes take less time than a step. These can take longer:
 - Tipping is slow if much sand has far to slump. On 10 by 10 cells of a large map, 10,000 slabs each
   take 1 s, and on 40 by 40 they take 40 s.
+- Clearing is slow in very deep sand, since the sides slump. A road of 10 by 1,024 cells takes 0.3 s in
+  sand that's 100 slabs deep, and 9 s in 1,000. A pit of 40 by 40 in 10,000 takes 40 s.
 - Laying out lees takes about a fifth of a step for each bearing, plus the time to follow the shadows.
   On 1,024 by 1,024, giving 1,000 fences of 100 cells their lees for all 360 bearings takes 14 s.
 - Taking down a fence lays out again the lees that were laid out along with its own, since it may have
@@ -181,7 +191,7 @@ These hold for every call that returns.
 
 **Sand and rock**
 - The slabs on the map plus those blown away equal those supplied, which are the starting sand plus
-  each step's supply and what's tipped. None blows away from a wrapping map.
+  each step's supply and what's tipped, less what's cleared. None blows away from a wrapping map.
 - The bedrock is what you gave, and never changes. A reported height is the bedrock plus a depth of
   sand that's never negative.
 - At the start and after each step or change, no cell with sand on it stands higher above any of its
@@ -191,7 +201,7 @@ These hold for every call that returns.
   none was too steep. Which of several steep faces gives way is only tested.
 - The wind takes at most one slab from a cell in a step, and a calm moves no sand. A calm has no
   strength and no supply.
-- Slumping ends, and so do `Desert.new`, `step`, `run` and `tip_sand`.
+- Slumping ends, and so do `Desert.new`, `step`, `run`, `tip_sand` and `clear_sand`.
 - `Desert.new` fails only for an empty schedule, a layer of the wrong size or with a number out of
   range, or a fence that's off the map, and always does for those.
 
@@ -213,14 +223,18 @@ These hold for every call that returns.
 **Changes**
 - A change fails just for a fence or rectangle that's partly off the map, an empty schedule, or a
   number that's no standing fence's. It says which, and changes nothing.
-- No change takes a step or alters what the next report is matched with, and only tipping moves sand or
-  uses random numbers.
+- No change takes a step or alters what the next report is matched with, and only tipping and clearing
+  move sand or use random numbers.
 - Putting up a fence, setting the cover or replacing the schedule alters no fence's count. A new fence
   gets the next number, and a count of 0.
 - A fence that's taken down has no posts left and a count of 0. The others keep their posts and their
   lees, including any that it hid.
 - Tipping adds its slabs to just the rectangle's cells, and they then only move by slumping. Setting the
   cover changes just those cells. A new schedule starts from its beginning.
+- Clearing takes all the sand that's on the rectangle's cells and no other, and what's left then only
+  moves by slumping. The number returned is exactly what lay there, what the map has lost and what comes
+  off the number supplied. None counts as blown away, and the fences, cover and schedule stay as they were.
+- Clearing a rectangle that has no sand on it changes nothing, not even the random numbers to come.
 
 **Reports**
 - The same inputs and random numbers give the same desert, however you cut the run up and whatever
@@ -245,7 +259,7 @@ These hold for every call that returns.
   in winds from all sides and of several strengths and hops, with the default survey every 10 steps.
   Limits, above, says where this falls short.
 - That ripples form, grow and move downwind.
-- That `report` and the changes other than tipping end, and that no valid input makes a call panic.
+- That `report` and the changes other than tipping and clearing end, and that no valid input makes a call panic.
   Those are tried on small, rough maps, and at the ends of the ranges.
 
 ## What's checked at run time
