@@ -212,23 +212,25 @@ These hold for every call that returns.
   away, even in a slanting wind. It goes from cell to cell along the axis that's nearest to the wind,
   and only steps aside the way the wind leans. How often it steps aside, and turning a bearing into a
   direction, are only tested.
-- A fence stands on just the cells that its line passes through, at its height above the ground that
-  it was put up on.
-- A fence gets its lee for a bearing once, when it first stands in a schedule with a wind that way
-  that's no calm. The lee starts from the ground of that moment, and stops where its shadow met it.
-- A fence's count is the slabs for which it has the highest of the lees that cover them. A tie goes to
-  the lowest number. So no slab is credited twice, no count is negative, and together they're never
-  more than the sand on the map.
+- A fence stands on just the cells that its line passes through, and on one more at each corner that
+  it crosses exactly, so a diagonal fence has no gaps. Its height is above the ground that it was put
+  up on.
+- A fence gets its lee for a bearing once: the first time that it stands while the schedule has a wind
+  that way, other than a calm. The lee is its shadow on the ground of that moment.
+- Each slab in a lee counts for the fence with the highest lee over it, or on a tie for the lowest
+  number. No other slab counts. So none is credited twice, no count is negative, and together the
+  counts are never more than the sand on the map.
 
 **Changes**
-- A change fails just for a fence or rectangle that's partly off the map, an empty schedule, or a
-  number that's no standing fence's. It says which, and changes nothing.
+- A change fails just for a fence or rectangle that's partly off the map, an empty schedule, or a fence
+  number that isn't standing. It says which, and changes nothing. That a rectangle on the map is never
+  refused is only tested.
 - No change takes a step or alters what the next report is matched with, and only tipping and clearing
   move sand or use random numbers.
 - Putting up a fence, setting the cover or replacing the schedule alters no fence's count. A new fence
   gets the next number, and a count of 0.
-- A fence that's taken down has no posts left and a count of 0. The others keep their posts and their
-  lees, including any that it hid.
+- A fence that's taken down casts no shadow, and has a count of 0. The others stand as they did, and
+  keep their lees, even where its lee was over theirs.
 - Tipping adds its slabs to just the rectangle's cells, and they then only move by slumping. Setting the
   cover changes just those cells. A new schedule starts from its beginning.
 - Clearing takes all the sand that's on the rectangle's cells and no other, and what's left then only
@@ -242,7 +244,8 @@ These hold for every call that returns.
   changes nothing but what the next one is matched with.
 - No two crests in a report share an id. The ended ids are exactly those that the last report had and
   this one hasn't, and none of them ever comes back or ends again.
-- A crest has a migration just if its id was in the last report, and that gives the steps since then.
+- A crest has a migration just if its id was in the last report. The migration's `steps` is the number
+  of steps since that report.
 - Two deserts with the same size, edges, bedrock and sand give the same crest lines for the same
   survey, whatever their winds.
 - If a report has the same heights and survey as the one before it, it has the same crests, with the
@@ -251,9 +254,9 @@ These hold for every call that returns.
 ## What's only tested
 - The chances of lifting and landing, the direction of hops, plants, and that the winds take their
   turns as scheduled.
-- That crests lie along the ridges, and the rule for forks. On ground that has changed, which crest
-  gets which id, and how far it's said to have moved. Those are tried on made-up ridges and on grown
-  dunes.
+- That a dune gets a crest at all, that crests lie only along ridges, and the rule for forks. On ground
+  that has changed, which crest gets which id, and how far it's said to have moved. Those are tried on
+  made-up ridges and on grown dunes. REVIEWS.md has cases where the first two fail.
 - That a lone crescent has one crest from horn to horn, keeps its id and is never said to move upwind,
   and that dunes that don't touch keep separate crests. Crescents are grown from heaps of many sizes,
   in winds from all sides and of several strengths and hops, with the default survey every 10 steps.
