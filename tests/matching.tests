@@ -1,6 +1,6 @@
 // Checks that a crest isn't given another ridge's id, and with it a false migration.
 
-import dunes { Desert, Report, Terrain, Wind }
+import dunes { Crest, Desert, Report, Terrain, Wind }
 import random
 
 // Returns the reports from every so many steps, from the first to the last.
@@ -41,4 +41,37 @@ test "a still dune with four arms is usually matched, and hardly ever said to mo
 
   expect moves.count(cells => cells > 4.0) <= 2
   expect moves.size >= 1600
+}
+
+fn sheet(depth: Int, toward: Int, seed: Int) -> Desert {
+  terrain = Terrain { width: 160, height: 120, sand: List.filled(160 * 120, depth) }
+  Desert.new(terrain, [Wind { toward }], random.new(seed))
+}
+
+// Returns the crests of 50 points or more, from all but the first report.
+fn long_crests(reports: [Report]) -> List<Crest> {
+  reports[1..].flat_map(report => report.crests.filter(crest => crest.points.size >= 50))
+}
+
+fn goes_far_upwind(crest: Crest, toward: Int) -> Bool {
+  angle = F64(toward).to_radians()
+  crest.migration is some(moved) and moved.east * angle.sin() - moved.south * angle.cos() < -2.0
+}
+
+test "a long ridge that splits off at a fork doesn't take a stub's id and go upwind" {
+  (depth, toward, seed, step) = each((10, 200, 1, 260), (3, 135, 35, 150))
+  crests = long_crests(reports_on(sheet(depth, toward, seed), step, step + 10))
+  expect not crests.is_empty() and crests.count(crest => goes_far_upwind(crest, toward)) == 0
+}
+
+test "most long ridges in a steady wind are matched, and none goes far upwind" {
+  set_time_limit(300s)
+  (depth, toward) = each((10, 200), (3, 135))
+  var crests = List<Crest>()
+  for seed in 0..10 {
+    crests.append(long_crests(reports_on(sheet(depth, toward, seed), 100, 600)))
+  }
+
+  expect 100 * crests.count(crest => crest.migration is not none) >= 85 * crests.size
+  expect not crests.is_empty() and crests.count(crest => goes_far_upwind(crest, toward)) == 0
 }
