@@ -167,3 +167,44 @@ test "a crescent's nose isn't measured against its horn" {
   expect error_for_crescent(129, 12, 0) < 0.02
   expect error_for_crescent(286, 44, 218) < 0.02
 }
+
+// Returns how far one line is said to have moved from another, if it's matched.
+fn distance_moved(earlier: Line, later: Line) -> F64? {
+  var tracker = Tracker.new()
+  tracker.update([earlier], wide, 0, 12)
+  tracker.update([later], wide, 10, 12)
+  tracker.crests[0].migration?.distance()
+}
+
+const hub = vec2(50.2, 49.9)
+
+// Returns a line that comes in to a place along one bearing's arm, and leaves by another's.
+fn along_arms(place: Vector, arms: (Int, Int), cells: Int) -> Line {
+  places = List.filled_by(2 * cells + 1, at => {
+    place + heading(if at < cells { arms.0 } else { arms.1 }) * F64((at - cells).abs())
+  })
+
+  Line { points: places.map(at => Point { x: at.x, y: at.y }), is_loop: false }
+}
+
+type Arm = Int where 8 <= it <= 35
+type Skew = Int where -30 <= it <= 30
+
+test "a still dune's crest doesn't move, whichever two of its four arms it takes" (
+  bearing: Bearing,
+  skew: Skew,
+  cells: Arm,
+) {
+  arms = [bearing, bearing + 90 + skew, bearing + 180, bearing + 270 + skew]
+  ways = [(0, 1), (0, 2), (0, 3), (1, 2), (1, 3), (2, 3)]
+  for earlier in ways {
+    for later in ways {
+      moved = distance_moved(
+        along_arms(hub, (arms[earlier.0], arms[earlier.1]), cells),
+        along_arms(hub, (arms[later.1], arms[later.0]), cells),
+      )
+
+      expect if moved is some(distance) { distance <= 1.0 } else { earlier != later }
+    }
+  }
+}
