@@ -208,3 +208,32 @@ test "a still dune's crest doesn't move, whichever two of its four arms it takes
     }
   }
 }
+
+type Stub = Int where 2 <= it <= 8
+type Aside = Int where 3 <= it <= 12
+type Along = Int where -25 <= it <= 25
+
+test "a ridge and a stub that lies beside it are never the same crest" (
+  bearing: Bearing,
+  turn: Bearing,
+  cells: Stub,
+  aside: Aside,
+  along: Along,
+) {
+  ridge = along_arms(hub, (bearing, bearing + 180), 35)
+  place = hub + heading(bearing) * F64(along) + heading(bearing + 90) * F64(aside + cells)
+  stub = along_arms(place, (bearing + turn, bearing + turn + 180), cells)
+  expect distance_moved(stub, ridge) is none and distance_moved(ridge, stub) is none
+}
+
+test "a ridge keeps its id where it lies, however little of it is left, or was there before" (
+  bearing: Bearing,
+  cells: Stub,
+  along: Along,
+) {
+  ridge = along_arms(hub, (bearing, bearing + 180), 35)
+  part = along_arms(hub + heading(bearing) * F64(along), (bearing, bearing + 180), cells)
+  for moved in [distance_moved(part, ridge), distance_moved(ridge, part)] {
+    expect moved is some(distance) and distance < 0.001
+  }
+}
