@@ -198,7 +198,8 @@ spec fn is_one_to_one(matched: [Overlap?], is_taken: [Bool]) -> Bool {
 
 fn Crest.line(self) -> Line { Line { points: @points, is_loop: @is_loop } }
 
-// Totals for the stretches where an old crest and a new line are each other's nearest.
+// Totals for the stretches where an old crest and a new line are each other's nearest, and run side
+// by side.
 data Overlap {
   crest: Size,
   line: Size,
@@ -243,6 +244,10 @@ fn Overlap.movement(self) -> Vector {
   square / most
 }
 
+// Stretches that are more than 45° from parallel belong to ridges that cross, and not to one that
+// has moved.
+const min_alignment = F64(0.5).sqrt()
+
 // Returns the overlaps that could be one crest, longest first.
 fn overlaps(old_lines: [Line], lines: [Line], grid: Grid, max_shift: F64) -> List<Overlap> {
   var found = Map<(Int, Int), Overlap>()
@@ -259,6 +264,8 @@ fn overlaps(old_lines: [Line], lines: [Line], grid: Grid, max_shift: F64) -> Lis
       positions = after.map(crossing => crossing.position)
       for (i, j) in span.pairs(old_positions, positions, max_shift / min_squareness) {
         (from, to) = (before[transect][i], after[j])
+        if from.normal.dot(to.normal) < min_alignment { continue }
+
         normal = (from.normal + to.normal).normalize_or_zero()
         shift = span.gap(from.position, to.position) * normal.x
         if shift.abs() > max_shift { continue }
@@ -295,9 +302,8 @@ const min_squareness = 0.5
 fn Crossing.length(self) -> F64 { @normal.x }
 
 // Crossings that face different ways are on two sides of a bend, so the gap between them says
-// little about how far the crest has moved. They still count for something, in case there are no
-// others.
-fn trust_in(from: Crossing, to: Crossing) -> F64 { max(from.normal.dot(to.normal), 0.1).powi(4) }
+// little about how far the crest has moved.
+fn trust_in(from: Crossing, to: Crossing) -> F64 { from.normal.dot(to.normal).powi(4) }
 
 // Returns where the lines cross each transect, in order.
 fn crossings(lines: [Line], transects: Transects) -> List<List<Crossing>> {
