@@ -86,8 +86,6 @@ Each holds after every change to a desert, as well as after every step.
 - Where equal ridges cross, the junction may get a short crest of its own.
 - A corner that's sharper than a right angle may be taken for a fork.
 - When a crest splits, or two merge, the id stays with the part that has the most length in common.
-  A match needs a third of the shorter line in common. Only stretches that are within 45° of parallel
-  are in common.
 - Migration is measured square to the crest's overall direction, so it leaves out any slide along it.
   A crest that bends through more than about 110°, as a crescent does, has its whole movement measured.
   A crescent with one short horn may bend less than that, and then isn't measured as a crescent.

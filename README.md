@@ -135,6 +135,10 @@ A crest is matched with the nearest one in the last report, so **report before a
 halfway to the next**, or it may take its neighbor's id. Every 10 steps suits the defaults.
 A crest wavers by a tenth or two of a cell, so a migration that small says little about direction.
 
+**A crest keeps an id only if it runs beside the old line, within 45° of parallel, for a third of the
+longer one's length.** A third of the shorter is enough if it has moved 2 cells or less. Otherwise it
+gets a new id and no migration, which is better than a false one.
+
 ## Limits
 A lone grown crescent in a steady wind keeps its id and is never said to move upwind. That's for the
 default survey, for reports between which it has clearly moved, and for crescents whose two horns are

@@ -244,6 +244,13 @@ fn Overlap.movement(self) -> Vector {
   square / most
 }
 
+// Two crests whose ends only pass each other aren't the same one. Nor are a long ridge and a stub,
+// unless the stub lies right along it.
+fn Overlap.is_enough(self, old_length: F64, new_length: F64) -> Bool {
+  3.0 * @length >= max(old_length, new_length)
+    or (3.0 * @length >= min(old_length, new_length) and @movement().length() <= 2.0)
+}
+
 // Stretches that are more than 45° from parallel belong to ridges that cross, and not to one that
 // has moved.
 const min_alignment = F64(0.5).sqrt()
@@ -283,11 +290,8 @@ fn overlaps(old_lines: [Line], lines: [Line], grid: Grid, max_shift: F64) -> Lis
     }
   }
 
-  // Two crests whose ends only pass each other aren't the same one.
   found.values()
-    .filter(overlap => {
-      3.0 * overlap.length >= min(old_lengths[overlap.crest], lengths[overlap.line])
-    })
+    .filter(overlap => overlap.is_enough(old_lengths[overlap.crest], lengths[overlap.line]))
     .sorted_by(overlap => (-overlap.length, overlap.shown.length()))
 }
 
