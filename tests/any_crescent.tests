@@ -126,11 +126,8 @@ test "a crescent of any shape keeps its id and goes downwind, and 19 in 20 crest
   shape = each(Shape.all)
   var whole = 0
   for toward in 0..360 by 33 {
-    scene = Scene {
-      ..scene_for(shape.depth, Wind { toward, strength: shape.strength, hop: shape.hop }),
-      settings: Settings { slope_limit: shape.slope_limit, shadow_slope: 40 * shape.slope_limit },
-    }
-
+    wind = Wind { toward, strength: shape.strength, hop: shape.hop }
+    scene = steepened(scene_for(shape.depth, wind), shape.slope_limit)
     reports = scene.reports(1, shape.grown_by, shape.grown_by + 60)
     whole += reports.count(report => is_horn_to_horn(scene, report))
     for crest in reports[1..].map(longest) {
@@ -140,4 +137,33 @@ test "a crescent of any shape keeps its id and goes downwind, and 19 in 20 crest
   }
 
   expect 20 * whole >= 19 * (11 * 7)
+}
+
+// Sand that stands steeper casts a steeper shadow too.
+fn steepened(take scene: Scene, slope_limit: Int) -> Scene {
+  Scene { ..scene, settings: Settings { slope_limit, shadow_slope: 40 * slope_limit } }
+}
+
+test "a tall crescent in steep sand has one crest from horn to horn, under one id" {
+  (heap, toward, seed, step) = each(((38, 80), 40, 2, 320), ((45, 30), 155, 3, 340))
+  scene = Scene { width: 116, height: 116, depth: 22, heaps: [heap], wind: Wind { toward } }
+  reports = steepened(scene, 4).reports(seed, step, step + 20)
+  for report in reports {
+    expect report.crests.size == 1 and is_horn_to_horn(scene, report)
+    expect report.crests[0].id == reports[0].crests[0].id
+  }
+}
+
+// A crest on the sand that trails behind it doesn't count.
+fn has_crest_on_dune(scene: Scene, report: Report) -> Bool {
+  top = report.heights.max() else 0
+  report.crests.any(crest => crest.points.any(point => {
+    (x, y) = (point.x.to_int_clamped(0, scene.width), point.y.to_int_clamped(0, scene.height))
+    2 * report.heights[y * scene.width + x] >= top
+  }))
+}
+
+test "a crescent in very steep sand has a crest in every report" {
+  scene = Scene { width: 128, height: 128, depth: 28, heaps: [(64, 94)], wind: Wind { toward: 0 } }
+  for report in steepened(scene, 6).reports(1, 500, 700) { expect has_crest_on_dune(scene, report) }
 }
