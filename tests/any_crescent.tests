@@ -167,3 +167,35 @@ test "a crescent in very steep sand has a crest in every report" {
   scene = Scene { width: 128, height: 128, depth: 28, heaps: [(64, 94)], wind: Wind { toward: 0 } }
   for report in steepened(scene, 6).reports(1, 500, 700) { expect has_crest_on_dune(scene, report) }
 }
+
+type Extra = Int where 0 <= it <= 4
+type Steep = Int where 3 <= it <= 8
+
+// The steeper the sand, the longer a heap takes to grow horns, and the larger it has to be to last
+// that long. The wind is at full strength, to save time.
+test "any crescent has a crest in every report, however steep its sand" (
+  toward: Bearing,
+  extra: Extra,
+  slope_limit: Steep,
+  seed: u8,
+) {
+  set_time_limit(600s)
+  depth = 16 + 2 * slope_limit + extra
+  scene = steepened(scene_for(depth, Wind { toward, strength: 100 }), slope_limit)
+  var desert = scene.desert(seed)
+  desert.run(depth * slope_limit + 20)
+  for _ in 0..20 {
+    desert.step()
+    report = desert.report()
+    expect report.heights.any(height => height >= 10) and has_crest_on_dune(scene, report)
+  }
+}
+
+test "a tall crescent is followed from horn to horn with a slope limit of up to 4, in any wind" {
+  set_time_limit(300s)
+  (depth, slope_limit, step) = each((24, 3, 250), (22, 4, 300))
+  for toward in 0..360 by 15 {
+    scene = steepened(scene_for(depth, Wind { toward }), slope_limit)
+    expect_followed(scene, scene.reports(1, step, step + 80))
+  }
+}
