@@ -206,6 +206,17 @@ pub fn Landscape.is_level(self, section: Section, part: Part) -> Bool {
     or section.is_level_on(@depths, half, part.max_pitch)
 }
 
+// Says whether it's on a narrow top that stands well above the ground beside it, as in steep sand.
+fn Landscape.is_sharp(self, section: Section) -> Bool {
+  section.width < 4.0 and section.fall_on(@surface, section.outlook()) >= 2.0 * @relief
+}
+
+// A sharp summit may fall between two rows and two columns, so that none of them is level there.
+pub fn Landscape.is_sharp_summit(self, section: Section, cell: Int) -> Bool {
+  @surface.grid.neighbors(cell).all(neighbor => @surface.values[neighbor] <= section.height)
+    and @is_sharp(section)
+}
+
 // Says whether a section that's downhill from `top` is on a horn, and not on a round end. A cone's
 // cap gets wider on the way down, and a horn's is less than 0.7 times as wide as that.
 pub fn Landscape.is_horn(self, section: Section, top: Section) -> Bool {

@@ -57,7 +57,8 @@ fn add_peaks(edit peaks: List<Section>, land: Landscape, transects: Transects, r
       center = to_vector(transects.point(peak.center, F64(transect) + 0.5))
       section = Section { center, heading, width: peak.width, height: peak.height }
       cell = transects.cell(transect, whole_cells(peak.center))
-      if land.is_sandy(cell) and land.is_level(section, :start) { peaks.push(section) }
+      if not land.is_sandy(cell) { continue }
+      if land.is_level(section, :start) or land.is_sharp_summit(section, cell) { peaks.push(section) }
     }
   }
 }
