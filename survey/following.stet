@@ -164,7 +164,7 @@ fn Follower.step_toward(edit self, last: Section, heading: Vector) -> Section? {
   var next = Section { ..found, heading: drawn }
 
   // A cap that's suddenly much wider lies along another ridge, at a fork.
-  if 2.5 < next.width < 1.5 * last.width { next.heading = @land.heading_after(next) }
+  if next.width < 1.5 * last.width { next.heading = @land.heading_after(next) }
   if next.heading.cross(heading).abs() * found.width > 0.5 {
     next = @land.cut(found.center, next.heading, reach) else next
   }

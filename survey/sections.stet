@@ -81,8 +81,8 @@ pub fn Landscape.cut(edit self, origin: Vector, heading: Vector, reach: F64) -> 
 }
 
 // On a broad top, a section looks much the same whichever way it's cut. The ground that's this far
-// away shows where the ridge goes on.
-fn Section.outlook(self) -> F64 { 2.0 * @width }
+// away shows where the ridge goes on. Steep sand narrows a dune's cap, but its horns are no nearer.
+fn Section.outlook(self) -> F64 { 2.0 * max(@width, 3.5) }
 
 // Returns the height at the end of a way, or of any lower ground before that, so that another dune
 // beyond a hollow isn't taken for more of this one.

@@ -58,7 +58,9 @@ fn add_peaks(edit peaks: List<Section>, land: Landscape, transects: Transects, r
       section = Section { center, heading, width: peak.width, height: peak.height }
       cell = transects.cell(transect, whole_cells(peak.center))
       if not land.is_sandy(cell) { continue }
-      if land.is_level(section, :start) or land.is_sharp_summit(section, cell) { peaks.push(section) }
+      if land.is_level(section, :start) or land.is_sharp_summit(section, cell) {
+        peaks.push(section)
+      }
     }
   }
 }
