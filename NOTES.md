@@ -20,13 +20,16 @@ Each holds after every change to a desert, as well as after every step.
    and points. None has moved, none is new and none has ended.
 9. The same ground and survey give the same crest lines, whatever the wind schedule.
 10. A lone grown crescent in a steady wind is followed under one id, and is never said to move
-    upwind. That's for the default survey, for reports between which the dune has clearly moved, and
-    for crescents whose two horns are on the map and are their longest arms.
+    upwind. That's for the default survey, for a slope limit of up to 4, for reports between which the
+    dune has clearly moved, and for crescents whose two horns are on the map and are their longest arms.
+    In steeper sand it may lose its id or be said to move the wrong way, but rule 15 still holds.
 11. Putting up a fence, setting the cover or replacing the schedule moves no slab and alters no
     fence's count. A new fence's count starts at 0.
 12. A refused change changes nothing, now or in any later step.
 13. The number that a clearing tells me is exactly the number of slabs that the map has lost.
 14. Clearing a rectangle that has no sand on it changes nothing, now or in any later step.
+15. A lone grown crescent that's at least 10 slabs high, with its horns on the map, always has a crest
+    in the default survey.
 
 ## Other rules that a user would notice
 - A change takes effect at once, and takes no step. Only tipping and clearing move sand or use random
@@ -82,7 +85,8 @@ Each holds after every change to a desert, as well as after every step.
   as a horn, as at a fork.
 - A crest stops at bare rock, so dunes that don't touch keep separate crests. A ridge that's only a
   cell or two wide is the exception, since its crest may cut across a bare cell.
-- A ridge that slopes steeply all along its length has no crest, unless that's the rock's slope.
+- A ridge that slopes steeply all along its length has no crest, unless that's the rock's slope or it
+  rises to a sharp summit.
 - Where equal ridges cross, the junction may get a short crest of its own.
 - A corner that's sharper than a right angle may be taken for a fork.
 - When a crest splits, or two merge, the id stays with the part that has the most length in common.

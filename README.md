@@ -140,9 +140,15 @@ longer one's length.** A third of the shorter is enough if it has moved 2 cells 
 gets a new id and no migration, which is better than a false one.
 
 ## Limits
-A lone grown crescent in a steady wind keeps its id and is never said to move upwind. That's for the
-default survey, for reports between which it has clearly moved, and for crescents whose two horns are
-on the map and are their longest arms. Outside that:
+In the default survey, a lone grown crescent that's at least 10 slabs high always has a crest while its
+horns are on the map, however steep its sand. In a steady wind, it keeps its id and is never said to move
+upwind. That's for a `slope_limit` of up to 4, for reports between which it has clearly moved, and for
+crescents whose two horns are their longest arms. Outside that:
+- With a `slope_limit` above 4, it may lose its id or be said to move the wrong way. With a limit of 6 and
+  a `shadow_slope` of 240, one from a heap of 28 loses its id in about 1 report in 3,000, and its crest
+  misses a horn in 1 in 50. With 8 and 320 it's an arrowhead, which loses its id in 1 report in 50 and is
+  said to move upwind in 1 in 7.
+- A spike of very steep sand that's only a few cells across has no horns, and may be too short for a crest.
 - With a report on every step, a crescent from a heap of 24 or 32 is said to move upwind in about 1
   report in 500.
 - With no smoothing, or a `min_relief` under 1, single slabs pull crests about. A crescent loses its id

@@ -15,6 +15,9 @@ pub type Follower {
   // The sections of all crests are numbered from 1. This is the first to take each cell, or 0.
   owners: List<Int>,
   sections_taken: Int = 0,
+
+  // The cells that the latest line has taken.
+  just_taken: List<Int> = [],
 }
 
 pub fn Follower.new(take land: Landscape) -> Follower {
@@ -22,9 +25,21 @@ pub fn Follower.new(take land: Landscape) -> Follower {
   Follower { grid, land, owners: List.filled(grid.size(), 0) }
 }
 
-// Returns the crest through a peak, unless that's taken or isn't on a ridge.
-pub fn Follower.follow(edit self, peak: Section) -> Line? {
-  start = try @best_start(peak)
+// Returns the crest through a peak, unless that's taken, or isn't on a ridge that's long enough.
+pub fn Follower.follow(edit self, peak: Section, is_long_enough: fn(Line) -> Bool) -> Line? {
+  @just_taken.clear()
+  for start in @best_starts(peak) {
+    // A start that has led nowhere mustn't be in the next one's way.
+    while @just_taken.pop() is some(cell) { @owners[cell] = 0 }
+
+    line = @line_from(start)
+    if is_long_enough(line) { return line }
+  }
+
+  none
+}
+
+fn Follower.line_from(edit self, start: Section) -> Line {
   first = @take(start, start.center)
   (ahead, is_loop) = @walk(start, first)
   behind = if is_loop { List<Section>() } else { @walk(start.reversed(), first).0 }
@@ -52,28 +67,39 @@ fn each_place(from: Vector, way: Vector, visit: fn(Vector)) {
 
 const headings = [vec2(0.0, 1.0), vec2(1.0, 0.0), half_right, -half_left]
 
-// A ridge is narrowest on the section that's square to it.
-fn Follower.best_start(edit self, peak: Section) -> Section? {
-  if @owner(peak.center) != 0 { return none }
+// Returns the sections to set out from, best first. A ridge is narrowest on the one that's square
+// to it.
+fn Follower.best_starts(edit self, peak: Section) -> List<Section> {
+  if @owner(peak.center) != 0 { return [] }
 
   var starts = List<Section>()
   for heading in headings {
     starts.push(@land.cut(peak.center, heading, 2.0 * peak.width) else continue)
   }
 
-  narrowest = try starts.min_by(start => start.width)
-  if @owner(narrowest.center) != 0 or not @land.stands_out(narrowest) { return none }
+  starts.sort_by(start => start.width)
+  narrowest = starts.first() else return []
+  if not @may_start(narrowest) { return [] }
 
   // A crescent's top is round, however sharp it is, and only its horns show which way it runs.
   is_round = starts.count(start => start.width < 2.5 * narrowest.width) == headings.size
-  if not is_round { return narrowest }
+  if not is_round { return [narrowest] }
 
-  heading = @land.heading_through(narrowest) else return narrowest
-  start = @land.cut(peak.center, heading, 2.0 * narrowest.width) else return narrowest
+  // That way comes first, unless its cut is so much wider that it lies along an arm of a fork.
+  if @land.heading_through(narrowest) is some(heading)
+      and @land.cut(peak.center, heading, 2.0 * narrowest.width) is some(start)
+      and start.width < 2.0 * narrowest.width {
+    starts.insert(0, start)
+  }
 
-  // A cut that's much wider lies along an arm of a fork.
-  if start.width >= 2.0 * narrowest.width { return narrowest }
-  if @owner(start.center) == 0 and @land.stands_out(start) { start } else { narrowest }
+  // From a sharp top, even the best way may only lead down the flanks, so the others are kept.
+  starts.retain(start => @may_start(start))
+  if not @land.is_sharp(narrowest) { starts.truncate(1) }
+  starts
+}
+
+fn Follower.may_start(self, start: Section) -> Bool {
+  @owner(start.center) == 0 and @land.stands_out(start)
 }
 
 // Returns the sections after `start`, which is section number `first`, and whether they lead back
@@ -222,7 +248,9 @@ fn Follower.take(edit self, section: Section, from: Vector) -> Int {
 }
 
 fn Follower.take_cell(edit self, cell: Int) {
-  @owners[cell] = if @owners[cell] == 0 { @sections_taken } else { @owners[cell] }
+  if @owners[cell] != 0 { return }
+  @owners[cell] = @sections_taken
+  @just_taken.push(cell)
 }
 
 // This is none for a place that's off the map.

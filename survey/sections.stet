@@ -207,7 +207,7 @@ pub fn Landscape.is_level(self, section: Section, part: Part) -> Bool {
 }
 
 // Says whether it's on a narrow top that stands well above the ground beside it, as in steep sand.
-fn Landscape.is_sharp(self, section: Section) -> Bool {
+pub fn Landscape.is_sharp(self, section: Section) -> Bool {
   section.width < 4.0 and section.fall_on(@surface, section.outlook()) >= 2.0 * @relief
 }
 

@@ -38,8 +38,8 @@ pub fn trace_crests(grid: Grid, bedrock: [i32], sand: [Size], survey: Survey) ->
 
   var follower = Follower.new(land), lines = List<Line>()
   for peak in peaks {
-    line = follower.follow(peak) else continue
-    if is_long_enough(line, grid, survey.min_length) { lines.push(line) }
+    crest = follower.follow(peak, line => is_long_enough(line, grid, survey.min_length))
+    if crest is some(line) { lines.push(line) }
   }
 
   lines

@@ -173,13 +173,7 @@ type Steep = Int where 3 <= it <= 8
 
 // The steeper the sand, the longer a heap takes to grow horns, and the larger it has to be to last
 // that long. The wind is at full strength, to save time.
-test "any crescent has a crest in every report, however steep its sand" (
-  toward: Bearing,
-  extra: Extra,
-  slope_limit: Steep,
-  seed: u8,
-) {
-  set_time_limit(600s)
+fn expect_crest_at_each_step(toward: Bearing, extra: Extra, slope_limit: Steep, seed: u8) {
   depth = 16 + 2 * slope_limit + extra
   scene = steepened(scene_for(depth, Wind { toward, strength: 100 }), slope_limit)
   var desert = scene.desert(seed)
@@ -189,6 +183,25 @@ test "any crescent has a crest in every report, however steep its sand" (
     report = desert.report()
     expect report.heights.any(height => height >= 10) and has_crest_on_dune(scene, report)
   }
+}
+
+test "any crescent has a crest in every report, however steep its sand" (
+  toward: Bearing,
+  extra: Extra,
+  slope_limit: Steep,
+  seed: u8,
+) {
+  set_time_limit(600s)
+  expect_crest_at_each_step(toward, extra, slope_limit, seed)
+}
+
+test "a steep crescent has a crest when the first way from its top only leads down its flanks" {
+  set_time_limit(120s)
+  expect_crest_at_each_step(2, 2, 5, 3)
+  expect_crest_at_each_step(3, 0, 5, 1)
+  expect_crest_at_each_step(3, 1, 5, 1)
+  expect_crest_at_each_step(290, 2, 5, 0)
+  expect_crest_at_each_step(342, 4, 8, 97)
 }
 
 test "a tall crescent is followed from horn to horn with a slope limit of up to 4, in any wind" {
