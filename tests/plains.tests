@@ -1,8 +1,8 @@
 // Checks that a plain has no crest, and that a ridge with a level top still does.
 
-import dunes { Cell, Desert, Edges, Rectangle, Terrain, Wind }
+import dunes { Bearing, Cell, Crest, Desert, Edges, Point, Rectangle, Survey, Terrain, Wind }
 import random
-import ./ridges { first_crests, middle }
+import ./ridges { distance_to_line, first_crests, middle }
 
 fn area(x0: Int, y0: Int, x1: Int, y1: Int) -> Rectangle {
   Rectangle { from: Cell { x: x0, y: y0 }, to: Cell { x: x1, y: y1 } }
@@ -36,4 +36,70 @@ test "a ridge whose top is level for 13 cells has one crest down its middle" {
   [crest] =
     first_crests(Terrain { width: 100, height: 40, sand, edges: :open }) else panic("one crest")
   expect crest.points.sorted_by(point => point.y) == List.filled_by(40, y => middle(50, y))
+}
+
+// Every cell that's within 18 of the point, east or west and north or south, is as high as it is.
+fn is_amid_plain(point: Point, heights: [Int], edges: Edges) -> Bool {
+  (x, y) = (point.x.to_int_clamped(0, 119), point.y.to_int_clamped(0, 59))
+  every south in y - 18..y + 19 {
+    every east in x - 18..x + 19 {
+      (edges is :open and not (0 <= east < 120 and 0 <= south < 60))
+        or heights[south.floor_mod(60) * 120 + east.floor_mod(120)] == heights[y * 120 + x]
+    }
+  }
+}
+
+type Depth = Int where 2 <= it <= 12
+
+test "no crest lies amid a level plain, whatever is cleared or tipped, in any survey" (
+  depth: Depth,
+  edges: Edges,
+  seed: u32,
+) {
+  set_time_limit(120s)
+  var rng = random.new(seed), desert = cleared_sheet(depth, edges, [])
+  for _ in 0..4 {
+    changed = area(rng.below(120), rng.below(60), rng.below(120), rng.below(60))
+    if rng.chance(0.5) {
+      _ = desert.clear_sand(changed)
+    } else {
+      desert.tip_sand(changed, rng.between(1, 6))
+    }
+
+    other = Survey { min_relief: F64(rng.between(1, 60)) / 10.0, smoothing: rng.below(4) }
+    for survey in [Survey {}, other] {
+      report = desert.report(survey)
+      for crest in report.crests {
+        expect not crest.points.any(point => is_amid_plain(point, report.heights, edges))
+      }
+    }
+  }
+}
+
+// Returns the crests of a straight bank with a level top, whose sides slope by a slab a cell.
+fn crests_on_bank(bearing: Int, depth: Int, breadth: Int) -> List<Crest> {
+  angle = F64(bearing).to_radians()
+  sand = List.filled_by(90 * 90, cell => {
+    aside = F64(cell % 90 - 45) * angle.cos() + F64(cell / 90 - 45) * angle.sin()
+    depth - (aside.abs() - F64(breadth) / 2.0).ceil().to_int_clamped(0, depth)
+  })
+
+  first_crests(Terrain { width: 90, height: 90, sand, edges: :open })
+}
+
+// A bank that's lower and narrow wouldn't stand out, once it's smoothed.
+type Bank = Int where 3 <= it <= 12
+type Narrow = Int where 1 <= it <= 24
+type Broad = Int where 30 <= it <= 50
+
+test "a level top has a crest if it's up to 24 cells broad, and none from 30, whichever way it runs" (
+  bearing: Bearing,
+  depth: Bank,
+  narrow: Narrow,
+  broad: Broad,
+) {
+  set_time_limit(120s)
+  crests = crests_on_bank(bearing, depth, narrow)
+  expect crests.any(crest => distance_to_line(middle(45, 45), crest.points) <= 1.5)
+  expect crests_on_bank(bearing, depth, broad).size == 0
 }
