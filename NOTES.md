@@ -30,6 +30,7 @@ Each holds after every change to a desert, as well as after every step.
 14. Clearing a rectangle that has no sand on it changes nothing, now or in any later step.
 15. A lone grown crescent that's at least 10 slabs high, with its horns on the map, always has a crest
     in the default survey.
+16. A crest never lies in the middle of a level plain.
 
 ## Other rules that a user would notice
 - A change takes effect at once, and takes no step. Only tipping and clearing move sand or use random

@@ -126,6 +126,10 @@ A ridge of sand gets one crest along its top, whichever way it runs or bends, an
 A crescent's crest runs from horn to horn, and its migration is the whole dune's movement. The lines
 depend only on the ground and the survey. `min_length` is measured along the crest.
 
+**A level top may be 24 cells broad, and one of 30 or more is a plain, which has no crest.** That's
+because the smoothed sand has to fall by `min_relief` on both sides of a crest, without staying within
+half a slab of one height for more than 12 cells on the way.
+
 **Where ridges fork or cross, the first crest to get there has the junction, and the others stop
 short of it.** Crests are traced from the highest peak down, so a ridge that's clearly the higher
 runs straight through. Between equal ridges, the first crest may leave by any arm, or end there. Each

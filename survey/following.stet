@@ -73,8 +73,9 @@ fn Follower.best_starts(edit self, peak: Section) -> List<Section> {
   if @owner(peak.center) != 0 { return [] }
 
   var starts = List<Section>()
+  reach = min(2.0 * peak.width, @land.widest_cap())
   for heading in headings {
-    starts.push(@land.cut(peak.center, heading, 2.0 * peak.width) else continue)
+    starts.push(@land.cut(peak.center, heading, reach) else continue)
   }
 
   starts.sort_by(start => start.width)

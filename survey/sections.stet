@@ -176,12 +176,25 @@ pub fn Landscape.stands_out(self, section: Section) -> Bool {
   @is_sandy(top) and @falls(section, across, summit) and @falls(section, -across, summit)
 }
 
-// Ground that's still high at 8 times the cap's width is a plain, and not the ridge's side.
+// Ground that stays within half a slab of one height for more cells than this is a plain, and not
+// a ridge's side. So a level top may be twice as broad.
+const plain_cells = 12
+
+// A cap that's any wider is on a plain, or lies along its ridge.
+pub fn Landscape.widest_cap(self) -> F64 { 2.0 * F64(plain_cells) * (@relief + 1.0) }
+
+// It gives up at a plain, or where rough ground is still high at 8 times the cap's width.
 fn Landscape.falls(self, section: Section, toward: Vector, summit: F64) -> Bool {
-  for cells in whole_cells(section.width / 2.0) + 1..8 * whole_cells(section.width + 2.0) {
-    drop = summit - @surface.at(section.center + toward * F64(cells))
-    if drop >= @relief { return true }
-    if drop < 0.0 { return false }
+  var level = section.height, level_since = 0
+  for cells in 1..8 * whole_cells(section.width + 2.0) {
+    height = @surface.at(section.center + toward * F64(cells))
+    if (height - level).abs() >= 0.5 { (level, level_since) = (height, cells) }
+    if F64(cells) > section.width / 2.0 {
+      if summit - height >= @relief { return true }
+      if height > summit { return false }
+    }
+
+    if cells - level_since > plain_cells { return false }
   }
 
   false
