@@ -55,7 +55,7 @@ fn Site.upwind(self, cell: Int, toward: Int) -> List<Int> {
 data ModelFence { fence: Fence, footing: List<Int>, lees: Map<Int, List<Int>> = Map() }
 
 // A fence that has been taken down is none.
-data Model { site: Site, fences: List<ModelFence?>, winds: List<Wind> }
+data Model { site: Site, bedrock: List<Int>, fences: List<ModelFence?>, winds: List<Wind> }
 
 fn Model.give_lees(edit self, heights: [Int]) {
   for wind in @winds.filter(wind => wind.strength > 0 or wind.supply > 0) {
@@ -81,19 +81,26 @@ fn Model.is_sheltered(self, cell: Int, toward: Int, heights: [Int]) -> Bool {
   false
 }
 
-// Returns the level of each of a fence's shadows on a cell, and the ground that it starts from,
-// unless that ground was in its way.
-fn Model.shadows(self, standing: ModelFence, cell: Int) -> List<(Int, Int)> {
-  var shadows = List<(Int, Int)>()
+// Returns the level of each of a fence's shadows on a cell, unless the ground was in its way. With
+// it are the ground that it starts from, and the level of the bare rock's shadow in the same wind.
+fn Model.shadows(self, standing: ModelFence, cell: Int) -> List<(Int, Int, Int)> {
+  var shadows = List<(Int, Int, Int)>()
   for toward, ground in standing.lees {
     line = @site.upwind(cell, toward)
+    var rock = Int.min_value()
+    for distance, source in line {
+      rock = max(rock, 100 * @bedrock[source] - distance * @site.fall())
+    }
+
     for distance, source in line {
       level = 100 * (standing.footing[source] + standing.fence.height) - distance * @site.fall()
       is_clear = every back in 0..=distance {
         level + back * @site.fall() > 100 * ground[line[back]]
       }
 
-      if @site.has_post(standing.fence, source) and is_clear { shadows.push((level, ground[cell])) }
+      if @site.has_post(standing.fence, source) and is_clear {
+        shadows.push((level, ground[cell], rock))
+      }
     }
   }
 
@@ -109,7 +116,8 @@ fn Model.trapped(self, desert: Desert) -> List<Int> {
     for below in Int(desert.bedrock()[cell])..height {
       var highest = 100 * (below + 1), owner: Int? = none
       for number, own in shadows {
-        for (level, ground) in own {
+        for (level, ground, rock) in own {
+          if 100 * (below + 1) < rock { continue }
           if below >= ground and level > highest { (highest, owner) = (level, number) }
         }
       }
@@ -134,7 +142,7 @@ fn expect_agreement(site: Site, actions: [Action]) {
   winds = any_winds(edit rng)
   terrain = site.terrain(edit rng)
   var desert = Desert.new(terrain, winds, rng, Settings { shadow_slope: site.fall() })
-  var model = Model { site, fences: [], winds }
+  var model = Model { site, bedrock: terrain.bedrock, fences: [], winds }
   for fence in terrain.fences {
     model.fences.push(ModelFence { fence, footing: desert.heights() })
   }

@@ -1,7 +1,7 @@
 // Checks that a fence isn't credited with sand that the bare rock would shelter.
 
-import dunes { Cell, Desert, Fence, Rectangle, Terrain, Wind }
-import random
+import dunes { Bearing, Cell, Desert, Edges, Fence, Rectangle, Settings, Terrain, Wind }
+import random { Rng }
 
 // An open, bare map whose rock is `rise` high west of `edge`, with a fence right across it.
 fn rock_step(width: Int, height: Int, edge: Int, rise: Int, fence: (Int, Int)) -> Terrain {
@@ -29,4 +29,45 @@ test "fences at a rock step count what they add, and one on level rock counts al
   var desert = Desert.new(rock_step(60, 20, 20, rise, fence), winds, random.new(7))
   desert.run(1000)
   expect desert.trapped() == [slabs]
+}
+
+type Small = Int where 1 <= it <= 9
+
+data Site { width: Small, height: Small, edges: Edges, toward: Bearing, seed: u32 }
+
+fn Site.any_cell(self, edit rng: Rng) -> Cell {
+  Cell { x: rng.below(@width), y: rng.below(@height) }
+}
+
+// Nothing slumps, so each slab stays where it's tipped.
+fn Site.desert(self, bedrock: [Int], fences: [Fence]) -> Desert {
+  sand = List.filled(bedrock.size, 0)
+  terrain = Terrain { width: @width, height: @height, sand, bedrock, fences, edges: @edges }
+  Desert.new(terrain, [Wind { toward: @toward }], random.new(1), Settings { slope_limit: 1 << 30 })
+}
+
+// It's measured by the shelter that the wind goes by, so it shares no rule with the lees.
+test "a slab only adds to a count if a fence shelters it and the bare rock doesn't" (site: Site) {
+  var rng = random.new(site.seed)
+  bedrock =
+    List.filled_by(site.width * site.height, _ => if rng.chance(0.3) { rng.below(9) } else { -2 })
+  fences = List.filled_by(rng.between(1, 3), _ => {
+    Fence { from: site.any_cell(edit rng), to: site.any_cell(edit rng), height: rng.between(1, 9) }
+  })
+
+  var desert = site.desert(bedrock, fences)
+  for _ in 0..6 {
+    at = site.any_cell(edit rng)
+    cell = at.y * site.width + at.x
+    for _ in 0..12 {
+      earlier = desert.trapped().sum()
+      desert.tip_sand(Rectangle { from: at, to: at }, 1)
+      if desert.trapped().sum() == earlier { continue }
+
+      // A pillar of rock stands in for the slab.
+      var bare = copy bedrock
+      bare[cell] = desert.heights()[cell]
+      expect desert.shelter()[cell] and not site.desert(bare, []).shelter()[cell]
+    }
+  }
 }
