@@ -31,6 +31,7 @@ Each holds after every change to a desert, as well as after every step.
 15. A lone grown crescent that's at least 10 slabs high, with its horns on the map, always has a crest
     in the default survey.
 16. A crest never lies in the middle of a level plain.
+17. No fence is credited with a slab that the bare rock would shelter from the same wind.
 
 ## Other rules that a user would notice
 - A change takes effect at once, and takes no step. Only tipping and clearing move sand or use random
@@ -62,12 +63,14 @@ Each holds after every change to a desert, as well as after every step.
   that runs exactly through a corner, it also covers one of the two cells that it only touches.
 - A fence's height is above the ground as it is when it's put up, even where another fence stands.
 - A fence's top stays where it was put up. A buried fence gives no shelter, but keeps its count.
-- A slab is trapped if its top is below the fence's shadow, so a fence of height 1 traps none.
+- A slab is trapped if its top is below the fence's shadow, so a fence of height 1 traps none on level
+  ground. Where the ground falls away behind it, it may trap some.
 - A fence gets its lee for a bearing the first time that it stands while the schedule has a wind that
   way, other than a calm, whether or not that has blown yet. The lee stays until the fence comes down.
 - A lee is laid out on the ground of that moment, and stops where its shadow meets that ground, even
   at a heap that later blows away. So a fence that's buried then never counts sand for that bearing.
-- A lee covers the slabs on its cells that are above that ground and under its shadow.
+- A lee covers the slabs on its cells that are above that ground and under its shadow, except those
+  whose top is below the bare rock's shadow for its bearing. A top that's level with that is covered.
 - A covered slab counts for the highest shadow among the lees that cover it, or on a tie for the lowest
   number. So an old fence keeps the sand beneath a newer one, and may gain when another comes down.
 - Plants never grow, die or get buried, and they don't hold up a steep face.

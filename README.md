@@ -113,8 +113,9 @@ fn main() {
 A fence gets its *lee* for a bearing the first time that it stands while the schedule has a wind that
 way, other than a calm. The lee is its shadow on the ground of that moment, and stays until the fence
 comes down. It covers the slabs that are above that ground and under that shadow, however they got
-there. Each covered slab counts for the highest shadow among the lees that cover it, or on a tie for the
-lowest number. So an old fence keeps the sand beneath a newer one.
+there. **It leaves out any slab whose top is below the shadow that the bare rock alone casts** for that
+bearing, though another bearing's lee may cover it. Each covered slab counts for the highest shadow among
+the lees that cover it, or on a tie for the lowest number. So an old fence keeps the sand beneath a newer one.
 
 **A road that's cleared through deep sand doesn't stay bare.** Any face that's left steeper than the
 slope limit slumps at once, and what slides onto the road stays there and isn't in the number returned.

@@ -169,7 +169,7 @@ pub fn Desert.new(
   var ground = Ground.new(grid, settings.slope_limit, bedrock, sand)
   ground.slump(edit rng)
   heights = ground.heights()
-  var fences = Fences.new(terrain.fences, grid, heights)
+  var fences = Fences.new(terrain.fences, grid, ground.bedrock, heights)
   fences.lay_out_lees(schedule, grid, settings.shadow_slope, heights)
   Desert {
     steps: 0,
@@ -533,7 +533,8 @@ pub fn Desert.supplied(self) -> Int { @ground.supplied }
 pub fn Desert.blown_away(self) -> Int { @ground.blown_away }
 
 // Returns how many slabs each fence holds now, by its number. Those are the slabs that one of its
-// lees covers, above the ground that the lee was laid out on, and that no higher lee does.
+// lees covers, and that no higher lee does. A lee leaves out the ground that it was laid out on,
+// and the slabs that the bare rock would shelter from its wind.
 pub fn Desert.trapped(self) -> List<Int> {
   claim @fences.are_counted_by(@heights(), result)
   claim result.sum() <= @sand().sum() and every slabs in result { slabs >= 0 } by {

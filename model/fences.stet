@@ -16,6 +16,8 @@ pub type FenceHeight = Int where 1 <= it < 1 << 31
 pub data Fence { from: Cell, to: Cell, height: FenceHeight }
 
 pub type Fences {
+  // Each layout shares this, to lay out its lees again when a fence comes down.
+  bedrock: Frozen<List<i32>>,
   pub readonly count: Size = 0,
   posts: List<Post> = [],
   pub readonly layouts: List<Layout> = [],
@@ -27,6 +29,7 @@ pub type Fences {
   lees: List<Lee> = [],
 }
   claim every post in @posts { post.fence < @count }
+  claim every method { @bedrock.value == old @bedrock.value }
   claim every _, fences in @served { fences <= @count }
   claim every layout in @layouts {
     every post in layout.plan.posts { @posts.has(post) }
@@ -87,11 +90,12 @@ fn Fence.cells(self) -> List<Cell> {
   cells
 }
 
-pub fn Fences.new(fences: [Fence], grid: Grid, heights: [Int]) -> Fences {
+pub fn Fences.new(fences: [Fence], grid: Grid, bedrock: [i32], heights: [Int]) -> Fences {
   require fences.all(fence => fits(fence, grid)), heights.size == grid.size()
   claim result.stand_as(fences, grid, heights) and result.layouts.is_empty()
+  claim result.stand_on(bedrock)
 
-  var built = Fences {}
+  var built = Fences { bedrock: Frozen.of(copy bedrock) }
   for fence in fences { built.put_up(fence, grid, heights) }
 
   built
@@ -201,7 +205,7 @@ pub fn Fences.lay_out_lees(
   }
 
   posts = @posts.filter(post => post.fence >= earliest)
-  @layouts.push(Layout.new(Plan { grid, slope, posts, first_fences }, heights))
+  @layouts.push(Layout.new(Plan { grid, slope, bedrock: @bedrock, posts, first_fences }, heights))
   @lees = ranked_lees(@layouts)
 }
 
@@ -228,6 +232,7 @@ pub spec fn Fences.gains_lees(
     and identical(@layouts, earlier + [added])
     and added.plan.grid == grid
     and added.plan.slope == slope
+    and added.plan.bedrock.value == @bedrock.value
     and added.ground == heights
     and every post: Post {
       every toward: Bearing {
@@ -271,9 +276,6 @@ pub spec fn Fences.are_without(self, earlier: Fences, number: Int) -> Bool {
 fn ranked_lees(layouts: [Layout]) -> List<Lee> {
   claim trapping.are_ranked(result) and are_lees_of(result, layouts)
 
-  // One layout has only one lee on each cell.
-  if layouts is [only] { return only.lees.values() }
-
   var lees = List<Lee>()
   for layout in layouts { lees.append(layout.lees.values()) }
   trapping.rank(edit lees)
@@ -282,7 +284,7 @@ fn ranked_lees(layouts: [Layout]) -> List<Lee> {
 
 spec fn are_lees_of(lees: [Lee], layouts: [Layout]) -> Bool {
   every lee: Lee {
-    lees.has(lee) == any layout in layouts { layout.lees.get(lee.cell) == lee }
+    lees.has(lee) == any layout in layouts { layout.lees.get((lee.cell, lee.floor)) == lee }
   }
 }
 
@@ -310,10 +312,11 @@ pub spec fn Fences.are_counted_by(self, heights: [Int], counts: [Int]) -> Bool {
   counts.size == @count and trapping.are_counted_by(@lees, heights, counts)
 }
 
-// No lee starts from below the rock.
+// Every lee is laid out with the shadows of this rock, and none starts from below it.
 pub spec fn Fences.stand_on(self, bedrock: [i32]) -> Bool {
-  every layout in @layouts {
-    layout.ground.size == bedrock.size
+  @bedrock.value == bedrock and every layout in @layouts {
+    layout.plan.bedrock.value == bedrock
+      and layout.ground.size == bedrock.size
       and every cell, height in layout.ground { height >= bedrock[cell] }
   }
 }

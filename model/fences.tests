@@ -21,7 +21,7 @@ fn strip(heights: [Int], fences: [(Int, Int)], bearings: [Int]) -> Fences {
   grid = Grid { width: heights.size, height: 1, edges: :open }
   listed =
     fences.map(((x, height)) => Fence { from: Cell { x, y: 0 }, to: Cell { x, y: 0 }, height })
-  var built = Fences.new(listed, grid, heights)
+  var built = Fences.new(listed, grid, List.filled(heights.size, i32(-5)), heights)
   built.lay_out_lees(bearings.map(toward => Wind { toward }), grid, 80, heights)
   built
 }

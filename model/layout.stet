@@ -1,5 +1,5 @@
-// The lees that are laid out at one moment. They all start from the same ground, so only the
-// highest on each cell can hold sand. Keeping just that one makes overlapping fences cheap.
+// The lees that are laid out at one moment. Of those that have the same floor on a cell, only the
+// highest can hold sand. Keeping just that one makes overlapping fences cheap.
 
 import ./grid { Grid }
 import ./shelter { Airflow, ShadowSlope, levels_per_slab }
@@ -15,6 +15,7 @@ pub data Post { fence: Size, cell: Size, top: Int }
 pub data Plan {
   grid: Grid,
   slope: ShadowSlope,
+  bedrock: Frozen<List<i32>>,
   posts: List<Post>,
   first_fences: Map<Bearing, Size>,
 }
@@ -23,10 +24,13 @@ pub spec fn Plan.includes(self, post: Post, toward: Bearing) -> Bool {
   @posts.has(post) and @first_fences.get(toward) is some(first) and post.fence >= first
 }
 
+// The highest lee for each cell and floor.
+type Lees = Map<(Size, Int), Lee>
+
 pub type Layout {
   pub readonly plan: Plan,
   pub readonly ground: ProofOnly<List<Int>>,
-  pub readonly lees: Map<Size, Lee>,
+  pub readonly lees: Lees,
 }
   claim @ground.size == @plan.grid.size() and every post in @plan.posts { post.cell < @ground.size }
   claim @plan.has_every_shadow(@lees, @ground) and @plan.has_only_shadows(@lees, @ground)
@@ -50,12 +54,13 @@ pub fn Layout.take_down(edit self, fence: Int) {
   // The ground is only remembered where a shadow reached, so a wall can stand in for the rest.
   wall = @plan.posts.map(post => post.top).max() else 0
   var heights = List.filled(@plan.grid.size(), wall)
-  for cell, lee in @lees {
-    invariant heights.size == @ground.size and every at, height in heights {
-      height == if @lees.has(at) and not _rest.has(at) { @ground[at] } else { wall }
-    }
+  for _, lee in @lees {
+    invariant heights.size == @ground.size
+      and every at, height in heights { height == @ground[at] or height == wall }
 
-    heights[cell] = lee.floor
+    invariant every key, done in @lees { _rest.has(key) or heights.get(done.cell) == done.ground }
+
+    heights[lee.cell] = lee.ground
   }
 
   @lees = @plan.lay_out(heights)
@@ -75,22 +80,39 @@ pub spec fn are_without(posts: [Post], earlier: [Post], fence: Int) -> Bool {
   }
 }
 
-// This is only for claims, which read a call that wouldn't return as none.
-fn Plan.airflow(self, toward: Bearing) -> Airflow? {
-  Airflow.new(@grid, Heading.new(toward), @slope)
+// The wind of one bearing, and the level on each cell of the shadow that the bare rock casts in it.
+data Draft { airflow: Airflow, rock_shadows: List<Int> }
+
+fn Plan.draft(self, toward: Bearing) -> Draft {
+  airflow = Airflow.new(@grid, Heading.new(toward), @slope)
+  rock_shadows = airflow.shadows(@bedrock.value.map(height => Int(height)))
+  Draft { airflow, rock_shadows }
 }
 
-fn Plan.lay_out(self, heights: [Int]) -> Map<Size, Lee> {
+// This is only for claims, which read a call that wouldn't return as none.
+fn Plan.draft_of(self, toward: Bearing) -> Draft? { @draft(toward) }
+
+// The slabs above this are those that are above the ground, and not below the rock's shadow.
+spec fn Draft.floor(self, cell: Int, ground: Int) -> Int {
+  claim every slab: Int {
+    (slab > result)
+      == (slab > ground and slab * levels_per_slab >= (@rock_shadows.get(cell) else 0))
+  }
+
+  max(ground, (@rock_shadows.get(cell) else 0).ceil_div(levels_per_slab) - 1)
+}
+
+fn Plan.lay_out(self, heights: [Int]) -> Lees {
   proved require heights.size == @grid.size() and every post in @posts { post.cell < heights.size }
   claim @has_every_shadow(result, heights) and @has_only_shadows(result, heights)
 
-  var lees = Map<Size, Lee>()
+  var lees = Lees()
   for toward, first in @first_fences {
     invariant @has_only_shadows(lees, heights)
     invariant every post: Post {
       every done: Bearing {
-        if @includes(post, done) and not _rest.has(done) and @airflow(done) is some(airflow) {
-          has_shadow_of(lees, post, airflow, heights, heights.size)
+        if @includes(post, done) and not _rest.has(done) and @draft_of(done) is some(draft) {
+          has_shadow_of(lees, post, draft, heights, heights.size)
         }
       }
     }
@@ -98,15 +120,15 @@ fn Plan.lay_out(self, heights: [Int]) -> Map<Size, Lee> {
     posts = @posts.filter(post => post.fence >= first)
     if posts.is_empty() { continue }
     spec before = lees
-    mark_lees(edit lees, posts, Airflow.new(@grid, Heading.new(toward), @slope), heights)
-    prove every airflow: Airflow {
+    mark_lees(edit lees, posts, @draft(toward), heights)
+    prove every draft: Draft {
       every post in @posts {
-        if has_shadow_of(before, post, airflow, heights, heights.size) {
-          has_shadow_of(lees, post, airflow, heights, heights.size)
+        if has_shadow_of(before, post, draft, heights, heights.size) {
+          has_shadow_of(lees, post, draft, heights, heights.size)
         }
       }
     } by {
-      shadows_are_kept(before, lees, @posts, airflow, heights)
+      shadows_are_kept(before, lees, @posts, draft, heights)
     }
   }
 
@@ -114,37 +136,38 @@ fn Plan.lay_out(self, heights: [Int]) -> Map<Size, Lee> {
 }
 
 // No cell is left out of a shadow that's in the plan, or given to a lower one.
-spec fn Plan.has_every_shadow(self, lees: Map<Size, Lee>, heights: [Int]) -> Bool {
+spec fn Plan.has_every_shadow(self, lees: Lees, heights: [Int]) -> Bool {
   every post: Post {
     every toward: Bearing {
-      if @includes(post, toward) and @airflow(toward) is some(airflow) {
-        has_shadow_of(lees, post, airflow, heights, heights.size)
+      if @includes(post, toward) and @draft_of(toward) is some(draft) {
+        has_shadow_of(lees, post, draft, heights, heights.size)
       }
     }
   }
 }
 
 // Each lee is a shadow that's in the plan.
-spec fn Plan.has_only_shadows(self, lees: Map<Size, Lee>, heights: [Int]) -> Bool {
-  every cell, lee in lees {
-    lee.cell == cell and any post: Post {
+spec fn Plan.has_only_shadows(self, lees: Lees, heights: [Int]) -> Bool {
+  every key, lee in lees {
+    key == (lee.cell, lee.floor) and any post: Post {
       any toward: Bearing {
         @includes(post, toward)
-          and @airflow(toward) is some(airflow)
-          and post.casts(lee, airflow, heights)
+          and @draft_of(toward) is some(draft)
+          and post.casts(lee, draft, heights)
       }
     }
   }
 }
 
-// Adds one wind's shadows. A cell goes to the fence whose shadow is highest there, or on a tie to
-// the lowest number.
-fn mark_lees(edit lees: Map<Size, Lee>, posts: [Post], airflow: Airflow, heights: [Int]) {
-  proved require airflow.downwind.size == heights.size
+// Adds one wind's shadows. What's above each floor on a cell goes to the fence whose shadow is
+// highest there, or on a tie to the lowest number.
+fn mark_lees(edit lees: Lees, posts: [Post], draft: Draft, heights: [Int]) {
+  proved require draft.airflow.downwind.size == heights.size
     and every post in posts { post.cell < heights.size }
-  claim outranks(lees, old lees) and only_adds_shadows(lees, old lees, posts, airflow, heights)
-  claim every post in posts { has_shadow_of(lees, post, airflow, heights, heights.size) }
+  claim outranks(lees, old lees) and only_adds_shadows(lees, old lees, posts, draft, heights)
+  claim every post in posts { has_shadow_of(lees, post, draft, heights, heights.size) }
 
+  airflow = draft.airflow
   for post in posts {
     spec before = lees
     var cell = post.cell, level = post.top * levels_per_slab
@@ -155,15 +178,16 @@ fn mark_lees(edit lees: Map<Size, Lee>, posts: [Post], airflow: Airflow, heights
       invariant level == airflow.shadow_level(post.top, distance)
       invariant post.is_clear_for(airflow, heights, distance)
       invariant outranks(lees, before)
-      invariant only_adds_shadows(lees, old lees, posts, airflow, heights)
-      invariant has_shadow_of(lees, post, airflow, heights, distance)
+      invariant only_adds_shadows(lees, old lees, posts, draft, heights)
+      invariant has_shadow_of(lees, post, draft, heights, distance)
 
       if level <= heights[cell] * levels_per_slab { break }
-      lee = Lee { cell, fence: post.fence, level, floor: heights[cell] }
-      edit best = lees.get_or_insert(cell, lee)
+      floor = max(heights[cell], (draft.rock_shadows[cell] - 1).floor_div(levels_per_slab))
+      lee = Lee { cell, fence: post.fence, level, ground: heights[cell], floor }
+      edit best = lees.get_or_insert((cell, floor), lee)
       if (level, -post.fence) > (best.level, -best.fence) { best = lee }
 
-      prove has_shadow_of(lees, post, airflow, heights, distance + 1)
+      prove has_shadow_of(lees, post, draft, heights, distance + 1)
       prove if airflow.downwind[cell] is none {
         airflow.down_the_line(post.cell, distance + 1) is none
       }
@@ -172,8 +196,8 @@ fn mark_lees(edit lees: Map<Size, Lee>, posts: [Post], airflow: Airflow, heights
       level -= if distance == 0 { airflow.first_fall } else { airflow.fall }
     }
 
-    prove has_shadow_of(lees, post, airflow, heights, heights.size)
-    proof shadows_are_kept(before, lees, posts, airflow, heights)
+    prove has_shadow_of(lees, post, draft, heights, heights.size)
+    proof shadows_are_kept(before, lees, posts, draft, heights)
   }
 }
 
@@ -186,48 +210,47 @@ spec fn Post.is_clear_for(self, airflow: Airflow, heights: [Int], cells: Int) ->
   }
 }
 
-spec fn matches(lees: Map<Size, Lee>, cell: Int, level: Int, fence: Int) -> Bool {
-  lees.get(cell) is some(lee) and lee.matches(level, fence)
+spec fn matches(lees: Lees, cell: Int, floor: Int, level: Int, fence: Int) -> Bool {
+  lees.get((cell, floor)) is some(lee) and lee.matches(level, fence)
 }
 
-spec fn outranks(lees: Map<Size, Lee>, earlier: Map<Size, Lee>) -> Bool {
-  every cell, lee in earlier { matches(lees, cell, lee.level, lee.fence) }
+spec fn outranks(lees: Lees, earlier: Lees) -> Bool {
+  every key, lee in earlier { matches(lees, key.0, key.1, lee.level, lee.fence) }
 }
 
-spec fn has_shadow_of(
-  lees: Map<Size, Lee>,
-  post: Post,
-  airflow: Airflow,
-  heights: [Int],
-  cells: Int,
-) -> Bool {
+spec fn has_shadow_of(lees: Lees, post: Post, draft: Draft, heights: [Int], cells: Int) -> Bool {
   every distance in 0..cells {
-    if post.is_clear_for(airflow, heights, distance + 1)
-        and airflow.down_the_line(post.cell, distance) is some(cell) {
-      matches(lees, cell, airflow.shadow_level(post.top, distance), post.fence)
+    if post.is_clear_for(draft.airflow, heights, distance + 1)
+        and draft.airflow.down_the_line(post.cell, distance) is some(cell) {
+      floor = draft.floor(cell, heights[cell])
+      matches(lees, cell, floor, draft.airflow.shadow_level(post.top, distance), post.fence)
     }
   }
 }
 
 // Each lee that has changed is the shadow of one of these posts, in this wind.
 spec fn only_adds_shadows(
-  lees: Map<Size, Lee>,
-  earlier: Map<Size, Lee>,
+  lees: Lees,
+  earlier: Lees,
   posts: [Post],
-  airflow: Airflow,
+  draft: Draft,
   heights: [Int],
 ) -> Bool {
-  every cell, lee in lees {
-    earlier.get(cell) == lee
-      or (lee.cell == cell and any post in posts { post.casts(lee, airflow, heights) })
+  every key, lee in lees {
+    earlier.get(key) == lee
+      or (key == (lee.cell, lee.floor) and any post in posts { post.casts(lee, draft, heights) })
   }
 }
 
-// The lee is part of this post's shadow, and counts sand from these heights up.
-spec fn Post.casts(self, lee: Lee, airflow: Airflow, heights: [Int]) -> Bool {
-  @fence == lee.fence and heights.get(lee.cell) == lee.floor and any distance in 0..heights.size {
-    @is_clear_for(airflow, heights, distance + 1)
-      and airflow.down_the_line(@cell, distance) == lee.cell
-      and airflow.shadow_level(@top, distance) == lee.level
-  }
+// The lee is part of this post's shadow, and counts sand from these heights and the rock's shadow
+// up.
+spec fn Post.casts(self, lee: Lee, draft: Draft, heights: [Int]) -> Bool {
+  @fence == lee.fence
+    and heights.get(lee.cell) == lee.ground
+    and lee.floor == draft.floor(lee.cell, lee.ground)
+    and any distance in 0..heights.size {
+      @is_clear_for(draft.airflow, heights, distance + 1)
+        and draft.airflow.down_the_line(@cell, distance) == lee.cell
+        and draft.airflow.shadow_level(@top, distance) == lee.level
+    }
 }

@@ -144,10 +144,33 @@ pub fn Airflow.shelter(self, heights: [Int], tops: [Int]) -> List<Bool> {
   require heights.size == @downwind.size, tops.size == @downwind.size
   claim @marks_every_shadow(heights, tops, result) and @marks_only_shadows(heights, tops, result)
 
+  levels = @shadows(tops)
+  List.filled_by(heights.size, cell => levels[cell] > heights[cell] * levels_per_slab)
+}
+
+// Each level is that of the highest shadow on its cell, counting the cell's own top.
+pub spec fn Airflow.are_shadows_of(self, tops: [Int], levels: [Int]) -> Bool {
+  levels.size == @downwind.size and @are_cast(tops, levels) and every start, top in tops {
+    every distance: Int {
+      if @down_the_line(start, distance) is some(cell) {
+        levels[cell] >= @shadow_level(top, distance)
+      }
+    }
+  }
+}
+
+// Returns the level of the highest shadow on each cell.
+pub fn Airflow.shadows(self, tops: [Int]) -> List<Int> {
+  require tops.size == @downwind.size
+  claim @are_shadows_of(tops, result)
+
   var levels = tops.map(top => top * levels_per_slab)
   prove every cell, level in levels { @is_shaded_to(tops, cell, level) } by {
     prove @reaches(tops, Ray { start: cell, distance: 0 }, cell, level)
   }
+
+  // Level ground shades nothing, and the bare rock often is.
+  if tops.all(top => top == tops[0]) { return levels }
 
   @start_shadows(tops, edit levels)
   @sweep(proof_only(tops), edit levels)
@@ -162,7 +185,7 @@ pub fn Airflow.shelter(self, heights: [Int], tops: [Int]) -> List<Bool> {
     shadows_reach(self, tops, levels, start, distance)
   }
 
-  List.filled_by(heights.size, cell => levels[cell] > heights[cell] * levels_per_slab)
+  levels
 }
 
 fn Airflow.start_shadows(self, tops: [Int], edit levels: [Int]) {

@@ -1,12 +1,13 @@
-// Credits slabs to fences. Lees of different ages can start from different ground on the same cell,
-// so its slabs may be shared among several fences.
+// Credits slabs to fences. Lees of different ages or bearings can have different floors on the same
+// cell, so its slabs may be shared among several fences.
 
 import ./shelter { levels_per_slab }
 
 part proofs/trapping
 
-// A fence's shadow on one cell, and the height of the ground there when it was laid out.
-pub data Lee { cell: Size, fence: Size, level: Int, floor: Int }
+// A fence's shadow on one cell, and the height of the ground there when it was laid out. It covers
+// the slabs above its floor, which is that ground, or the last slab that the bare rock shelters.
+pub data Lee { cell: Size, fence: Size, level: Int, ground: Int, floor: Int }
 
 // A slab is named by its cell and the height of its top.
 spec fn Lee.covers(self, cell: Int, slab: Int) -> Bool {

@@ -1,6 +1,7 @@
 // Counts one cell's slabs, among lees that are each given as (fence, floor, level).
 fn share(height: Int, given: [(Int, Int, Int)]) -> List<Int> {
-  var lees = given.map(((fence, floor, level)) => Lee { cell: 0, fence, floor, level })
+  var lees =
+    given.map(((fence, floor, level)) => Lee { cell: 0, fence, ground: floor, floor, level })
   rank(edit lees)
   count(lees, 2, [height])
 }

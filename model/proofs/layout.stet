@@ -2,34 +2,28 @@
 
 part of layout
 
-proof fn shadows_are_kept(
-  earlier: Map<Size, Lee>,
-  later: Map<Size, Lee>,
-  posts: [Post],
-  airflow: Airflow,
-  heights: [Int],
-) {
+proof fn shadows_are_kept(earlier: Lees, later: Lees, posts: [Post], draft: Draft, heights: [Int]) {
   require outranks(later, earlier)
   claim every post in posts {
-    if has_shadow_of(earlier, post, airflow, heights, heights.size) {
-      has_shadow_of(later, post, airflow, heights, heights.size)
+    if has_shadow_of(earlier, post, draft, heights, heights.size) {
+      has_shadow_of(later, post, draft, heights, heights.size)
     }
   }
 }
 
-// `walled` is the ground where there are lees, and a wall everywhere else.
-spec fn is_walled(walled: [Int], ground: [Int], lees: Map<Size, Lee>, wall: Int) -> Bool {
-  walled.size == ground.size and every cell, height in walled {
-    height == if lees.has(cell) { ground[cell] } else { wall }
-  }
+// `walled` is the ground where there are lees, and either that or a wall everywhere else.
+spec fn is_walled(walled: [Int], ground: [Int], lees: Lees, wall: Int) -> Bool {
+  walled.size == ground.size
+    and (every cell, height in walled { height == ground[cell] or height == wall })
+    and every key, _ in lees { walled.get(key.0) == ground.get(key.0) }
 }
 
 // Every cell that a shadow reached has a lee, so the wall only stands where it stopped anyway.
 proof fn wall_changes_no_lee(
   earlier: Plan,
-  earlier_lees: Map<Size, Lee>,
+  earlier_lees: Lees,
   plan: Plan,
-  lees: Map<Size, Lee>,
+  lees: Lees,
   ground: [Int],
   walled: [Int],
   wall: Int,
@@ -42,9 +36,9 @@ proof fn wall_changes_no_lee(
   claim plan.has_every_shadow(lees, ground) and plan.has_only_shadows(lees, ground)
 
   prove every post in plan.posts {
-    every airflow: Airflow {
-      if has_shadow_of(earlier_lees, post, airflow, ground, ground.size) {
-        has_same_shadow(post, airflow, lees, ground, walled)
+    every draft: Draft {
+      if has_shadow_of(earlier_lees, post, draft, ground, ground.size) {
+        has_same_shadow(post, draft, lees, ground, walled)
       }
     }
   }
@@ -52,15 +46,15 @@ proof fn wall_changes_no_lee(
 
 spec fn has_same_shadow(
   post: Post,
-  airflow: Airflow,
-  lees: Map<Size, Lee>,
+  draft: Draft,
+  lees: Lees,
   ground: [Int],
   walled: [Int],
 ) -> Bool {
-  (if has_shadow_of(lees, post, airflow, walled, walled.size) {
-    has_shadow_of(lees, post, airflow, ground, ground.size)
+  (if has_shadow_of(lees, post, draft, walled, walled.size) {
+    has_shadow_of(lees, post, draft, ground, ground.size)
   })
     and every lee: Lee {
-      if post.casts(lee, airflow, walled) { post.casts(lee, airflow, ground) }
+      if post.casts(lee, draft, walled) { post.casts(lee, draft, ground) }
     }
 }

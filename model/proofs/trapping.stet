@@ -56,8 +56,9 @@ pub proof fn counts_are_kept(
 }
 
 pub spec fn adds_only_empty_lees(earlier: [Lee], later: [Lee], heights: [Int]) -> Bool {
-  (every lee in earlier { later.has(lee) })
-    and every lee in later { earlier.has(lee) or heights.get(lee.cell) == lee.floor }
+  (every lee in earlier { later.has(lee) }) and every lee in later {
+    earlier.has(lee) or (heights.get(lee.cell) is some(height) and height <= lee.floor)
+  }
 }
 
 proof fn share_is_kept(earlier: [Lee], later: [Lee], holder: Holder, heights: [Int]) {
