@@ -34,6 +34,7 @@ pub type Layout {
 }
   claim @ground.size == @plan.grid.size() and every post in @plan.posts { post.cell < @ground.size }
   claim @plan.has_every_shadow(@lees, @ground) and @plan.has_only_shadows(@lees, @ground)
+  claim every _, lee in @lees { @plan.spares_the_rock(lee) }
 
 pub fn Layout.new(take plan: Plan, heights: [Int]) -> Layout {
   proved require heights.size == plan.grid.size()
@@ -84,6 +85,12 @@ pub spec fn are_without(posts: [Post], earlier: [Post], fence: Int) -> Bool {
 data Draft { airflow: Airflow, rock_shadows: List<Int> }
 
 fn Plan.draft(self, toward: Bearing) -> Draft {
+  claim result.airflow.is_for(@grid, Heading.new(toward), @slope)
+  claim result.airflow.are_shadows_of(
+    @bedrock.value.map(height => Int(height)),
+    result.rock_shadows,
+  )
+
   airflow = Airflow.new(@grid, Heading.new(toward), @slope)
   rock_shadows = airflow.shadows(@bedrock.value.map(height => Int(height)))
   Draft { airflow, rock_shadows }
@@ -155,6 +162,28 @@ spec fn Plan.has_only_shadows(self, lees: Lees, heights: [Int]) -> Bool {
           and @draft_of(toward) is some(draft)
           and post.casts(lee, draft, heights)
       }
+    }
+  }
+}
+
+// In the wind that cast this lee, no rock's shadow is over a slab that the lee covers.
+spec fn Plan.spares_the_rock(self, lee: Lee) -> Bool {
+  any post: Post {
+    any toward: Bearing {
+      @includes(post, toward)
+        and @draft_of(toward) is some(draft)
+        and post.fence == lee.fence
+        and (any distance: Int {
+          draft.airflow.down_the_line(post.cell, distance) == lee.cell
+            and draft.airflow.shadow_level(post.top, distance) == lee.level
+        })
+        and every start, rock in @bedrock.value {
+          every distance: Int {
+            if draft.airflow.down_the_line(start, distance) == lee.cell {
+              draft.airflow.shadow_level(rock, distance) <= (lee.floor + 1) * levels_per_slab
+            }
+          }
+        }
     }
   }
 }
