@@ -1,10 +1,7 @@
 # Notes
 
 ## Open questions about the spec
-- Should a road through deep sand be bare after one clearing? Beside it, the sand would be left steeper
-  than the limit, and rule 4 forbids that. Keeping the road bare would take sand that lay on other cells,
-  and the ticket forbids that. So for now that sand slumps onto the road, stays there, and isn't in the
-  number that's told. Clearing until it says 0 gives a bare road.
+None.
 
 ## Rules that must always hold
 Each holds after every change to a desert, as well as after every step.

@@ -157,7 +157,7 @@ crescents whose two horns are their longest arms. Outside that:
 - With a report on every step, a crescent from a heap of 24 or 32 is said to move upwind in about 1
   report in 500.
 - With no smoothing, or a `min_relief` under 1, single slabs pull crests about. A crescent loses its id
-  in about 1 report in 10 with a `smoothing` of 0, and 1 in 30 with a `min_relief` of 0.1.
+  in about 1 report in 10 with a `smoothing` of 0, and 1 in 80 with a `min_relief` of 0.1.
 - These may lose their id, or be said to move upwind:
   - a dune that has worn down to under 10 slabs, as a heap of 12 does in the default wind (1 report
     in 70)
@@ -174,6 +174,14 @@ A crescent that keeps its id can still be drawn or measured badly:
   That's about 1 run in 6,000. More rarely, its crest misses the short horn for a report.
 - A patch of sand that has come away from a horn gets a second, short crest. That's about 1 report in
   70 for a heap of 24, and 1 in 17 for 32, or 1 in 4 with a hop of 1 or a strength of 100.
+
+The rule for matching costs some ids, and doesn't stop every false migration:
+- A ridge that moves over 2 cells as it splits or merges gets a new id, unless a third of the longer line
+  is in common. In a steady wind, about 9 in 10 crests of 50 points or more are matched.
+- A dune with four arms gets a new id when its crest takes the other two, in about 1 report in 7. If the
+  crest keeps one arm it's matched, and may be said to move a few cells. That's over 4 in about 1 report
+  in 1,000 for a heap of 20, and in none of 2,000 for a heap of 28.
+- A crest may still take the id of a parallel neighbor of about its own length, if that has just ended.
 
 Shadows have two limits:
 - A fence's lee stops where its shadow met the ground when the lee was laid out. Sand beyond that isn't
@@ -196,8 +204,9 @@ Most changes take less time than a step. These can take longer:
   take 1 s, and on 40 by 40 they take 40 s.
 - Clearing is slow in very deep sand, since the sides slump. A road of 10 by 1,024 cells takes 0.3 s in
   sand that's 100 slabs deep, and 9 s in 1,000. A pit of 40 by 40 in 10,000 takes 40 s.
-- Laying out lees takes about a fifth of a step for each bearing, plus the time to follow the shadows.
-  On 1,024 by 1,024, giving 1,000 fences of 100 cells their lees for all 360 bearings takes 14 s.
+- Laying out lees takes about a fifth of a step for each bearing, or a third on uneven rock, plus the
+  time to follow the shadows. On 1,024 by 1,024, giving 1,000 fences of 100 cells their lees for all 360
+  bearings takes 30 s. On rough rock, each further fence then takes up to 0.7 s.
 - Taking down a fence lays out again the lees that were laid out along with its own, since it may have
   hidden them. That takes about as long as it did the first time.
 
@@ -232,7 +241,10 @@ These hold for every call that returns.
   up on.
 - A fence gets its lee for a bearing once: the first time that it stands while the schedule has a wind
   that way, other than a calm. The lee is its shadow on the ground of that moment.
-- Each slab in a lee counts for the fence with the highest lee over it, or on a tie for the lowest
+- A lee covers just the slabs that are above that ground, under its shadow, and not below the bare rock's
+  shadow for its bearing. So no fence is credited with a slab that the bare rock would shelter from the
+  same wind.
+- Each covered slab counts for the fence with the highest lee that covers it, or on a tie for the lowest
   number. No other slab counts. So none is credited twice, no count is negative, and together the
   counts are never more than the sand on the map.
 
@@ -269,12 +281,13 @@ These hold for every call that returns.
 ## What's only tested
 - The chances of lifting and landing, the direction of hops, plants, and that the winds take their
   turns as scheduled.
-- That a dune gets a crest at all, that crests lie only along ridges, and the rule for forks. On ground
-  that has changed, which crest gets which id, and how far it's said to have moved. Those are tried on
-  made-up ridges and on grown dunes. REVIEWS.md has cases where the first two fail.
+- That a dune gets a crest at all, that crests lie only along ridges and never amid a plain, and the rule
+  for forks. On ground that has changed, which crest gets which id, and how far it's said to have moved.
+  Those are tried on made-up ridges and plains, and on grown dunes.
 - That a lone crescent has one crest from horn to horn, keeps its id and is never said to move upwind,
   and that dunes that don't touch keep separate crests. Crescents are grown from heaps of many sizes,
   in winds from all sides and of several strengths and hops, with the default survey every 10 steps.
+  That one in steep sand has a crest is tried at every step, with slope limits of up to 8.
   Limits, above, says where this falls short.
 - That ripples form, grow and move downwind.
 - That `report` and the changes other than tipping and clearing end, and that no valid input makes a call panic.

@@ -1,4 +1,5 @@
 # Reviews
+Bugs 1 to 4 have since been fixed, and so has the gap in which a fence is credited with the rock's sand.
 
 ## 2027-01-09, at 84b8c88
 I found two bugs, both in the crests. Settings, winds and the survey have their defaults unless given.
