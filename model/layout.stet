@@ -127,7 +127,10 @@ fn Plan.lay_out(self, heights: [Int]) -> Lees {
     posts = @posts.filter(post => post.fence >= first)
     if posts.is_empty() { continue }
     spec before = lees
-    mark_lees(edit lees, posts, @draft(toward), heights)
+    blowing = @draft(toward)
+    prove @draft_of(toward) is some(draft) and identical(draft, blowing)
+    prove every post in posts { @includes(post, toward) }
+    mark_lees(edit lees, posts, blowing, heights)
     prove every draft: Draft {
       every post in @posts {
         if has_shadow_of(before, post, draft, heights, heights.size) {
