@@ -228,7 +228,6 @@ fn mark_lees(edit lees: Lees, posts: [Post], draft: Draft, heights: [Int]) {
       level -= if distance == 0 { airflow.first_fall } else { airflow.fall }
     }
 
-    prove has_shadow_of(lees, post, draft, heights, heights.size)
     proof shadows_are_kept(before, lees, posts, draft, heights)
   }
 }

@@ -169,7 +169,10 @@ fn Tracker.match_lines(edit self, lines: [Line], grid: Grid, step: Int, max_shif
 
   @ended.clear()
   for index, crest in @crests {
+    // Each crest so far that no line has taken has ended.
     invariant every done in 0..index { is_taken[done] or @ended.has(@crests[done].id) }
+
+    // No other has.
     invariant every id in @ended {
       any done in 0..index { @crests[done].id == id and not is_taken[done] }
     }
