@@ -77,7 +77,7 @@ tipping and clearing move sand or use random numbers, and crests are matched acr
 | `tip_sand(area, slabs)` | Adds 1 to 10,000 slabs to each cell of a `Rectangle`. They count as supplied, and slump at once. | `:rectangle_off_map` |
 | `clear_sand(area)` | Takes away all the sand that's on a `Rectangle`, and returns how many slabs that was. They come off the number supplied. | `:rectangle_off_map` |
 | `set_plant_cover(area, percent)` | Replaces the cover on a `Rectangle`. | `:rectangle_off_map` |
-| `replace_schedule(winds)` | Starts a new schedule from its beginning. | `:no_wind` |
+| `replace_schedule(winds)` | Starts a new schedule from its beginning, even if it's the same as the old one. | `:no_wind` |
 
 A `Rectangle` is any two opposite corner cells, both included, and never wraps. A change that fails
 changes nothing. This builds a fence on a drift, and prints counts of 180 and 416:
@@ -111,11 +111,12 @@ fn main() {
 ```
 
 A fence gets its *lee* for a bearing the first time that it stands while the schedule has a wind that
-way, other than a calm. The lee is its shadow on the ground of that moment, and stays until the fence
-comes down. It covers the slabs that are above that ground and under that shadow, however they got
+way, other than a calm, whether or not that has blown yet. The lee is its shadow on the ground of that
+moment, and stays until the fence comes down. It covers the slabs that are above that ground and under that shadow, however they got
 there. **It leaves out any slab whose top is below the shadow that the bare rock alone casts** for that
 bearing, though another bearing's lee may cover it. Each covered slab counts for the highest shadow among
-the lees that cover it, or on a tie for the lowest number. So an old fence keeps the sand beneath a newer one.
+the lees that cover it, or on a tie for the lowest number. So an old fence keeps the sand beneath a newer one,
+and may gain when another comes down.
 
 **A road that's cleared through deep sand doesn't stay bare.** Any face that's left steeper than the
 slope limit slumps at once, and what slides onto the road stays there and isn't in the number returned.

@@ -1,5 +1,6 @@
-// Checks shelter and the fences' counts against a plain model that's written from NOTES.md. Its
-// winds blow along the axes and its fences run along them, so it needs none of the real geometry.
+// Checks shelter and the fences' counts against a plain model that's written from the rules in
+// README.md and NOTES.md. Its winds blow along the axes and its fences run along them, so it needs
+// none of the real geometry.
 
 import dunes { Cell, Desert, Edges, Fence, Rectangle, Settings, Terrain, Wind }
 import random { Rng }
