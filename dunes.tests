@@ -1,6 +1,5 @@
 import random
-
-const eastward: List<Wind> = [Wind { toward: 90 }]
+import ./tests/helpers/maps { eastward, lone_ridge, north_south }
 
 test "a new desert has slumped" {
   terrain = Terrain { width: 3, height: 1, sand: [6, 0, 0], bedrock: [1, 1, 1], edges: :open }
@@ -83,18 +82,14 @@ test "a bush gathers the sand that blows into it" {
   expect desert.sand() == [0, 0, 2, 0, 0]
 }
 
-fn north_south_fence(x: Int, length: Int, height: FenceHeight) -> Fence {
-  Fence { from: Cell { x, y: 0 }, to: Cell { x, y: length - 1 }, height }
-}
-
 test "a fence has to be on the map" {
-  fences = [north_south_fence(0, 1, 2), north_south_fence(0, 2, 2)]
+  fences = [north_south(0, 0, 0, 2), north_south(0, 0, 1, 2)]
   terrain = Terrain { width: 2, height: 1, sand: [1, 1], fences }
   expect Desert.new(terrain, eastward, random.new(1)) fails :fence_off_map(1)
 }
 
 test "the sand that fences have trapped is what's left when the supply stops" {
-  fences = [north_south_fence(10, 8, 3), north_south_fence(25, 8, 5)]
+  fences = [north_south(10, 0, 7, 3), north_south(25, 0, 7, 5)]
   terrain = Terrain { width: 40, height: 8, sand: List.filled(320, 0), fences, edges: :open }
   schedule = [Wind { toward: 90, steps: 300, supply: 5 }, Wind { toward: 90, steps: 500 }]
   var desert = Desert.new(terrain, schedule, random.new(1))
@@ -111,7 +106,7 @@ test "a calm gives a fence no lee" {
     width: 9,
     height: 1,
     sand: List.filled(9, 3),
-    fences: [north_south_fence(4, 1, 3)],
+    fences: [north_south(4, 0, 0, 3)],
   }
 
   var desert = Desert.new(
@@ -120,15 +115,6 @@ test "a calm gives a fence no lee" {
     random.new(1),
   )
   expect desert.fences.trapped([99; 9]) == [2 + 2 + 1]
-}
-
-// A ridge that's 14 slabs deep, in a wind that moves it by 2 to 8 cells in 100 steps.
-fn lone_ridge(seed: Int) -> Desert {
-  sand = List.filled_by(80 * 12, cell => max(14 - (cell % 80 - 20).abs(), 0))
-  terrain = Terrain { width: 80, height: 12, sand, edges: :open }
-  var desert = Desert.new(terrain, [Wind { toward: 90, hop: 1 }], random.new(seed))
-  desert.run(150)
-  desert
 }
 
 test "the random numbers that are given decide the run" {

@@ -117,6 +117,7 @@ proof fn twins_stay_twins(start: Desert, lead: Int, other: Desert, steps: Int) {
   if steps > 0 { twins_stay_twins(start, lead, other, steps - 1) }
 }
 
+// One of the calls that change a desert. The tests make these too.
 pub type Change =
   | put_up(Fence)
   | take_down(Int)
@@ -124,6 +125,17 @@ pub type Change =
   | clear(Rectangle)
   | plant(Rectangle, Percent)
   | schedule(List<Wind>)
+
+pub fn Change.make(self, edit desert: Desert) fails Problem {
+  match self {
+    :put_up(fence) => _ = desert.put_up_fence(fence)
+    :take_down(number) => desert.take_down_fence(number)
+    :tip(area, slabs) => desert.tip_sand(area, slabs)
+    :clear(area) => _ = desert.clear_sand(area)
+    :plant(area, percent) => desert.set_plant_cover(area, percent)
+    :schedule(winds) => desert.replace_schedule(winds)
+  }
+}
 
 // Deserts that differ only in their past reports still do after the same change, made or refused.
 pub fn reports_dont_alter_a_change(
@@ -140,18 +152,6 @@ pub fn reports_dont_alter_a_change(
 }
 
 fn try_change(edit desert: Desert, change: Change) -> Bool {
-  {
-    match change {
-      :put_up(fence) => _ = desert.put_up_fence(fence)
-      :take_down(number) => desert.take_down_fence(number)
-      :tip(area, slabs) => desert.tip_sand(area, slabs)
-      :clear(area) => _ = desert.clear_sand(area)
-      :plant(area, percent) => desert.set_plant_cover(area, percent)
-      :schedule(winds) => desert.replace_schedule(winds)
-    }
-  } catch _ {
-    return false
-  }
-
+  change.make(edit desert) catch _ { return false }
   true
 }

@@ -1,5 +1,5 @@
 import ../model/ground { Ground }
-import ./shapes { ridge, ridges, sand_field }
+import ./helpers { ridge, ridges, sand_field }
 import ./transects { Point }
 
 fn lines_of(ground: Ground, survey: Survey = Survey {}) -> List<Line> {

@@ -1,6 +1,6 @@
 import ../model/wind { Bearing }
 import ../model/ground { Ground }
-import ./shapes { ridge, ridges, sand_field }
+import ./helpers { ridge, ridges, sand_field }
 import ./tracing { Survey, trace_crests }
 
 fn Tracker.see(edit self, ground: Ground) {

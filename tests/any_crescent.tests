@@ -1,8 +1,9 @@
 // Checks crests against the sand itself, for crescents of any size in a wind from any side.
 
 import dunes { Bearing, Report, Settings, Wind }
-import ./heaps { Scene, longest }
-import ./ridges { middle }
+import ./helpers/heaps { Scene }
+import ./helpers/reports { longest }
+import ./helpers/ridges { middle }
 
 // The heap starts upwind of the map's middle.
 fn scene_for(depth: Int, wind: Wind) -> Scene {
@@ -57,7 +58,7 @@ fn has_one_short_horn(scene: Scene, report: Report) -> Bool {
 
 // One crest spans the dune under one id, and goes about as far as the sand does, and the same way.
 // If `may_excuse` is set, one with a short horn may be off course, but still has to go downwind.
-fn expect_followed(scene: Scene, reports: [Report], may_excuse: Bool = false) {
+fn expect_to_move_with_sand(scene: Scene, reports: [Report], may_excuse: Bool = false) {
   for report in reports { expect is_horn_to_horn(scene, report) }
   for at in 1..reports.size {
     (before, after) = (center_of_body(scene, reports[at - 1]), center_of_body(scene, reports[at]))
@@ -77,29 +78,29 @@ type Depth = Int where 15 <= it <= 22
 test "any crescent is followed from horn to horn" (toward: Bearing, depth: Depth, seed: u8) {
   set_time_limit(300s)
   scene = scene_for(depth, Wind { toward })
-  expect_followed(scene, scene.reports(seed, 120, 180), may_excuse: true)
+  expect_to_move_with_sand(scene, scene.reports(seed, 120, 180), may_excuse: true)
 }
 
 test "a crescent with one short horn keeps its id and goes downwind" {
   scene = scene_for(15, Wind { toward: 337 })
-  expect_followed(scene, scene.reports(65, 120, 180), may_excuse: true)
+  expect_to_move_with_sand(scene, scene.reports(65, 120, 180), may_excuse: true)
 }
 
 test "a crest takes both horns, and not the spur that long hops leave upwind" {
   set_time_limit(120s)
   scene = scene_for(24, Wind { toward: 90 * each(0..4), hop: 5 })
-  expect_followed(scene, scene.reports(1, 120, 160))
+  expect_to_move_with_sand(scene, scene.reports(1, 120, 160))
 }
 
 test "a crest turns onto the shorter horn of a lopsided crescent" {
   scene = scene_for(15, Wind { toward: 214 })
-  expect_followed(scene, scene.reports(100, 150, 170))
+  expect_to_move_with_sand(scene, scene.reports(100, 150, 170))
 }
 
 test "a small crescent whose horns meet at a right angle has both of them" {
   (toward, depth, seed) = each((40, 16, 201), (317, 15, 92), (124, 15, 231), (308, 15, 68))
   scene = scene_for(depth, Wind { toward })
-  expect_followed(scene, scene.reports(seed, 120, 180))
+  expect_to_move_with_sand(scene, scene.reports(seed, 120, 180))
 }
 
 // A taller heap takes longer to grow horns, and they're steepest when they're new.
@@ -107,7 +108,7 @@ test "a young crescent's steep horns are part of its crest, whatever its size an
   set_time_limit(120s)
   (depth, step) = each((18, 100), (24, 130), (30, 200))
   scene = scene_for(depth, Wind { toward: 10 + 35 * each(0..10) })
-  expect_followed(scene, scene.reports(1, step, step + 10))
+  expect_to_move_with_sand(scene, scene.reports(1, step, step + 10))
 }
 
 // Strong winds and steep sand give a crescent a sharp top, and long hops give it a long upwind
@@ -209,6 +210,6 @@ test "a tall crescent is followed from horn to horn with a slope limit of up to 
   (depth, slope_limit, step) = each((24, 3, 250), (22, 4, 300))
   for toward in 0..360 by 15 {
     scene = steepened(scene_for(depth, Wind { toward }), slope_limit)
-    expect_followed(scene, scene.reports(1, step, step + 80))
+    expect_to_move_with_sand(scene, scene.reports(1, step, step + 80))
   }
 }

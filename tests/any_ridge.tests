@@ -2,7 +2,7 @@
 
 import dunes { Bearing, Point, Terrain }
 import math { tau }
-import ./ridges { distance, distance_to_line, first_crests, middle, ridged, ridges_along }
+import ./helpers/ridges { distance, distance_to_line, first_crests, middle, ridged, ridges_along }
 
 // How many degrees a ridge turns in each cell. At the most, its radius is under 10 cells.
 type Bend = Int where -6 <= it <= 6

@@ -1,26 +1,11 @@
 // Changes a desert while it runs.
 
-import dunes { Cell, Desert, Edges, Fence, Rectangle, Terrain, Wind }
+import dunes { Desert, Edges, Terrain, Wind }
 import random
-import ./ridges { expect_unchanged }
+import ./helpers/maps { area, bare, eastward, north_south, sheet }
+import ./helpers/reports { expect_unchanged }
 
-const eastward: List<Wind> = [Wind { toward: 90 }]
-
-fn area(x0: Int, y0: Int, x1: Int, y1: Int) -> Rectangle {
-  Rectangle { from: Cell { x: x0, y: y0 }, to: Cell { x: x1, y: y1 } }
-}
-
-fn north_south(x: Int, north: Int, south: Int, height: Int) -> Fence {
-  Fence { from: Cell { x, y: north }, to: Cell { x, y: south }, height }
-}
-
-fn sheet() -> Terrain {
-  Terrain { width: 120, height: 60, sand: List.filled(120 * 60, 3) }
-}
-
-fn bare(width: Int, height: Int) -> Terrain {
-  Terrain { width, height, sand: List.filled(width * height, 0), edges: :open }
-}
+const thin_sheet = sheet(120, 60, 3)
 
 test "cover is set between any two opposite corners, and stays as it was elsewhere" {
   terrain = Terrain {
@@ -40,7 +25,7 @@ test "cover is set between any two opposite corners, and stays as it was elsewhe
 }
 
 test "a rectangle that's partly off the map is refused, even if the map wraps" {
-  var desert = Desert.new(sheet(), eastward, random.new(7))
+  var desert = Desert.new(thin_sheet, eastward, random.new(7))
   off = each(
     area(-1, 0, 5, 5),
     area(110, 0, 120, 5),
@@ -136,7 +121,7 @@ const two_winds: List<Wind> = [Wind { toward: 90, steps: 40 }, Wind { toward: 13
 const long_fence = north_south(60, 20, 40, 6)
 
 fn fenced_and_planted() -> Desert {
-  var desert = Desert.new(sheet(), two_winds, random.new(7))
+  var desert = Desert.new(thin_sheet, two_winds, random.new(7))
   _ = desert.put_up_fence(long_fence)
   desert.set_plant_cover(area(90, 0, 99, 59), 50)
   desert
@@ -147,7 +132,7 @@ test "a fence and cover that are added before the first step are as if it began 
   var changed = fenced_and_planted()
   expect changed.plant_cover() == plant_cover
 
-  terrain = Terrain { ..sheet(), fences: [long_fence], plant_cover }
+  terrain = Terrain { ..thin_sheet, fences: [long_fence], plant_cover }
   var unchanged = Desert.new(terrain, two_winds, random.new(7))
   changed.run(300)
   unchanged.run(300)
@@ -167,14 +152,14 @@ test "a new wind gives a fence a lee on the ground of that moment, and it keeps 
 }
 
 test "replacing the schedule by hand is the same as scheduling the winds" {
-  var by_hand = Desert.new(sheet(), eastward, random.new(7))
+  var by_hand = Desert.new(thin_sheet, eastward, random.new(7))
   for (step, toward) in [(40, 135), (50, 90), (90, 135)] {
     by_hand.run(step - by_hand.steps)
     by_hand.replace_schedule([Wind { toward }])
   }
 
   by_hand.run(10)
-  var scheduled = Desert.new(sheet(), two_winds, random.new(7))
+  var scheduled = Desert.new(thin_sheet, two_winds, random.new(7))
   scheduled.run(100)
   expect by_hand.report() == scheduled.report()
 }
@@ -190,7 +175,7 @@ test "a schedule starts from its beginning, even if it's the one that was runnin
 }
 
 test "crests stay as they were across changes, and plants hold the sand until they're cleared" {
-  var desert = Desert.new(sheet(), eastward, random.new(7))
+  var desert = Desert.new(thin_sheet, eastward, random.new(7))
   desert.run(300)
   earlier = desert.report()
   expect earlier.crests.size == 4
@@ -223,11 +208,8 @@ test "refused changes leave no trace" {
   expect desert.put_up_fence(long_fence) == 1
 }
 
-// A strip of 20 by 3 that's the same depth all over.
-fn strip(depth: Int) -> Terrain { Terrain { ..bare(20, 3), sand: List.filled(60, depth) } }
-
 test "clearing takes the sand off just a rectangle, and off the number supplied" {
-  var desert = Desert.new(strip(2), eastward, random.new(1))
+  var desert = Desert.new(sheet(20, 3, 2, :open), eastward, random.new(1))
   expect desert.clear_sand(area(12, 2, 10, 0)) == 18
   expect desert.heights() == List.filled_by(60, cell => if 10 <= cell % 20 <= 12 { 0 } else { 2 })
 
@@ -237,14 +219,14 @@ test "clearing takes the sand off just a rectangle, and off the number supplied"
 }
 
 test "a cleared rectangle doesn't wrap, even if the map does" {
-  var desert = Desert.new(Terrain { ..strip(2), edges: :wrap }, eastward, random.new(1))
+  var desert = Desert.new(sheet(20, 3, 2, :wrap), eastward, random.new(1))
   expect desert.clear_sand(area(18, 0, 1, 0)) == 36
   expect desert.heights() == List.filled_by(60, cell => if 1 <= cell <= 18 { 0 } else { 2 })
 }
 
 test "clearing leaves the rock and the plants" {
   terrain = Terrain {
-    ..strip(1),
+    ..sheet(20, 3, 1, :open),
     bedrock: List.filled_by(60, cell => cell % 20),
     plant_cover: List.filled(60, 50),
   }
@@ -266,7 +248,7 @@ test "a fence's count falls when its sand is cleared, and rises when that's put 
 }
 
 test "a fence keeps its top and its lee when the ground that it was put up on is cleared" {
-  terrain = Terrain { ..strip(2), fences: [north_south(4, 0, 2, 4)] }
+  terrain = Terrain { ..sheet(20, 3, 2, :open), fences: [north_south(4, 0, 2, 4)] }
   var desert = Desert.new(terrain, eastward, random.new(1))
   expect desert.clear_sand(area(0, 0, 19, 2)) == 120
   expect desert.trapped() == [0] and shelters_just(desert, 4, 11)
@@ -278,7 +260,7 @@ test "a fence keeps its top and its lee when the ground that it was put up on is
 }
 
 test "crests end when their sand is cleared" {
-  var desert = Desert.new(sheet(), eastward, random.new(7))
+  var desert = Desert.new(thin_sheet, eastward, random.new(7))
   desert.run(300)
   ids = desert.report().crests.map(crest => crest.id)
   expect ids.size == 4
@@ -290,7 +272,7 @@ test "crests end when their sand is cleared" {
 }
 
 test "a refused clearing leaves no trace" {
-  var desert = Desert.new(sheet(), eastward, random.new(7)), untouched = copy desert
+  var desert = Desert.new(thin_sheet, eastward, random.new(7)), untouched = copy desert
   desert.run(45)
   expect desert.clear_sand(area(110, 0, 120, 5)) fails :rectangle_off_map
   expect desert.clear_sand(area(-1, 0, 5, 5)) fails :rectangle_off_map
@@ -301,7 +283,7 @@ test "a refused clearing leaves no trace" {
 }
 
 test "deep sand slumps onto a cleared road, and is only taken by the next clearing" {
-  terrain = Terrain { ..bare(8, 1), sand: List.filled(8, 3) }
+  terrain = sheet(8, 1, 3, :open)
   var desert = Desert.new(terrain, eastward, random.new(1))
   road = area(2, 0, 5, 0)
   expect desert.clear_sand(road) == 12
@@ -321,7 +303,7 @@ test "sand slumps onto a cleared road over a wrapping edge, and not over an open
 }
 
 test "clearing bare ground leaves no trace" {
-  var desert = Desert.new(sheet(), eastward, random.new(7))
+  var desert = Desert.new(thin_sheet, eastward, random.new(7))
   desert.run(300)
   _ = desert.report()
   var untouched = copy desert

@@ -1,14 +1,15 @@
 // Checks that a lone crescent has one crest from horn to horn, which shows how the dune moved.
 
 import dunes { Wind }
-import ./heaps { Scene, longest }
+import ./helpers/heaps { Scene }
+import ./helpers/reports { longest }
 
-fn eastward(depth: Int) -> Scene {
+fn blown_east(depth: Int) -> Scene {
   Scene { width: 200, height: 64, depth, heaps: [(30, 32)], wind: Wind { toward: 90 } }
 }
 
 test "a crescent keeps both horns and its id, and moves east" {
-  scene = eastward(18)
+  scene = blown_east(18)
   reports = scene.reports(2, 100, 140)
   for report in reports {
     expect scene.is_whole(report, 10.0) and report.ended_crests == []
@@ -21,7 +22,7 @@ test "a crescent keeps both horns and its id, and moves east" {
 }
 
 // Ten seeds give 210 reports and 200 migrations. Returns how far each run went downwind.
-fn expect_followed(scene: Scene, reach: F64, least_whole: Int) -> List<F64> {
+fn expect_ten_runs_on_course(scene: Scene, reach: F64, least_whole: Int) -> List<F64> {
   var whole = 0, on_course = 0, distances = List<F64>()
   for seed in 1..=10 {
     reports = scene.reports(seed)
@@ -47,19 +48,20 @@ fn expect_followed(scene: Scene, reach: F64, least_whole: Int) -> List<F64> {
 
 test "a crescent is followed east, about as far as its sand goes" {
   set_time_limit(300s)
-  expect expect_followed(eastward(18), 10.0, 206).all(distance => 37.0 <= distance <= 45.0)
+  expect expect_ten_runs_on_course(blown_east(18), 10.0, 206)
+    .all(distance => 37.0 <= distance <= 45.0)
 }
 
 test "a crescent is followed north" {
   set_time_limit(300s)
   scene = Scene { width: 64, height: 200, depth: 18, heaps: [(32, 169)], wind: Wind { toward: 0 } }
-  _ = expect_followed(scene, 10.0, 206)
+  _ = expect_ten_runs_on_course(scene, 10.0, 206)
 }
 
 test "a crescent is followed southeast" {
   set_time_limit(300s)
   wind = Wind { toward: 135 }
-  _ = expect_followed(
+  _ = expect_ten_runs_on_course(
     Scene { width: 128, height: 128, depth: 18, heaps: [(30, 30)], wind },
     10.0,
     205,
@@ -68,12 +70,12 @@ test "a crescent is followed southeast" {
 
 test "a larger crescent is followed east" {
   set_time_limit(300s)
-  _ = expect_followed(eastward(24), 14.0, 206)
+  _ = expect_ten_runs_on_course(blown_east(24), 14.0, 206)
 }
 
 test "two crescents side by side have a crest each" {
   set_time_limit(300s)
-  scene = Scene { ..eastward(18), height: 104, heaps: [(30, 30), (30, 73)] }
+  scene = Scene { ..blown_east(18), height: 104, heaps: [(30, 30), (30, 73)] }
   var with_two = 0
   for seed in 1..=10 {
     for report in scene.reports(seed) {
@@ -89,12 +91,12 @@ test "two crescents side by side have a crest each" {
 }
 
 test "a tall crescent's crest goes down both of its steep horns" {
-  scene = Scene { ..eastward(40), width: 140, height: 100, heaps: [(45, 50)] }
+  scene = Scene { ..blown_east(40), width: 140, height: 100, heaps: [(45, 50)] }
   expect scene.is_whole(scene.reports(1, 220, 220)[0], 30.0)
 }
 
 test "the sand that trails from a horn isn't a second crest" {
-  scene = eastward(24)
+  scene = blown_east(24)
   expect scene.is_whole(scene.reports(2, 290, 290)[0], 14.0)
 }
 

@@ -2,7 +2,9 @@
 
 import dunes { Crest, Desert, Report, Terrain, Wind }
 import random
-import ./ridges { calm, distance, distance_to_line, expect_unchanged, middle, ridged, ridges_along }
+import ./helpers/maps { calm, sheet }
+import ./helpers/reports { expect_unchanged }
+import ./helpers/ridges { distance, distance_to_line, middle, ridged, ridges_along }
 
 fn two_ridges() -> Terrain {
   ridges_along([[middle(12, 10), middle(12, 36)], [middle(28, 50), middle(54, 50)]])
@@ -59,15 +61,10 @@ test "a half circle is one crest, and the same one in either calm" {
   expect other.report().crests == [crest]
 }
 
-fn sheet(depth: Int, winds: [Wind], seed: Int) -> Desert {
-  terrain = Terrain { width: 160, height: 96, sand: List.filled(160 * 96, depth) }
-  Desert.new(terrain, winds, random.new(seed))
-}
-
 test "grown dunes keep their crests through calms from different sides" {
   set_time_limit(120s)
   winds = [Wind { toward: 45, steps: 800 }, calm(40, 10), calm(50, 10), calm(40, 10)]
-  var desert = sheet(2, winds, 1)
+  var desert = Desert.new(sheet(160, 96, 2), winds, random.new(1))
   desert.run(800)
   grown = desert.report()
   expect not grown.crests.is_empty()
@@ -82,7 +79,7 @@ test "grown dunes keep their crests through calms from different sides" {
 fn share_followed(winds: [Wind]) -> F64 {
   var followed = 0, total = 0
   for seed in 1..=3 {
-    var desert = sheet(1, winds, seed)
+    var desert = Desert.new(sheet(160, 96, 1), winds, random.new(seed))
     desert.run(800)
     _ = desert.report()
     for _ in 0..30 {

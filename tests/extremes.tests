@@ -3,6 +3,7 @@
 
 import dunes { Cell, Desert, Edges, Fence, Rectangle, Settings, Survey, Terrain, Wind }
 import random { Rng }
+import ./helpers/maps { any_cell }
 
 type Tiny = Int where 1 <= it <= 4
 
@@ -20,8 +21,8 @@ fn extreme_terrain(width: Int, height: Int, edges: Edges, edit rng: Rng) -> Terr
 
   for _ in 0..rng.below(3) {
     terrain.fences.push(Fence {
-      from: Cell { x: rng.below(width), y: rng.below(height) },
-      to: Cell { x: rng.below(width), y: rng.below(height) },
+      from: any_cell(width, height, edit rng),
+      to: any_cell(width, height, edit rng),
       height: one_of(edit rng, [1, most]),
     })
   }

@@ -2,8 +2,9 @@
 // README.md and NOTES.md. Its winds blow along the axes and its fences run along them, so it needs
 // none of the real geometry.
 
-import dunes { Cell, Desert, Edges, Fence, Rectangle, Settings, Terrain, Wind }
+import dunes { Desert, Edges, Fence, Settings, Terrain, Wind }
 import random { Rng }
+import ./helpers/maps { any_area, any_cell }
 
 type Small = Int where 1 <= it <= 7
 
@@ -19,16 +20,12 @@ fn Site.terrain(self, edit rng: Rng) -> Terrain {
     terrain.bedrock.push(if rng.chance(0.15) { rng.between(-9, 9) } else { -3 })
   }
 
-  for _ in 0..=rng.below(4) { terrain.fences.push(@any_fence(edit rng)) }
+  for _ in 0..=rng.below(4) { terrain.fences.push(@any_fence_on_axis(edit rng)) }
   terrain
 }
 
-fn Site.any_cell(self, edit rng: Rng) -> Cell {
-  Cell { x: rng.below(@width), y: rng.below(@height) }
-}
-
-fn Site.any_fence(self, edit rng: Rng) -> Fence {
-  from = @any_cell(edit rng)
+fn Site.any_fence_on_axis(self, edit rng: Rng) -> Fence {
+  from = any_cell(@width, @height, edit rng)
   var to = from
   if rng.chance(0.5) { to.x = rng.below(@width) } else { to.y = rng.below(@height) }
   Fence { from, to, height: rng.between(1, 8) }
@@ -130,7 +127,7 @@ fn Model.trapped(self, desert: Desert) -> List<Int> {
   counts
 }
 
-fn any_winds(edit rng: Rng) -> List<Wind> {
+fn any_winds_on_axes(edit rng: Rng) -> List<Wind> {
   List.filled_by(rng.between(1, 3), _ => {
     Wind { toward: 90 * rng.below(4), strength: 50 * rng.below(3), supply: 20 * rng.below(2) }
   })
@@ -140,7 +137,7 @@ type Action = step | put_up | take_down | tip | clear | replace_schedule
 
 fn expect_agreement(site: Site, actions: [Action]) {
   var rng = random.new(site.seed), steps = 0
-  winds = any_winds(edit rng)
+  winds = any_winds_on_axes(edit rng)
   terrain = site.terrain(edit rng)
   var desert = Desert.new(terrain, winds, rng, Settings { shadow_slope: site.fall() })
   var model = Model { site, bedrock: terrain.bedrock, fences: [], winds }
@@ -162,7 +159,7 @@ fn expect_agreement(site: Site, actions: [Action]) {
       }
 
       :put_up => {
-        fence = site.any_fence(edit rng)
+        fence = site.any_fence_on_axis(edit rng)
         expect desert.put_up_fence(fence) == model.fences.size
         model.fences.push(ModelFence { fence, footing: heights })
       }
@@ -177,17 +174,17 @@ fn expect_agreement(site: Site, actions: [Action]) {
       }
 
       :tip => {
-        area = Rectangle { from: site.any_cell(edit rng), to: site.any_cell(edit rng) }
+        area = any_area(site.width, site.height, edit rng)
         desert.tip_sand(area, rng.between(1, 4))
       }
 
       :clear => {
-        area = Rectangle { from: site.any_cell(edit rng), to: site.any_cell(edit rng) }
+        area = any_area(site.width, site.height, edit rng)
         _ = desert.clear_sand(area)
       }
 
       :replace_schedule => {
-        (model.winds, steps) = (any_winds(edit rng), 0)
+        (model.winds, steps) = (any_winds_on_axes(edit rng), 0)
         desert.replace_schedule(model.winds)
       }
     }

@@ -1,15 +1,9 @@
 // Checks that the wind builds what it does in a real desert.
 
-import dunes { Desert, Report, Terrain, Wind }
+import dunes { Desert, Report, Wind }
 import random
-
-fn sheet(width: Int, height: Int, depth: Int, winds: [Wind]) -> Desert {
-  Desert.new(
-    Terrain { width, height, sand: List.filled(width * height, depth) },
-    winds,
-    random.new(1),
-  )
-}
+import ./helpers/maps { lone_ridge, sheet }
+import ./helpers/reports { split_by_wind }
 
 fn crest_length(report: Report) -> Int { report.crests.sum(crest => crest.points.size) }
 
@@ -32,7 +26,7 @@ fn velocity(report: Report) -> (F64, F64) {
 
 test "level sand forms ripples, which merge into fewer, taller and slower dunes" {
   set_time_limit(120s)
-  var desert = sheet(96, 16, 10, [Wind { toward: 90, hop: 1 }])
+  var desert = Desert.new(sheet(96, 16, 10), [Wind { toward: 90, hop: 1 }], random.new(1))
   expect desert.report().crests == []
 
   desert.run(200)
@@ -52,16 +46,14 @@ test "level sand forms ripples, which merge into fewer, taller and slower dunes"
 test "crests migrate downwind, whatever its bearing" {
   set_time_limit(120s)
   toward = each(0, 45, 120, 200, 270)
-  var desert = sheet(48, 48, 10, [Wind { toward, hop: 2 }])
+  var desert = Desert.new(sheet(48, 48, 10), [Wind { toward, hop: 2 }], random.new(1))
   desert.run(300)
   _ = desert.report()
   desert.run(10)
   report = desert.report()
 
   (east, south) = velocity(report)
-  angle = F64(toward).to_radians()
-  downwind = east * angle.sin() - south * angle.cos()
-  sideways = east * angle.cos() + south * angle.sin()
+  (downwind, sideways) = split_by_wind(toward, east, south)
   expect downwind > 0.05 and sideways.abs() < downwind / 2.0
 
   matched = report.crests.filter(crest => crest.migration is not none)
@@ -69,10 +61,7 @@ test "crests migrate downwind, whatever its bearing" {
 }
 
 test "the measured migration agrees with how far the dune's sand has moved" {
-  sand = List.filled_by(80 * 12, cell => max(14 - (cell % 80 - 20).abs(), 0))
-  terrain = Terrain { width: 80, height: 12, sand, edges: :open }
-  var desert = Desert.new(terrain, [Wind { toward: 90, hop: 1 }], random.new(1))
-  desert.run(150)
+  var desert = lone_ridge(1)
   _ = desert.report()
   start = center_of_sand(desert)
 

@@ -1,27 +1,15 @@
 // Checks that a crest isn't given another ridge's id, and with it a false migration.
 
-import dunes { Crest, Desert, Report, Terrain, Wind }
+import dunes { Crest, Desert, Report, Wind }
 import random
-
-// Returns the reports from every so many steps, from the first to the last.
-fn reports_on(take desert: Desert, first: Int, last: Int, gap: Int = 10) -> List<Report> {
-  var reports = List<Report>()
-  for step in first..=last by gap {
-    desert.run(step - desert.steps)
-    reports.push(desert.report())
-  }
-
-  reports
-}
+import ./helpers/heaps { heaped }
+import ./helpers/maps { sheet }
+import ./helpers/reports { reports_on, split_by_wind }
 
 // Winds from four sides give a heap four arms, and leave it where it is.
 fn star(seed: Int) -> Desert {
-  sand = List.filled_by(128 * 128, cell => {
-    max(28 - ((cell % 128 - 64).pow(2) + (cell / 128 - 64).pow(2)).isqrt(), 0)
-  })
-
   winds = List.filled_by(4, side => Wind { toward: 90 * side, steps: 10 })
-  Desert.new(Terrain { width: 128, height: 128, sand }, winds, random.new(seed))
+  Desert.new(heaped(128, 128, 28, [(64, 64)], :wrap), winds, random.new(seed))
 }
 
 fn farthest_move(report: Report) -> F64? {
@@ -43,9 +31,8 @@ test "a still dune with four arms is usually matched, and hardly ever said to mo
   expect moves.size >= 1600
 }
 
-fn sheet(depth: Int, toward: Int, seed: Int) -> Desert {
-  terrain = Terrain { width: 160, height: 120, sand: List.filled(160 * 120, depth) }
-  Desert.new(terrain, [Wind { toward }], random.new(seed))
+fn dune_field(depth: Int, toward: Int, seed: Int) -> Desert {
+  Desert.new(sheet(160, 120, depth), [Wind { toward }], random.new(seed))
 }
 
 // Returns the crests of 50 points or more, from all but the first report.
@@ -54,13 +41,12 @@ fn long_crests(reports: [Report]) -> List<Crest> {
 }
 
 fn goes_far_upwind(crest: Crest, toward: Int) -> Bool {
-  angle = F64(toward).to_radians()
-  crest.migration is some(moved) and moved.east * angle.sin() - moved.south * angle.cos() < -2.0
+  crest.migration is some(moved) and split_by_wind(toward, moved.east, moved.south).0 < -2.0
 }
 
 test "a long ridge that splits off at a fork doesn't take a stub's id and go upwind" {
   (depth, toward, seed, step) = each((10, 200, 1, 260), (3, 135, 35, 150))
-  crests = long_crests(reports_on(sheet(depth, toward, seed), step, step + 10))
+  crests = long_crests(reports_on(dune_field(depth, toward, seed), step, step + 10))
   expect not crests.is_empty() and crests.count(crest => goes_far_upwind(crest, toward)) == 0
 }
 
@@ -69,7 +55,7 @@ test "most long ridges in a steady wind are matched, and none goes far upwind" {
   (depth, toward) = each((10, 200), (3, 135))
   var crests = List<Crest>()
   for seed in 0..10 {
-    crests.append(long_crests(reports_on(sheet(depth, toward, seed), 100, 600)))
+    crests.append(long_crests(reports_on(dune_field(depth, toward, seed), 100, 600)))
   }
 
   expect 100 * crests.count(crest => crest.migration is not none) >= 85 * crests.size

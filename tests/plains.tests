@@ -1,16 +1,12 @@
 // Checks that a plain has no crest, and that a ridge with a level top still does.
 
-import dunes { Bearing, Cell, Crest, Desert, Edges, Point, Rectangle, Survey, Terrain, Wind }
+import dunes { Bearing, Crest, Desert, Edges, Point, Rectangle, Survey, Terrain }
 import random
-import ./ridges { distance_to_line, first_crests, middle }
-
-fn area(x0: Int, y0: Int, x1: Int, y1: Int) -> Rectangle {
-  Rectangle { from: Cell { x: x0, y: y0 }, to: Cell { x: x1, y: y1 } }
-}
+import ./helpers/maps { any_area, area, eastward, sheet }
+import ./helpers/ridges { distance_to_line, first_crests, middle }
 
 fn cleared_sheet(depth: Int, edges: Edges, areas: [Rectangle]) -> Desert {
-  terrain = Terrain { width: 120, height: 60, sand: List.filled(120 * 60, depth), edges }
-  var desert = Desert.new(terrain, [Wind { toward: 90 }], random.new(7))
+  var desert = Desert.new(sheet(120, 60, depth, edges), eastward, random.new(7))
   for cleared in areas { _ = desert.clear_sand(cleared) }
   desert
 }
@@ -59,7 +55,7 @@ test "no crest lies amid a level plain, whatever is cleared or tipped, in any su
   set_time_limit(120s)
   var rng = random.new(seed), desert = cleared_sheet(depth, edges, [])
   for _ in 0..4 {
-    changed = area(rng.below(120), rng.below(60), rng.below(120), rng.below(60))
+    changed = any_area(120, 60, edit rng)
     if rng.chance(0.5) {
       _ = desert.clear_sand(changed)
     } else {

@@ -1,24 +1,22 @@
 // Checks that a fence isn't credited with sand that the bare rock would shelter.
 
-import dunes { Bearing, Cell, Desert, Edges, Fence, Rectangle, Settings, Terrain, Wind }
-import random { Rng }
+import dunes { Bearing, Desert, Edges, Fence, Rectangle, Settings, Terrain, Wind }
+import random
+import ./helpers/maps { any_cell, any_fence, area, bare, eastward, north_south }
 
 // An open, bare map whose rock is `rise` high west of `edge`, with a fence right across it.
 fn rock_step(width: Int, height: Int, edge: Int, rise: Int, fence: (Int, Int)) -> Terrain {
   (x, fence_height) = fence
   Terrain {
-    width,
-    height,
-    sand: List.filled(width * height, 0),
+    ..bare(width, height),
     bedrock: List.filled_by(width * height, cell => if cell % width < edge { rise } else { 0 }),
-    fences: [Fence { from: Cell { x, y: 0 }, to: Cell { x, y: height - 1 }, height: fence_height }],
-    edges: :open,
+    fences: [north_south(x, 0, height - 1, fence_height)],
   }
 }
 
 test "a fence on a rock step only counts the slabs above the rock's shadow" {
-  var desert = Desert.new(rock_step(20, 3, 5, 3, (4, 2)), [Wind { toward: 90 }], random.new(1))
-  desert.tip_sand(Rectangle { from: Cell { x: 5, y: 0 }, to: Cell { x: 19, y: 2 } }, 2)
+  var desert = Desert.new(rock_step(20, 3, 5, 3, (4, 2)), eastward, random.new(1))
+  desert.tip_sand(area(5, 0, 19, 2), 2)
   expect desert.trapped() == [12]
 }
 
@@ -33,41 +31,42 @@ test "fences at a rock step count what they add, and one on level rock counts al
 
 type Small = Int where 1 <= it <= 9
 
-data Site { width: Small, height: Small, edges: Edges, toward: Bearing, seed: u32 }
-
-fn Site.any_cell(self, edit rng: Rng) -> Cell {
-  Cell { x: rng.below(@width), y: rng.below(@height) }
-}
+data Outcrop { width: Small, height: Small, edges: Edges, toward: Bearing, seed: u32 }
 
 // Nothing slumps, so each slab stays where it's tipped.
-fn Site.desert(self, bedrock: [Int], fences: [Fence]) -> Desert {
+fn Outcrop.desert(self, bedrock: [Int], fences: [Fence]) -> Desert {
   sand = List.filled(bedrock.size, 0)
   terrain = Terrain { width: @width, height: @height, sand, bedrock, fences, edges: @edges }
   Desert.new(terrain, [Wind { toward: @toward }], random.new(1), Settings { slope_limit: 1 << 30 })
 }
 
 // It's measured by the shelter that the wind goes by, so it shares no rule with the lees.
-test "a slab only adds to a count if a fence shelters it and the bare rock doesn't" (site: Site) {
-  var rng = random.new(site.seed)
-  bedrock =
-    List.filled_by(site.width * site.height, _ => if rng.chance(0.3) { rng.below(9) } else { -2 })
-  fences = List.filled_by(rng.between(1, 3), _ => {
-    Fence { from: site.any_cell(edit rng), to: site.any_cell(edit rng), height: rng.between(1, 9) }
+test "a slab only adds to a count if a fence shelters it and the bare rock doesn't" (
+  outcrop: Outcrop,
+) {
+  var rng = random.new(outcrop.seed)
+  bedrock = List.filled_by(outcrop.width * outcrop.height, _ => if rng.chance(0.3) {
+    rng.below(9)
+  } else {
+    -2
   })
 
-  var desert = site.desert(bedrock, fences)
+  fences =
+    List.filled_by(rng.between(1, 3), _ => any_fence(outcrop.width, outcrop.height, 9, edit rng))
+
+  var desert = outcrop.desert(bedrock, fences)
   for _ in 0..6 {
-    at = site.any_cell(edit rng)
-    cell = at.y * site.width + at.x
+    at = any_cell(outcrop.width, outcrop.height, edit rng)
+    cell = at.y * outcrop.width + at.x
     for _ in 0..12 {
       earlier = desert.trapped().sum()
       desert.tip_sand(Rectangle { from: at, to: at }, 1)
       if desert.trapped().sum() == earlier { continue }
 
       // A pillar of rock stands in for the slab.
-      var bare = copy bedrock
-      bare[cell] = desert.heights()[cell]
-      expect desert.shelter()[cell] and not site.desert(bare, []).shelter()[cell]
+      var pillared = copy bedrock
+      pillared[cell] = desert.heights()[cell]
+      expect desert.shelter()[cell] and not outcrop.desert(pillared, []).shelter()[cell]
     }
   }
 }

@@ -1,8 +1,10 @@
-// Checks the rules in NOTES.md on small, rough, random worlds, from outside the package.
+// Checks the rules that must always hold, which are in NOTES.md, on small, rough, random worlds.
 
-import dunes { Cell, Desert, Edges, Fence, Problem, Rectangle, Settings, Survey, Terrain, Wind }
 import random { Rng }
-import ./ridges { calm, expect_unchanged }
+import ../dunes { Cell, Desert, Edges, Fence, Rectangle, Settings, Survey, Terrain, Wind }
+import ../proved { Change }
+import ./helpers/maps { any_area, any_cell, any_fence, calm }
+import ./helpers/reports { expect_unchanged }
 
 type Small = Int where 1 <= it <= 12
 
@@ -17,18 +19,10 @@ fn World.terrain(self, edit rng: Rng) -> Terrain {
   }
 
   for _ in 0..rng.below(4) {
-    terrain.fences.push(Fence {
-      from: @any_cell(edit rng),
-      to: @any_cell(edit rng),
-      height: rng.between(1, 30),
-    })
+    terrain.fences.push(any_fence(@width, @height, 30, edit rng))
   }
 
   terrain
-}
-
-fn World.any_cell(self, edit rng: Rng) -> Cell {
-  Cell { x: rng.below(@width), y: rng.below(@height) }
 }
 
 fn any_winds(edit rng: Rng) -> List<Wind> {
@@ -189,17 +183,9 @@ test "the same ground has the same crest lines, whatever has blown or will" (wor
   }
 }
 
-type Change =
-  | put_up(Fence)
-  | take_down(Int)
-  | tip(Rectangle, Int)
-  | clear(Rectangle)
-  | plant(Rectangle, Int)
-  | schedule(List<Wind>)
-
 // Some of these have to be refused.
 fn World.any_change(self, edit rng: Rng) -> Change {
-  from = @any_cell(edit rng)
+  from = any_cell(@width, @height, edit rng)
   to = Cell { x: rng.between(-1, @width), y: rng.between(-1, @height) }
   match rng.below(6) {
     0 => :put_up(Fence { from, to, height: rng.between(1, 30) })
@@ -208,17 +194,6 @@ fn World.any_change(self, edit rng: Rng) -> Change {
     3 => :clear(Rectangle { from, to })
     4 => :plant(Rectangle { from, to }, rng.between(0, 100))
     else => :schedule(if rng.chance(0.2) { [] } else { any_winds(edit rng) })
-  }
-}
-
-fn Change.make(self, edit desert: Desert) fails Problem {
-  match self {
-    :put_up(fence) => _ = desert.put_up_fence(fence)
-    :take_down(number) => desert.take_down_fence(number)
-    :tip(area, slabs) => desert.tip_sand(area, slabs)
-    :clear(area) => _ = desert.clear_sand(area)
-    :plant(area, percent) => desert.set_plant_cover(area, percent)
-    :schedule(winds) => desert.replace_schedule(winds)
   }
 }
 
@@ -271,7 +246,7 @@ test "a clearing tells what lay on its rectangle, and the map loses just that" (
   var rng = random.new(world.seed), desert = world.build().1
   for _ in 0..4 {
     desert.step()
-    area = Rectangle { from: world.any_cell(edit rng), to: world.any_cell(edit rng) }
+    area = any_area(world.width, world.height, edit rng)
     earlier = copy desert.sand()
     rest =
       List.filled_by(earlier.size, cell => if world.is_in(area, cell) { 0 } else { earlier[cell] })
@@ -282,7 +257,7 @@ test "a clearing tells what lay on its rectangle, and the map loses just that" (
 
 test "clearing until none is left bares a rectangle, and once more leaves no trace" (world: World) {
   var rng = random.new(world.seed), desert = world.build().1
-  area = Rectangle { from: world.any_cell(edit rng), to: world.any_cell(edit rng) }
+  area = any_area(world.width, world.height, edit rng)
   while any cell, depth in desert.sand() { depth > 0 and world.is_in(area, cell) } {
     expect desert.clear_sand(area) > 0
   }
@@ -302,12 +277,13 @@ test "once a fence is down, the others count the same sand as if it had never st
 ) {
   var rng = random.new(world.seed)
   terrain = world.terrain(edit rng)
-  extra = Fence { from: world.any_cell(edit rng), to: world.any_cell(edit rng), height: 30 }
+  Rectangle { from, to } = any_area(world.width, world.height, edit rng)
+  extra = Fence { from, to, height: 30 }
   winds = any_winds(edit rng)
   var without = Desert.new(terrain, winds, rng)
   var with_it = Desert.new(Terrain { ..terrain, fences: terrain.fences + [extra] }, winds, rng)
   for _ in 0..3 {
-    area = Rectangle { from: world.any_cell(edit rng), to: world.any_cell(edit rng) }
+    area = any_area(world.width, world.height, edit rng)
     changes: List<Change> = [:tip(area, rng.between(1, 9)), :schedule(any_winds(edit rng))]
     for change in changes {
       change.make(edit without)

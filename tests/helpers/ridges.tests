@@ -1,7 +1,8 @@
 // Made-up ridges, and ways to measure crests against them.
 
-import dunes { Crest, Desert, Point, Report, Terrain, Wind }
+import dunes { Crest, Desert, Point, Terrain }
 import random
+import ./maps { calm }
 
 pub fn middle(x: Int, y: Int) -> Point { Point { x: F64(x) + 0.5, y: F64(y) + 0.5 } }
 
@@ -32,17 +33,7 @@ pub fn ridges_along(lines: [List<Point>]) -> Terrain {
   ridged(point => lines.map(line => distance_to_line(point, line)).min() else F64.infinity())
 }
 
-pub fn calm(toward: Int, steps: Int = 1) -> Wind { Wind { toward, steps, strength: 0 } }
-
 pub fn first_crests(terrain: Terrain, survey: dunes.Survey = dunes.Survey {}) -> List<Crest> {
   var desert = Desert.new(terrain, [calm(90)], random.new(1))
   desert.report(survey).crests
-}
-
-// The later report has the same crests, and none has moved or ended.
-pub fn expect_unchanged(earlier: Report, later: Report) {
-  expect later.heights == earlier.heights and later.ended_crests == []
-  expect later.crests.map(crest => (crest.id, crest.points, crest.is_loop))
-    == earlier.crests.map(crest => (crest.id, crest.points, crest.is_loop))
-  expect later.crests.all(crest => crest.migration?.distance() == 0.0)
 }

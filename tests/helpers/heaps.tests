@@ -1,9 +1,20 @@
 // Heaps of sand that the wind grows into crescents, and ways to measure their crests.
 
-import dunes { Crest, Desert, Point, Report, Settings, Terrain, Wind }
+import dunes { Crest, Desert, Edges, Point, Report, Settings, Terrain, Wind }
 import random
+import ./reports { reports_on, split_by_wind }
 
-// An open map of bare, level rock, with a round heap at each of some cells.
+// Returns bare, level rock, with a round heap at each of some cells.
+pub fn heaped(width: Int, height: Int, depth: Int, heaps: [(Int, Int)], edges: Edges) -> Terrain {
+  sand = List.filled_by(width * height, cell => {
+    (x, y) = (cell % width, cell / width)
+    heaps.sum(((east, south)) => max(depth - ((x - east).pow(2) + (y - south).pow(2)).isqrt(), 0))
+  })
+
+  Terrain { width, height, sand, edges }
+}
+
+// Heaps on an open map, in a steady wind.
 pub data Scene {
   width: Int,
   height: Int,
@@ -14,30 +25,16 @@ pub data Scene {
 }
 
 pub fn Scene.desert(self, seed: Int) -> Desert {
-  sand = List.filled_by(@width * @height, cell => {
-    (x, y) = (cell % @width, cell / @width)
-    @heaps.sum(((east, south)) => max(@depth - ((x - east).pow(2) + (y - south).pow(2)).isqrt(), 0))
-  })
-
-  terrain = Terrain { width: @width, height: @height, sand, edges: :open }
-  Desert.new(terrain, [@wind], random.new(seed), @settings)
+  Desert.new(heaped(@width, @height, @depth, @heaps, :open), [@wind], random.new(seed), @settings)
 }
 
 // Returns a report from every tenth step, from the first to the last.
 pub fn Scene.reports(self, seed: Int, first: Int = 100, last: Int = 300) -> List<Report> {
-  var desert = @desert(seed), reports = List<Report>()
-  for step in first..=last by 10 {
-    desert.run(step - desert.steps)
-    reports.push(desert.report())
-  }
-
-  reports
+  reports_on(@desert(seed), first, last)
 }
 
-// Splits a movement into how far it goes downwind, and how far to the wind's right.
 pub fn Scene.split(self, east: F64, south: F64) -> (F64, F64) {
-  angle = F64(@wind.toward).to_radians()
-  (east * angle.sin() - south * angle.cos(), east * angle.cos() + south * angle.sin())
+  split_by_wind(@wind.toward, east, south)
 }
 
 // Returns how far a point is to the right of the wind's line through the first heap.
@@ -58,8 +55,4 @@ pub fn Scene.is_on_course(self, crest: Crest) -> Bool {
   moved = crest.migration else return false
   downwind = @split(moved.east, moved.south).0
   downwind > 0.0 and downwind >= moved.distance() * F64(30).to_radians().cos()
-}
-
-pub fn longest(report: Report) -> Crest {
-  report.crests.max_by(crest => crest.points.size) else panic("it has a crest")
 }
