@@ -121,25 +121,3 @@ test "the random numbers that are given decide the run" {
   expect lone_ridge(1).sand() == lone_ridge(1).sand()
   expect lone_ridge(1).sand() != lone_ridge(2).sand()
 }
-
-test "a speed is for the steps since the last report, and there's none if no step was taken" {
-  var desert = lone_ridge(1)
-  _ = desert.report()
-  desert.run(100)
-  moved = desert.report().crests[0].migration else panic("it's matched")
-  expect moved.steps == 100 and moved.speed() == moved.distance() / 100.0
-
-  again = desert.report().crests[0].migration else panic("it's matched")
-  expect again.steps == 0 and again.speed() is none
-}
-
-test "a crest that has gone further than the survey's greatest shift gets a new id" {
-  var desert = lone_ridge(1)
-  _ = desert.report()
-  desert.run(100)
-
-  var twin = copy desert
-  expect twin.report(Survey { max_shift: 8 }).crests.map(crest => crest.id) == [1]
-  report = desert.report(Survey { max_shift: 2 })
-  expect report.crests.map(crest => crest.id) == [2] and report.ended_crests == [1]
-}

@@ -1,3 +1,5 @@
+// Checks the matching of crests on made-up ridges, and on lines that are drawn by hand.
+
 import ../model/wind { Bearing }
 import ../model/ground { Ground }
 import ./helpers { ridge, ridges, sand_field }

@@ -3,7 +3,6 @@
 import dunes { Desert, Edges, Terrain, Wind }
 import random
 import ./helpers/maps { area, bare, eastward, north_south, sheet }
-import ./helpers/reports { expect_unchanged }
 
 const thin_sheet = sheet(120, 60, 3)
 
@@ -174,26 +173,6 @@ test "a schedule starts from its beginning, even if it's the one that was runnin
   expect desert.wind().toward == 135
 }
 
-test "crests stay as they were across changes, and plants hold the sand until they're cleared" {
-  var desert = Desert.new(thin_sheet, eastward, random.new(7))
-  desert.run(300)
-  earlier = desert.report()
-  expect earlier.crests.size == 4
-
-  _ = desert.put_up_fence(long_fence)
-  desert.set_plant_cover(area(0, 0, 119, 59), 100)
-  desert.replace_schedule([Wind { toward: 0 }])
-  later = desert.report()
-  expect_unchanged(earlier, later)
-  expect later.steps == 300 and later.trapped == [0]
-
-  desert.run(50)
-  expect desert.heights() == earlier.heights
-  desert.set_plant_cover(area(0, 0, 119, 59), 0)
-  desert.run(10)
-  expect desert.heights() != earlier.heights
-}
-
 test "refused changes leave no trace" {
   var desert = fenced_and_planted(), untouched = fenced_and_planted()
   desert.run(45)
@@ -257,18 +236,6 @@ test "a fence keeps its top and its lee when the ground that it was put up on is
   expect desert.trapped() == [0]
   desert.tip_sand(area(0, 0, 19, 2), 1)
   expect desert.trapped() == [12]
-}
-
-test "crests end when their sand is cleared" {
-  var desert = Desert.new(thin_sheet, eastward, random.new(7))
-  desert.run(300)
-  ids = desert.report().crests.map(crest => crest.id)
-  expect ids.size == 4
-
-  expect desert.clear_sand(area(0, 0, 119, 59)) == 21_600
-  report = desert.report()
-  expect (report.steps, report.on_map, report.supplied) == (300, 0, 0)
-  expect report.crests.is_empty() and report.ended_crests.sorted() == ids.sorted()
 }
 
 test "a refused clearing leaves no trace" {

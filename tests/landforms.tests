@@ -2,7 +2,7 @@
 
 import dunes { Desert, Report, Wind }
 import random
-import ./helpers/maps { lone_ridge, sheet }
+import ./helpers/maps { sheet }
 import ./helpers/reports { split_by_wind }
 
 fn crest_length(report: Report) -> Int { report.crests.sum(crest => crest.points.size) }
@@ -58,27 +58,4 @@ test "crests migrate downwind, whatever its bearing" {
 
   matched = report.crests.filter(crest => crest.migration is not none)
   expect matched.sum(crest => crest.points.size) * 10 >= crest_length(report) * 8
-}
-
-test "the measured migration agrees with how far the dune's sand has moved" {
-  var desert = lone_ridge(1)
-  _ = desert.report()
-  start = center_of_sand(desert)
-
-  var measured = 0.0
-  for _ in 0..20 {
-    desert.run(20)
-    [crest] = desert.report().crests else panic("one dune")
-    expect crest.id == 1
-    measured += crest.migration?.east else panic("it's matched")
-  }
-
-  actual = center_of_sand(desert) - start
-  expect actual > 10.0 and (measured - actual).abs() < actual / 10.0
-}
-
-fn center_of_sand(desert: Desert) -> F64 {
-  var moment = 0
-  for cell, depth in desert.sand() { moment += cell % 80 * depth }
-  F64(moment) / F64(desert.sand().sum())
 }

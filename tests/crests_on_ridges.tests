@@ -1,7 +1,9 @@
 // Checks that each ridge has one crest, along its top, however the ridges lie and bend.
 
-import dunes { Bearing, Point, Terrain }
+import dunes { Bearing, Desert, Point, Terrain }
 import math { tau }
+import random
+import ./helpers/maps { calm }
 import ./helpers/ridges { distance, distance_to_line, first_crests, middle, ridged, ridges_along }
 
 // How many degrees a ridge turns in each cell. At the most, its radius is under 10 cells.
@@ -105,6 +107,20 @@ test "a ridge has one crest, whatever its profile" (bearing: Bearing, profile: P
   expect top[1..30].all(point => distance_to_line(point, crest.points) <= 1.5)
   beside = crest.points.filter(point => not is_past_an_end(point, top))
   expect length_of(beside) <= 1.1 * length_of(top)
+}
+
+test "a half circle is one crest, and the same one in either calm" {
+  (west, north, east) = (middle(12, 44), middle(32, 24), middle(52, 44))
+  terrain = ridged(point => {
+    if point.y > 44.5 { return min(distance(point, west), distance(point, east)) }
+    (distance(point, middle(32, 44)) - 20.0).abs()
+  })
+
+  var one = Desert.new(terrain, [calm(90)], random.new(1))
+  var other = Desert.new(terrain, [calm(0)], random.new(1))
+  [crest] = one.report().crests else panic("one crest")
+  expect [west, north, east].all(point => distance_to_line(point, crest.points) <= 1.5)
+  expect other.report().crests == [crest]
 }
 
 test "a ring is one loop" {
