@@ -1,5 +1,5 @@
 import random
-import ./tests/helpers/maps { eastward, lone_ridge, north_south }
+import ./tests/helpers/maps { area, eastward, lone_ridge, north_south, sheet }
 
 test "a new desert has slumped" {
   terrain = Terrain { width: 3, height: 1, sand: [6, 0, 0], bedrock: [1, 1, 1], edges: :open }
@@ -21,6 +21,30 @@ test "a layer of the wrong size or with a bad number is refused" {
 
 test "a schedule needs a wind" {
   expect Desert.new(Terrain { width: 1, height: 1, sand: [1] }, [], random.new(1)) fails :no_wind
+}
+
+fn refusal(terrain: Terrain, winds: [Wind] = eastward) -> Text? {
+  _ = Desert.new(terrain, winds, random.new(1)) catch e { return "{e}" }
+  none
+}
+
+test "each refusal says what was wrong" {
+  (good, rng) = (sheet(2, 1, 1), random.new(1))
+  expect refusal(good, []) == "the schedule has no wind in it"
+  expect refusal(Terrain { ..good, bedrock: [0] })
+    == "the bedrock layer doesn't have one number for each cell"
+  expect refusal(Terrain { ..good, plant_cover: [100, 101] })
+    == "cell 1 of the plant_cover layer is out of range"
+
+  Rectangle { from, to } = area(0, 0, 2, 0)
+  expect refusal(Terrain { ..good, fences: [Fence { from, to, height: 1 }] })
+    == "fence 0 has an end that's off the map"
+
+  var desert = Desert.new(good, eastward, rng), messages = List<Text>()
+  _ = desert.clear_sand(area(0, 0, 2, 0)) catch e { messages.push("{e}") }
+  desert.take_down_fence(3) catch e { messages.push("{e}") }
+  expect messages
+    == ["the rectangle has a corner that's off the map", "no standing fence has the number 3"]
 }
 
 test "rock and sand both give shelter" {

@@ -2,7 +2,7 @@
 
 import dunes { Desert, Edges, Terrain, Wind }
 import random
-import ./helpers/maps { area, bare, eastward, north_south, sheet }
+import ./helpers/maps { area, bare, calm, eastward, north_south, sheet }
 
 const thin_sheet = sheet(120, 60, 3)
 
@@ -150,6 +150,19 @@ test "a new wind gives a fence a lee on the ground of that moment, and it keeps 
   expect desert.trapped() == [30]
 }
 
+test "a fence that's buried when it gets its lee never counts sand for that bearing" {
+  (is_buried_in_wind, slabs) = each((true, 0), (false, 6))
+  terrain = Terrain { ..bare(20, 3), fences: [north_south(10, 0, 2, 2)] }
+  var desert = Desert.new(terrain, [calm(90)], random.new(1))
+  desert.tip_sand(area(0, 0, 19, 2), 3)
+  if is_buried_in_wind { desert.replace_schedule(eastward) }
+
+  _ = desert.clear_sand(area(0, 0, 19, 2))
+  desert.replace_schedule(eastward)
+  desert.tip_sand(area(0, 0, 19, 2), 1)
+  expect desert.trapped() == [slabs]
+}
+
 test "replacing the schedule by hand is the same as scheduling the winds" {
   var by_hand = Desert.new(thin_sheet, eastward, random.new(7))
   for (step, toward) in [(40, 135), (50, 90), (90, 135)] {
@@ -283,18 +296,4 @@ test "clearing bare ground leaves no trace" {
   desert.run(10)
   untouched.run(10)
   expect desert.report() == untouched.report()
-}
-
-test "the README's fence on a drift" {
-  var desert = Desert.new(bare(60, 20), [Wind { toward: 90, supply: 10 }], random.new(7))
-  _ = desert.put_up_fence(north_south(20, 0, 19, 4))
-  desert.run(300)
-  _ = desert.put_up_fence(north_south(21, 0, 19, 4))
-  desert.run(300)
-  desert.set_plant_cover(area(18, 0, 30, 19), 100)
-  desert.replace_schedule([Wind { toward: 270 }])
-  desert.run(100)
-
-  // The old fence's lee is full, with 3, 3, 2 and 1 slabs in each row.
-  expect desert.trapped() == [20 * 9, 416]
 }

@@ -3,7 +3,7 @@
 import dunes { Bearing, Desert, Point, Terrain }
 import math { tau }
 import random
-import ./helpers/maps { calm }
+import ./helpers/maps { calm, sheet }
 import ./helpers/ridges { distance, distance_to_line, first_crests, middle, ridged, ridges_along }
 
 // How many degrees a ridge turns in each cell. At the most, its radius is under 10 cells.
@@ -269,4 +269,16 @@ test "a thin patch beyond a horn is part of its crest, and a deep one isn't" (
   set_time_limit(120s)
   expect crests_with_patch(bearing, gap, 2).size == 1
   expect crests_with_patch(bearing, gap + 3, 5).size == 2
+}
+
+test "a ridge of rock under an even layer of sand has a crest" {
+  bedrock = List.filled_by(64 * 64, cell => max(6 - (cell % 64 - 32).abs(), 0))
+  [crest] = first_crests(Terrain { ..sheet(64, 64, 2, :open), bedrock }) else panic("one crest")
+  expect crest.points.size == 64 and crest.points.all(point => point.x == 32.5)
+}
+
+test "a ridge of sand across rock that's as steep as its sides has no crest" {
+  bedrock = List.filled_by(64 * 64, cell => cell % 64)
+  sand = List.filled_by(64 * 64, cell => max(12 - (cell % 64 - 32).abs(), 0))
+  expect first_crests(Terrain { width: 64, height: 64, sand, bedrock, edges: :open }) == []
 }

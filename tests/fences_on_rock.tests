@@ -20,6 +20,21 @@ test "a fence on a rock step only counts the slabs above the rock's shadow" {
   expect desert.trapped() == [12]
 }
 
+fn counts_under_step(winds: [Wind], settings: Settings = Settings {}) -> List<Int> {
+  var desert = Desert.new(rock_step(20, 3, 5, 3, (5, 4)), winds, random.new(1), settings)
+  desert.tip_sand(area(5, 0, 19, 2), 2)
+  desert.trapped()
+}
+
+test "a slab that the rock shelters from one wind may count in another's lee" {
+  expect counts_under_step(eastward) == [12]
+  expect counts_under_step([Wind { toward: 90 }, Wind { toward: 270 }]) == [18]
+}
+
+test "a slab that's level with the rock's shadow counts" {
+  expect counts_under_step(eastward, Settings { shadow_slope: 100 }) == [12]
+}
+
 test "fences at a rock step count what they add, and one on level rock counts all that it did" {
   (rise, fence, slabs) =
     each((10, (19, 1), 240), (10, (19, 4), 1141), (10, (21, 4), 0), (0, (19, 4), 161))

@@ -1,8 +1,8 @@
 // Checks that the wind builds what it does in a real desert.
 
-import dunes { Desert, Report, Wind }
+import dunes { Desert, Report, Terrain, Wind }
 import random
-import ./helpers/maps { sheet }
+import ./helpers/maps { bare, eastward, sheet }
 import ./helpers/reports { split_by_wind }
 
 fn crest_length(report: Report) -> Int { report.crests.sum(crest => crest.points.size) }
@@ -58,4 +58,25 @@ test "crests migrate downwind, whatever its bearing" {
 
   matched = report.crests.filter(crest => crest.migration is not none)
   expect matched.sum(crest => crest.points.size) * 10 >= crest_length(report) * 8
+}
+
+test "sand hops over a thin wall of rock, however high" {
+  terrain = Terrain {
+    ..bare(60, 20),
+    bedrock: List.filled_by(60 * 20, cell => 1000 * Int(cell % 60 == 30)),
+    sand: List.filled_by(60 * 20, cell => 2 * Int(cell % 60 < 30)),
+  }
+
+  var desert = Desert.new(terrain, eastward, random.new(1))
+  desert.run(2000)
+  for row in desert.sand().chunks(60) { expect row[..30].sum() == 0 }
+  expect desert.sand().sum() == 1200 and desert.blown_away() == 0
+}
+
+test "a supply that's more than the wind can carry piles up" {
+  set_time_limit(120s)
+  (supply, slabs) = each((20, 860), (50, 99_537))
+  var desert = Desert.new(bare(60, 20), [Wind { toward: 90, supply }], random.new(7))
+  desert.run(2000)
+  expect desert.sand().sum() == slabs
 }
