@@ -43,7 +43,7 @@ pub data Terrain {
   // The loose slabs on each cell.
   sand: List<Int>,
 
-  // The height of the rock under each cell. Leave it out for a level floor at 0.
+  // The height of the rock under each cell. Leave it out for level rock at 0.
   bedrock: List<Int> = [],
 
   // The percentage of each cell that plants cover. Leave it out for bare ground.
@@ -128,7 +128,9 @@ pub fn Desert.new(
   claim if succeeds { result.ground.has_slumped_from(terrain.sand) }
   claim if succeeds {
     every given: Ground {
-      if given.has_floor_of(result.ground) and given.sand == terrain.sand and given.is_at_rest() {
+      if given.differs_only_in_sand(result.ground)
+          and given.sand == terrain.sand
+          and given.is_at_rest() {
         result.sand() == terrain.sand
       }
     }
@@ -217,7 +219,7 @@ spec fn Desert.starts_from(self, terrain: Terrain, settings: Settings) -> Bool {
 
 // What the desert was set up with is the same.
 spec fn Desert.has_setting_of(self, other: Desert) -> Bool {
-  @ground.has_floor_of(other.ground)
+  @ground.differs_only_in_sand(other.ground)
     and @shadow_slope == other.shadow_slope
     and @grip.sand == other.grip.sand
     and @grip.rock == other.grip.rock

@@ -1,5 +1,8 @@
 // Sand fences. A fence is full of gaps, so slabs hop and slump through it, but it casts a shadow as
 // ground of its height would.
+//
+// A fence's lee is the part of its shadow in which it's credited with sand. This module decides
+// when each fence gets one, layout.stet finds where they lie, and trapping.stet counts their slabs.
 
 import ./grid { Cell, Grid }
 import ./layout as laying { Layout, Plan, Post }
@@ -18,8 +21,12 @@ pub data Fence { from: Cell, to: Cell, height: FenceHeight }
 pub type Fences {
   // Each layout shares this, to lay out its lees again when a fence comes down.
   bedrock: Frozen<List<i32>>,
+
+  // How many have been put up, including any that have since been taken down.
   pub readonly count: Size = 0,
   posts: List<Post> = [],
+
+  // There's one for each moment at which a lee was due, oldest first.
   pub readonly layouts: List<Layout> = [],
 
   // How many fences have had their lee for each bearing. Those are always the oldest ones.
@@ -178,18 +185,7 @@ pub fn Fences.lay_out_lees(
   claim @has_posts_of(old self)
   claim @gains_lees(old @layouts, winds, grid, slope, heights)
 
-  var first_fences = Map<Bearing, Size>()
-  for at, wind in winds {
-    invariant every toward: Bearing {
-      served = @served.get(toward) else 0
-      first_fences.get(toward)
-        == if blows(winds[..at], toward) and served < @count { served } else { none }
-    }
-
-    first = @served.get(wind.toward) else 0
-    if first < @count and not wind.is_calm() { first_fences[wind.toward] = first }
-  }
-
+  first_fences = @first_fences_due(winds)
   earliest = first_fences.values().min() else return
   for toward, _ in first_fences {
     invariant every bearing: Bearing {
@@ -207,6 +203,28 @@ pub fn Fences.lay_out_lees(
   posts = @posts.filter(post => post.fence >= earliest)
   @layouts.push(Layout.new(Plan { grid, slope, bedrock: @bedrock, posts, first_fences }, heights))
   @lees = ranked_lees(@layouts)
+}
+
+// Returns the oldest fence that has no lee yet, for each of the winds' bearings that has one.
+fn Fences.first_fences_due(self, winds: [Wind]) -> Map<Bearing, Size> {
+  claim @are_first_due(result, winds)
+
+  var first_fences = Map<Bearing, Size>()
+  for at, wind in winds {
+    invariant @are_first_due(first_fences, winds[..at])
+
+    first = @served.get(wind.toward) else 0
+    if first < @count and not wind.is_calm() { first_fences[wind.toward] = first }
+  }
+
+  first_fences
+}
+
+spec fn Fences.are_first_due(self, first_fences: Map<Bearing, Size>, winds: [Wind]) -> Bool {
+  every toward: Bearing {
+    served = @served.get(toward) else 0
+    first_fences.get(toward) == if blows(winds, toward) and served < @count { served } else { none }
+  }
 }
 
 pub spec fn Fences.has_posts_of(self, other: Fences) -> Bool {

@@ -34,10 +34,9 @@ pub type Ground {
   pub readonly blown_away: Int,
 } where bedrock.size == grid.size() and sand.size == grid.size()
   claim @sand.sum() + @blown_away == @supplied
-  claim every method { @has_floor_of(old self) }
+  claim every method { @differs_only_in_sand(old self) }
 
-// Only the sand differs.
-pub spec fn Ground.has_floor_of(self, other: Ground) -> Bool {
+pub spec fn Ground.differs_only_in_sand(self, other: Ground) -> Bool {
   @bedrock == other.bedrock and @grid == other.grid and @repose == other.repose
 }
 
@@ -291,7 +290,7 @@ fn Ground.steepest_slide(self, cell: Size, edit rng: Rng) -> Slide? {
 
 spec fn Ground.follows_slide(self, before: Ground, cell: Int, slide: Slide) -> Bool {
   before.may_slide(cell, slide)
-    and @has_floor_of(before)
+    and @differs_only_in_sand(before)
     and @sand.size == before.sand.size
     and every at, depth in @sand {
       depth == before.sand[at] + slide.slabs * (Int(at == slide.to) - Int(at == cell))

@@ -1,8 +1,10 @@
-// The lees that are laid out at one moment. Of those that have the same floor on a cell, only the
-// highest can hold sand. Keeping just that one makes overlapping fences cheap.
+// Lays out lees, by following each post's shadow downwind until it meets the ground.
+//
+// A layout is the lees that were laid out at one moment. Of those that have the same floor on a
+// cell, only the highest can hold sand. Keeping just that one makes overlapping fences cheap.
 
 import ./grid { Grid }
-import ./shelter { Airflow, ShadowSlope, levels_per_slab }
+import ./shelter { Airflow, ShadowSlope, highest_slab_under, levels_per_slab }
 import ./trapping { Lee }
 import ./wind { Bearing, Heading }
 
@@ -11,12 +13,14 @@ part proofs/layout
 // The part of a fence that's on one cell.
 pub data Post { fence: Size, cell: Size, top: Int }
 
-// Who gets a lee. For each bearing, that's the posts of one fence and of all the later ones.
+// Which posts get a lee for which bearings, and what's needed to cast their shadows.
 pub data Plan {
   grid: Grid,
   slope: ShadowSlope,
   bedrock: Frozen<List<i32>>,
   posts: List<Post>,
+
+  // Each bearing's lees go to the posts of the fence with this number, and of all the later ones.
   first_fences: Map<Bearing, Size>,
 }
 
@@ -29,6 +33,8 @@ type Lees = Map<(Size, Int), Lee>
 
 pub type Layout {
   pub readonly plan: Plan,
+
+  // The heights that it was laid out on. They're only for claims, and take no memory.
   pub readonly ground: ProofOnly<List<Int>>,
   pub readonly lees: Lees,
 }
@@ -52,7 +58,8 @@ pub fn Layout.take_down(edit self, fence: Int) {
   if not @plan.posts.any(post => post.fence == fence) { return }
   @plan.posts.retain(post => post.fence != fence)
 
-  // The ground is only remembered where a shadow reached, so a wall can stand in for the rest.
+  // The other lees are laid out again on the old ground. Only the lees remember that, so it's only
+  // known where a shadow reached. None got any further, so a wall can stand in for the rest.
   wall = @plan.posts.map(post => post.top).max() else 0
   var heights = List.filled(@plan.grid.size(), wall)
   for _, lee in @lees {
@@ -82,9 +89,9 @@ pub spec fn are_without(posts: [Post], earlier: [Post], fence: Int) -> Bool {
 }
 
 // The wind of one bearing, and the level on each cell of the shadow that the bare rock casts in it.
-data Draft { airflow: Airflow, rock_shadows: List<Int> }
+data WindOverRock { airflow: Airflow, rock_shadows: List<Int> }
 
-fn Plan.draft(self, toward: Bearing) -> Draft {
+fn Plan.wind_over_rock(self, toward: Bearing) -> WindOverRock {
   claim result.airflow.is_for(@grid, Heading.new(toward), @slope)
   claim result.airflow.are_shadows_of(
     @bedrock.value.map(height => Int(height)),
@@ -93,14 +100,14 @@ fn Plan.draft(self, toward: Bearing) -> Draft {
 
   airflow = Airflow.new(@grid, Heading.new(toward), @slope)
   rock_shadows = airflow.shadows(@bedrock.value.map(height => Int(height)))
-  Draft { airflow, rock_shadows }
+  WindOverRock { airflow, rock_shadows }
 }
 
 // This is only for claims, which read a call that wouldn't return as none.
-fn Plan.draft_of(self, toward: Bearing) -> Draft? { @draft(toward) }
+fn Plan.try_wind_over_rock(self, toward: Bearing) -> WindOverRock? { @wind_over_rock(toward) }
 
 // The slabs above this are those that are above the ground, and not below the rock's shadow.
-spec fn Draft.floor(self, cell: Int, ground: Int) -> Int {
+spec fn WindOverRock.floor(self, cell: Int, ground: Int) -> Int {
   claim every slab: Int {
     (slab > result)
       == (slab > ground and slab * levels_per_slab >= (@rock_shadows.get(cell) else 0))
@@ -118,8 +125,10 @@ fn Plan.lay_out(self, heights: [Int]) -> Lees {
     invariant @has_only_shadows(lees, heights)
     invariant every post: Post {
       every done: Bearing {
-        if @includes(post, done) and not _rest.has(done) and @draft_of(done) is some(draft) {
-          has_shadow_of(lees, post, draft, heights, heights.size)
+        if @includes(post, done)
+            and not _rest.has(done)
+            and @try_wind_over_rock(done) is some(wind) {
+          has_shadow_of(lees, post, wind, heights, heights.size)
         }
       }
     }
@@ -127,18 +136,18 @@ fn Plan.lay_out(self, heights: [Int]) -> Lees {
     posts = @posts.filter(post => post.fence >= first)
     if posts.is_empty() { continue }
     spec before = lees
-    blowing = @draft(toward)
-    prove @draft_of(toward) is some(draft) and identical(draft, blowing)
+    blowing = @wind_over_rock(toward)
+    prove @try_wind_over_rock(toward) is some(wind) and identical(wind, blowing)
     prove every post in posts { @includes(post, toward) }
     mark_lees(edit lees, posts, blowing, heights)
-    prove every draft: Draft {
+    prove every wind: WindOverRock {
       every post in @posts {
-        if has_shadow_of(before, post, draft, heights, heights.size) {
-          has_shadow_of(lees, post, draft, heights, heights.size)
+        if has_shadow_of(before, post, wind, heights, heights.size) {
+          has_shadow_of(lees, post, wind, heights, heights.size)
         }
       }
     } by {
-      shadows_are_kept(before, lees, @posts, draft, heights)
+      shadows_are_kept(before, lees, @posts, wind, heights)
     }
   }
 
@@ -149,8 +158,8 @@ fn Plan.lay_out(self, heights: [Int]) -> Lees {
 spec fn Plan.has_every_shadow(self, lees: Lees, heights: [Int]) -> Bool {
   every post: Post {
     every toward: Bearing {
-      if @includes(post, toward) and @draft_of(toward) is some(draft) {
-        has_shadow_of(lees, post, draft, heights, heights.size)
+      if @includes(post, toward) and @try_wind_over_rock(toward) is some(wind) {
+        has_shadow_of(lees, post, wind, heights, heights.size)
       }
     }
   }
@@ -162,8 +171,8 @@ spec fn Plan.has_only_shadows(self, lees: Lees, heights: [Int]) -> Bool {
     key == (lee.cell, lee.floor) and any post: Post {
       any toward: Bearing {
         @includes(post, toward)
-          and @draft_of(toward) is some(draft)
-          and post.casts(lee, draft, heights)
+          and @try_wind_over_rock(toward) is some(wind)
+          and post.casts(lee, wind, heights)
       }
     }
   }
@@ -174,16 +183,16 @@ spec fn Plan.spares_the_rock(self, lee: Lee) -> Bool {
   any post: Post {
     any toward: Bearing {
       @includes(post, toward)
-        and @draft_of(toward) is some(draft)
+        and @try_wind_over_rock(toward) is some(wind)
         and post.fence == lee.fence
         and (any distance: Int {
-          draft.airflow.down_the_line(post.cell, distance) == lee.cell
-            and draft.airflow.shadow_level(post.top, distance) == lee.level
+          wind.airflow.down_the_line(post.cell, distance) == lee.cell
+            and wind.airflow.shadow_level(post.top, distance) == lee.level
         })
         and every start, rock in @bedrock.value {
           every distance: Int {
-            if draft.airflow.down_the_line(start, distance) == lee.cell {
-              draft.airflow.shadow_level(rock, distance) <= (lee.floor + 1) * levels_per_slab
+            if wind.airflow.down_the_line(start, distance) == lee.cell {
+              wind.airflow.shadow_level(rock, distance) <= (lee.floor + 1) * levels_per_slab
             }
           }
         }
@@ -193,13 +202,13 @@ spec fn Plan.spares_the_rock(self, lee: Lee) -> Bool {
 
 // Adds one wind's shadows. What's above each floor on a cell goes to the fence whose shadow is
 // highest there, or on a tie to the lowest number.
-fn mark_lees(edit lees: Lees, posts: [Post], draft: Draft, heights: [Int]) {
-  proved require draft.airflow.downwind.size == heights.size
+fn mark_lees(edit lees: Lees, posts: [Post], wind: WindOverRock, heights: [Int]) {
+  proved require wind.airflow.downwind.size == heights.size
     and every post in posts { post.cell < heights.size }
-  claim outranks(lees, old lees) and only_adds_shadows(lees, old lees, posts, draft, heights)
-  claim every post in posts { has_shadow_of(lees, post, draft, heights, heights.size) }
+  claim are_no_lower(lees, old lees) and only_adds_shadows(lees, old lees, posts, wind, heights)
+  claim every post in posts { has_shadow_of(lees, post, wind, heights, heights.size) }
 
-  airflow = draft.airflow
+  airflow = wind.airflow
   for post in posts {
     spec before = lees
     var cell = post.cell, level = post.top * levels_per_slab
@@ -209,17 +218,17 @@ fn mark_lees(edit lees: Lees, posts: [Post], draft: Draft, heights: [Int]) {
       invariant airflow.down_the_line(post.cell, distance) == cell
       invariant level == airflow.shadow_level(post.top, distance)
       invariant post.is_clear_for(airflow, heights, distance)
-      invariant outranks(lees, before)
-      invariant only_adds_shadows(lees, old lees, posts, draft, heights)
-      invariant has_shadow_of(lees, post, draft, heights, distance)
+      invariant are_no_lower(lees, before)
+      invariant only_adds_shadows(lees, old lees, posts, wind, heights)
+      invariant has_shadow_of(lees, post, wind, heights, distance)
 
       if level <= heights[cell] * levels_per_slab { break }
-      floor = max(heights[cell], (draft.rock_shadows[cell] - 1).floor_div(levels_per_slab))
+      floor = max(heights[cell], highest_slab_under(wind.rock_shadows[cell]))
       lee = Lee { cell, fence: post.fence, level, ground: heights[cell], floor }
       edit best = lees.get_or_insert((cell, floor), lee)
       if (level, -post.fence) > (best.level, -best.fence) { best = lee }
 
-      prove has_shadow_of(lees, post, draft, heights, distance + 1)
+      prove has_shadow_of(lees, post, wind, heights, distance + 1)
       prove if airflow.downwind[cell] is none {
         airflow.down_the_line(post.cell, distance + 1) is none
       }
@@ -228,7 +237,7 @@ fn mark_lees(edit lees: Lees, posts: [Post], draft: Draft, heights: [Int]) {
       level -= if distance == 0 { airflow.first_fall } else { airflow.fall }
     }
 
-    proof shadows_are_kept(before, lees, posts, draft, heights)
+    proof shadows_are_kept(before, lees, posts, wind, heights)
   }
 }
 
@@ -241,20 +250,40 @@ spec fn Post.is_clear_for(self, airflow: Airflow, heights: [Int], cells: Int) ->
   }
 }
 
-spec fn matches(lees: Lees, cell: Int, floor: Int, level: Int, fence: Int) -> Bool {
-  lees.get((cell, floor)) is some(lee) and lee.matches(level, fence)
+spec fn has_lee_at_least_as_high(
+  lees: Lees,
+  cell: Int,
+  floor: Int,
+  level: Int,
+  fence: Int,
+) -> Bool {
+  lees.get((cell, floor)) is some(lee) and lee.is_at_least_as_high(level, fence)
 }
 
-spec fn outranks(lees: Lees, earlier: Lees) -> Bool {
-  every key, lee in earlier { matches(lees, key.0, key.1, lee.level, lee.fence) }
+spec fn are_no_lower(lees: Lees, earlier: Lees) -> Bool {
+  every key, lee in earlier {
+    has_lee_at_least_as_high(lees, key.0, key.1, lee.level, lee.fence)
+  }
 }
 
-spec fn has_shadow_of(lees: Lees, post: Post, draft: Draft, heights: [Int], cells: Int) -> Bool {
+spec fn has_shadow_of(
+  lees: Lees,
+  post: Post,
+  wind: WindOverRock,
+  heights: [Int],
+  cells: Int,
+) -> Bool {
   every distance in 0..cells {
-    if post.is_clear_for(draft.airflow, heights, distance + 1)
-        and draft.airflow.down_the_line(post.cell, distance) is some(cell) {
-      floor = draft.floor(cell, heights[cell])
-      matches(lees, cell, floor, draft.airflow.shadow_level(post.top, distance), post.fence)
+    if post.is_clear_for(wind.airflow, heights, distance + 1)
+        and wind.airflow.down_the_line(post.cell, distance) is some(cell) {
+      floor = wind.floor(cell, heights[cell])
+      has_lee_at_least_as_high(
+        lees,
+        cell,
+        floor,
+        wind.airflow.shadow_level(post.top, distance),
+        post.fence,
+      )
     }
   }
 }
@@ -264,24 +293,24 @@ spec fn only_adds_shadows(
   lees: Lees,
   earlier: Lees,
   posts: [Post],
-  draft: Draft,
+  wind: WindOverRock,
   heights: [Int],
 ) -> Bool {
   every key, lee in lees {
     earlier.get(key) == lee
-      or (key == (lee.cell, lee.floor) and any post in posts { post.casts(lee, draft, heights) })
+      or (key == (lee.cell, lee.floor) and any post in posts { post.casts(lee, wind, heights) })
   }
 }
 
 // The lee is part of this post's shadow, and counts sand from these heights and the rock's shadow
 // up.
-spec fn Post.casts(self, lee: Lee, draft: Draft, heights: [Int]) -> Bool {
+spec fn Post.casts(self, lee: Lee, wind: WindOverRock, heights: [Int]) -> Bool {
   @fence == lee.fence
     and heights.get(lee.cell) == lee.ground
-    and lee.floor == draft.floor(lee.cell, lee.ground)
+    and lee.floor == wind.floor(lee.cell, lee.ground)
     and any distance in 0..heights.size {
-      @is_clear_for(draft.airflow, heights, distance + 1)
-        and draft.airflow.down_the_line(@cell, distance) == lee.cell
-        and draft.airflow.shadow_level(@top, distance) == lee.level
+      @is_clear_for(wind.airflow, heights, distance + 1)
+        and wind.airflow.down_the_line(@cell, distance) == lee.cell
+        and wind.airflow.shadow_level(@top, distance) == lee.level
     }
 }

@@ -9,6 +9,14 @@ part proofs/shelter
 // The height of a shadow is counted in hundredths of a slab.
 pub const levels_per_slab = 100
 
+// Returns the highest slab that's under a shadow. A slab whose top is exactly at the shadow's level
+// is exposed, so this counts the whole slabs that fit in one level less.
+pub fn highest_slab_under(level: Int) -> Int {
+  claim result * levels_per_slab < level <= (result + 1) * levels_per_slab
+
+  (level - 1).floor_div(levels_per_slab)
+}
+
 // How fast the top of a shadow falls, in hundredths of a slab per cell.
 pub type ShadowSlope = Int where 1 <= it <= 1 << 40
 

@@ -39,7 +39,7 @@ pub fn blow(edit ground: Ground, wind: Wind, shelter: [Bool], grip: Grip, edit r
 
   claim every cell, depth in ground.sand { depth >= old ground.sand[cell] - 1 }
   claim if wind.is_calm() { ground.sand == old ground.sand }
-  claim ground.has_floor_of(old ground)
+  claim ground.differs_only_in_sand(old ground)
   claim ground.supplied == old ground.supplied + wind.supply
   claim if ground.grid.edges is :wrap { ground.blown_away == old ground.blown_away }
 

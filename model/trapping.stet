@@ -1,21 +1,34 @@
 // Credits slabs to fences. Lees of different ages or bearings can have different floors on the same
 // cell, so its slabs may be shared among several fences.
 
-import ./shelter { levels_per_slab }
+import ./shelter { highest_slab_under, levels_per_slab }
 
 part proofs/trapping
 
-// A fence's shadow on one cell, and the height of the ground there when it was laid out. It covers
-// the slabs above its floor, which is that ground, or the last slab that the bare rock shelters.
-pub data Lee { cell: Size, fence: Size, level: Int, ground: Int, floor: Int }
+// A fence's shadow on one cell. It covers the slabs that are above its floor and under its level.
+pub data Lee {
+  cell: Size,
+  fence: Size,
+
+  // The top of the shadow, in hundredths of a slab.
+  level: Int,
+
+  // The highest slab that it leaves out. That's `ground`, or the highest slab that the bare rock
+  // shelters from the same wind, whichever is higher.
+  floor: Int,
+
+  // The cell's height when the lee was laid out. Counting doesn't use it. It's kept so that
+  // `Layout.take_down` can rebuild that ground, with a wall wherever there's no lee.
+  ground: Int,
+}
 
 // A slab is named by its cell and the height of its top.
 spec fn Lee.covers(self, cell: Int, slab: Int) -> Bool {
   @cell == cell and @floor < slab and slab * levels_per_slab < @level
 }
 
-// It's higher than this shadow, or as high and not a later fence's.
-pub spec fn Lee.matches(self, level: Int, fence: Int) -> Bool {
+// It's at least as high as a fence's shadow at this level. A tie goes to the lower number.
+pub spec fn Lee.is_at_least_as_high(self, level: Int, fence: Int) -> Bool {
   @level > level or (@level == level and @fence <= fence)
 }
 
@@ -23,11 +36,12 @@ pub spec fn Lee.matches(self, level: Int, fence: Int) -> Bool {
 pub spec fn are_ranked(lees: [Lee]) -> Bool {
   every at, lee in lees {
     every earlier in 0..at {
-      lees[earlier].cell != lee.cell or lees[earlier].matches(lee.level, lee.fence)
+      lees[earlier].cell != lee.cell or lees[earlier].is_at_least_as_high(lee.level, lee.fence)
     }
   }
 }
 
+// Sorts the lees by cell, and on each cell from the highest down.
 pub fn rank(edit lees: List<Lee>) {
   claim are_ranked(lees) and every lee: Lee { lees.has(lee) == (old lees).has(lee) }
 
@@ -63,9 +77,9 @@ spec fn is_beneath(lees: [Lee], cell: Int, height: Int, left: Int) -> Bool {
     and (left == height or any lee in lees { lee.cell == cell and lee.floor == left })
 }
 
+// Returns how many slabs it covers, on a cell of this height.
 fn Lee.slabs_under(self, height: Int) -> Int {
-  highest_covered = (@level - 1).floor_div(levels_per_slab)
-  max(min(height, highest_covered) - @floor, 0)
+  max(min(height, highest_slab_under(@level)) - @floor, 0)
 }
 
 // Each fence gets the slabs that are credited to it, and the total counts each covered slab once.
@@ -95,7 +109,7 @@ spec fn is_credited(lees: [Lee], holder: Holder, cell: Int, slab: Int) -> Bool {
     lee.covers(cell, slab)
       and if holder is :fence(fence) {
         lee.fence == fence and every other in lees {
-          if other.covers(cell, slab) { lee.matches(other.level, other.fence) }
+          if other.covers(cell, slab) { lee.is_at_least_as_high(other.level, other.fence) }
         }
       }
   }

@@ -9,7 +9,7 @@ pub fn ridge(distance: Int) -> Int { max(6 - distance.abs(), 0) }
 // The same, for ridges that repeat every 20 cells.
 pub fn ridges(distance: Int) -> Int { ridge((distance + 10).floor_mod(20) - 10) }
 
-// Returns 40 by 40 cells of sand on a level floor.
+// Returns 40 by 40 cells of sand on level rock.
 pub fn sand_field(edges: Edges, depth: fn(Int, Int) -> Int) -> Ground {
   sand = List.filled_by(1600, cell => Size(depth(cell % 40, cell / 40)))
   Ground.new(Grid { width: 40, height: 40, edges }, 2, List.filled(1600, i32(0)), sand)

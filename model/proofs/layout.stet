@@ -2,11 +2,17 @@
 
 part of layout
 
-proof fn shadows_are_kept(earlier: Lees, later: Lees, posts: [Post], draft: Draft, heights: [Int]) {
-  require outranks(later, earlier)
+proof fn shadows_are_kept(
+  earlier: Lees,
+  later: Lees,
+  posts: [Post],
+  wind: WindOverRock,
+  heights: [Int],
+) {
+  require are_no_lower(later, earlier)
   claim every post in posts {
-    if has_shadow_of(earlier, post, draft, heights, heights.size) {
-      has_shadow_of(later, post, draft, heights, heights.size)
+    if has_shadow_of(earlier, post, wind, heights, heights.size) {
+      has_shadow_of(later, post, wind, heights, heights.size)
     }
   }
 }
@@ -36,9 +42,9 @@ proof fn wall_changes_no_lee(
   claim plan.has_every_shadow(lees, ground) and plan.has_only_shadows(lees, ground)
 
   prove every post in plan.posts {
-    every draft: Draft {
-      if has_shadow_of(earlier_lees, post, draft, ground, ground.size) {
-        has_same_shadow(post, draft, lees, ground, walled)
+    every wind: WindOverRock {
+      if has_shadow_of(earlier_lees, post, wind, ground, ground.size) {
+        has_same_shadow(post, wind, lees, ground, walled)
       }
     }
   }
@@ -46,15 +52,15 @@ proof fn wall_changes_no_lee(
 
 spec fn has_same_shadow(
   post: Post,
-  draft: Draft,
+  wind: WindOverRock,
   lees: Lees,
   ground: [Int],
   walled: [Int],
 ) -> Bool {
-  (if has_shadow_of(lees, post, draft, walled, walled.size) {
-    has_shadow_of(lees, post, draft, ground, ground.size)
+  (if has_shadow_of(lees, post, wind, walled, walled.size) {
+    has_shadow_of(lees, post, wind, ground, ground.size)
   })
     and every lee: Lee {
-      if post.casts(lee, draft, walled) { post.casts(lee, draft, ground) }
+      if post.casts(lee, wind, walled) { post.casts(lee, wind, ground) }
     }
 }

@@ -112,7 +112,7 @@ proof fn share_grows(
   require lee.cell < heights.size, is_beneath(earlier, lee.cell, heights[lee.cell], left)
   require every other: Lee { later.has(other) == (earlier.has(other) or other == lee) }
   require every other in earlier {
-    other.cell != lee.cell or other.matches(lee.level, lee.fence)
+    other.cell != lee.cell or other.is_at_least_as_high(lee.level, lee.fence)
   }
 
   claim share_of(later, holder, heights)
