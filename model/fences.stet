@@ -10,7 +10,7 @@ import ./shelter { ShadowSlope }
 import ./trapping { Lee }
 import ./wind { Bearing, Wind }
 
-part proofs/fences
+part specs/fences, proofs/fences
 
 pub type FenceHeight = Int where 1 <= it < 1 << 31
 
@@ -51,22 +51,6 @@ pub type Fences {
 pub fn fits(fence: Fence, grid: Grid) -> Bool {
   grid.has(fence.from.x, fence.from.y) and grid.has(fence.to.x, fence.to.y)
 }
-
-// The line between the middles of its end cells passes through this one.
-spec fn Fence.covers(self, x: Int, y: Int) -> Bool {
-  min(@from.x, @to.x) <= x <= max(@from.x, @to.x)
-    and min(@from.y, @to.y) <= y <= max(@from.y, @to.y)
-    and is_on_line(gap(@from.x, @to.x), gap(@from.y, @to.y), gap(@from.x, x), gap(@from.y, y))
-}
-
-// Where a line runs exactly through a corner, it takes one of the two cells that it only touches.
-spec fn is_on_line(wide: Int, deep: Int, across: Int, down: Int) -> Bool {
-  0 <= across <= wide
-    and 0 <= down <= deep
-    and (wide + deep == 0 or -(wide + deep) <= 2 * (across * deep - down * wide) < wide + deep)
-}
-
-spec fn gap(from: Int, to: Int) -> Int { max(to - from, from - to) }
 
 // Each cell shares a side with the last, so that a slanting wind can't slip between two of them.
 fn Fence.cells(self) -> List<Cell> {
@@ -131,48 +115,6 @@ fn Fence.posts(self, number: Size, grid: Grid, heights: [Int]) -> List<Post> {
   })
 }
 
-// Each fence has a post of its height on every cell that it covers, and there are no others.
-pub spec fn Fences.stand_as(self, fences: [Fence], grid: Grid, heights: [Int]) -> Bool {
-  @count == fences.size
-    and (every post in @posts {
-      post.fence < fences.size and is_part_of(post, fences[post.fence], grid, heights)
-    })
-    and every index, fence in fences { is_complete(@posts, index, fence, grid) }
-}
-
-// The same holds of one more fence, and the earlier ones stand as they did.
-pub spec fn Fences.gains_fence(
-  self,
-  earlier: Fences,
-  fence: Fence,
-  grid: Grid,
-  heights: [Int],
-) -> Bool {
-  @count == earlier.count + 1
-    and (every post in earlier.posts { @posts.has(post) })
-    and (every post in @posts {
-      earlier.posts.has(post)
-        or (post.fence == earlier.count and is_part_of(post, fence, grid, heights))
-    })
-    and is_complete(@posts, earlier.count, fence, grid)
-}
-
-spec fn is_part_of(post: Post, fence: Fence, grid: Grid, heights: [Int]) -> Bool {
-  post.cell < heights.size
-    and fence.covers(post.cell % grid.width, post.cell / grid.width)
-    and post.top == heights[post.cell] + fence.height
-}
-
-spec fn is_complete(posts: [Post], index: Int, fence: Fence, grid: Grid) -> Bool {
-  every cell: Cell {
-    if fence.covers(cell.x, cell.y) { has_post(posts, index, cell.y * grid.width + cell.x) }
-  }
-}
-
-spec fn has_post(posts: [Post], fence: Int, cell: Int) -> Bool {
-  any post in posts { post.fence == fence and post.cell == cell }
-}
-
 // Gives each fence a lee on this ground, for each of the winds' bearings that it has none for yet.
 pub fn Fences.lay_out_lees(
   edit self,
@@ -220,58 +162,6 @@ fn Fences.first_fences_due(self, winds: [Wind]) -> Map<Bearing, Size> {
   first_fences
 }
 
-spec fn Fences.are_first_due(self, first_fences: Map<Bearing, Size>, winds: [Wind]) -> Bool {
-  every toward: Bearing {
-    served = @served.get(toward) else 0
-    first_fences.get(toward) == if blows(winds, toward) and served < @count { served } else { none }
-  }
-}
-
-pub spec fn Fences.has_posts_of(self, other: Fences) -> Bool {
-  @posts == other.posts and @count == other.count
-}
-
-// The earlier layouts stay as they were. If a lee is due, one more has just those that are.
-pub spec fn Fences.gains_lees(
-  self,
-  earlier: [Layout],
-  winds: [Wind],
-  grid: Grid,
-  slope: ShadowSlope,
-  heights: [Int],
-) -> Bool {
-  if identical(@layouts, earlier) {
-    return every post: Post {
-      every toward: Bearing { not @is_due(post, toward, earlier, winds) }
-    }
-  }
-
-  @layouts.last() is some(added)
-    and identical(@layouts, earlier + [added])
-    and added.plan.grid == grid
-    and added.plan.slope == slope
-    and added.plan.bedrock.value == @bedrock.value
-    and added.ground == heights
-    and every post: Post {
-      every toward: Bearing {
-        added.plan.includes(post, toward) == @is_due(post, toward, earlier, winds)
-      }
-    }
-}
-
-// The post is standing, a wind that's no calm blows this way, and it has had no lee for it.
-spec fn Fences.is_due(self, post: Post, toward: Bearing, earlier: [Layout], winds: [Wind]) -> Bool {
-  @posts.has(post) and blows(winds, toward) and not has_lee(earlier, post, toward)
-}
-
-spec fn blows(winds: [Wind], toward: Bearing) -> Bool {
-  any wind in winds { wind.toward == toward and not wind.is_calm() }
-}
-
-spec fn has_lee(layouts: [Layout], post: Post, toward: Bearing) -> Bool {
-  any layout in layouts { layout.plan.includes(post, toward) }
-}
-
 pub fn Fences.is_standing(self, number: Int) -> Bool { @posts.any(post => post.fence == number) }
 
 // Removes a fence's posts and lees. Its number stays taken.
@@ -283,14 +173,6 @@ pub fn Fences.take_down(edit self, number: Int) {
   @lees = ranked_lees(@layouts)
 }
 
-// The other fences stand as they did, with the same lees on the same ground.
-pub spec fn Fences.are_without(self, earlier: Fences, number: Int) -> Bool {
-  @count == earlier.count
-    and laying.are_without(@posts, earlier.posts, number)
-    and @layouts.size == earlier.layouts.size
-    and every at, layout in @layouts { layout.is_without(earlier.layouts[at], number) }
-}
-
 fn ranked_lees(layouts: [Layout]) -> List<Lee> {
   claim trapping.are_ranked(result) and are_lees_of(result, layouts)
 
@@ -298,12 +180,6 @@ fn ranked_lees(layouts: [Layout]) -> List<Lee> {
   for layout in layouts { lees.append(layout.lees.values()) }
   trapping.rank(edit lees)
   lees
-}
-
-spec fn are_lees_of(lees: [Lee], layouts: [Layout]) -> Bool {
-  every lee: Lee {
-    lees.has(lee) == any layout in layouts { layout.lees.get((lee.cell, lee.floor)) == lee }
-  }
 }
 
 // Returns the height of whatever stands highest on each cell, whether ground or fence.
@@ -324,21 +200,4 @@ pub fn Fences.trapped(self, take heights: List<Int>) -> List<Int> {
   claim @are_counted_by(old heights, result)
 
   trapping.count(@lees, @count, heights)
-}
-
-pub spec fn Fences.are_counted_by(self, heights: [Int], counts: [Int]) -> Bool {
-  counts.size == @count and trapping.are_counted_by(@lees, heights, counts)
-}
-
-// Every lee is laid out with the shadows of this rock, and none starts from below it.
-pub spec fn Fences.stand_on(self, bedrock: [i32]) -> Bool {
-  @bedrock.value == bedrock and every layout in @layouts {
-    layout.plan.bedrock.value == bedrock
-      and layout.ground.size == bedrock.size
-      and every cell, height in layout.ground { height >= bedrock[cell] }
-  }
-}
-
-pub spec fn Fences.fit(self, grid: Grid) -> Bool {
-  every post in @posts { post.cell < grid.size() }
 }
