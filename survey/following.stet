@@ -4,9 +4,11 @@
 
 import vectors { vec2 }
 import ../model/grid { Grid }
+import ./judging
 import ./profile { whole_cells }
 import ./sections { Landscape, Section, half_left, half_right }
-import ./transects { Line, Point, Vector, shortest_way, to_point }
+import ./steering
+import ./transects { Line, Point, Vector, cell_under, shortest_way, to_point }
 
 pub type Follower {
   grid: Grid,
@@ -73,7 +75,7 @@ fn Follower.best_starts(edit self, peak: Section) -> List<Section> {
   if @owner(peak.center) != 0 { return [] }
 
   var starts = List<Section>()
-  reach = min(2.0 * peak.width, @land.widest_cap())
+  reach = min(2.0 * peak.width, judging.widest_cap(@land))
   for heading in headings {
     starts.push(@land.cut(peak.center, heading, reach) else continue)
   }
@@ -87,7 +89,7 @@ fn Follower.best_starts(edit self, peak: Section) -> List<Section> {
   if not is_round { return [narrowest] }
 
   // That way comes first, unless its cut is so much wider that it lies along an arm of a fork.
-  if @land.heading_through(narrowest) is some(heading)
+  if steering.heading_through(@land, narrowest) is some(heading)
       and @land.cut(peak.center, heading, 2.0 * narrowest.width) is some(start)
       and start.width < 2.0 * narrowest.width {
     starts.insert(0, start)
@@ -95,12 +97,12 @@ fn Follower.best_starts(edit self, peak: Section) -> List<Section> {
 
   // From a sharp top, even the best way may only lead down the flanks, so the others are kept.
   starts.retain(start => @may_start(start))
-  if not @land.is_sharp(narrowest) { starts.truncate(1) }
+  if not judging.is_sharp(@land, narrowest) { starts.truncate(1) }
   starts
 }
 
 fn Follower.may_start(self, start: Section) -> Bool {
-  @owner(start.center) == 0 and @land.stands_out(start)
+  @owner(start.center) == 0 and judging.stands_out(@land, start)
 }
 
 // Returns the sections after `start`, which is section number `first`, and whether they lead back
@@ -133,7 +135,7 @@ fn Follower.walk(edit self, start: Section, first: Int) -> (List<Section>, Bool)
 
     // Unless it's going down a horn, it has run off the ridge's end, and mustn't go on up another
     // whose foot is near.
-    steep_steps = if @land.drops_off(last, next) { steep_steps + 1 } else { 0 }
+    steep_steps = if judging.drops_off(@land, last, next) { steep_steps + 1 } else { 0 }
     if steep_steps > 2 {
       if not @leads_down_horn(next, sections.get(@last_level(sections)) else start) { break }
       steep_steps = 0
@@ -147,7 +149,7 @@ fn Follower.walk(edit self, start: Section, first: Int) -> (List<Section>, Bool)
   // A ridge ends with its last level section, or with the tip of a horn that slopes down from that.
   level = @last_level(sections)
   top = sections.get(level) else start
-  horn = sections[level + 1..].find_last_where(section => @land.is_horn(section, top))
+  horn = sections[level + 1..].find_last_where(section => judging.is_horn(@land, section, top))
   end = if horn is some(at) { level + 1 + at } else { level }
 
   // Any way down from there is as good as another, so a crest only runs on for two steps.
@@ -157,13 +159,13 @@ fn Follower.walk(edit self, start: Section, first: Int) -> (List<Section>, Bool)
 
 // This is -1 if none is level.
 fn Follower.last_level(self, sections: [Section]) -> Int {
-  sections.find_last_where(section => @land.is_level(section, :end)) else -1
+  sections.find_last_where(section => judging.is_level(@land, section, :end)) else -1
 }
 
 // Tries the steps after `first` without taking them, for as long as they go down.
 fn Follower.leads_down_horn(edit self, first: Section, top: Section) -> Bool {
   var last = first
-  while not @land.is_horn(last, top) {
+  while not judging.is_horn(@land, last, top) {
     next = @step(last) else return false
     if next.height >= last.height { return false }
     last = next
@@ -191,13 +193,13 @@ fn Follower.step_toward(edit self, last: Section, heading: Vector) -> Section? {
   var next = Section { ..found, heading: drawn }
 
   // A cap that's suddenly much wider lies along another ridge, at a fork.
-  if next.width < 1.5 * last.width { next.heading = @land.heading_after(next) }
+  if next.width < 1.5 * last.width { next.heading = steering.heading_after(@land, next) }
   if next.heading.cross(heading).abs() * found.width > 0.5 {
     next = @land.cut(found.center, next.heading, reach) else next
   }
 
   is_same_ridge = (next.center - ahead).length() <= max(last.width / 2.0, 2.5)
-  if is_same_ridge and @land.stands_out(next) { next } else { none }
+  if is_same_ridge and judging.stands_out(@land, next) { next } else { none }
 }
 
 // How many cells beyond a horn's tip its trail may begin, and for how many it may run.
@@ -207,7 +209,7 @@ const trail_length = 20
 // A dune sheds a thin trail of sand from each horn, and a patch of that may stand out again beyond
 // the tip. Returns the patch's first section, so that it doesn't get a crest of its own.
 fn Follower.step_onto_trail(edit self, start: Section, tip: Section) -> Section? {
-  if @land.is_thin(start) or not @land.is_thin(tip) { return none }
+  if judging.is_thin(@land, start) or not judging.is_thin(@land, tip) { return none }
   for heading in [tip.heading, tip.heading.rotate(half_left), tip.heading.rotate(half_right)] {
     for gap in 1..trail_gap {
       beyond = Section { ..tip, center: tip.center + heading * F64(gap) }
@@ -224,7 +226,7 @@ fn Follower.step_onto_trail(edit self, start: Section, tip: Section) -> Section?
 fn Follower.peters_out(edit self, first: Section) -> Bool {
   var last = first
   for _ in 0..trail_length {
-    if not @land.is_thin(last) { return false }
+    if not judging.is_thin(@land, last) { return false }
     last = @step(last) else return true
   }
 
@@ -236,11 +238,12 @@ fn Follower.take(edit self, section: Section, from: Vector) -> Int {
   @sections_taken += 1
   reach = whole_cells(section.width / 2.0 + 0.5)
   for at in -reach..=reach {
-    @take_cell(@cell_at(section.center + section.heading.perpendicular() * F64(at)) else continue)
+    place = section.center + section.heading.perpendicular() * F64(at)
+    @take_cell(cell_under(place, @grid) else continue)
   }
 
   each_place(section.center, from - section.center, place => {
-    if @cell_at(place) is some(cell) {
+    if cell_under(place, @grid) is some(cell) {
       for neighbor in @grid.neighbors(cell) { @take_cell(neighbor) }
     }
   })
@@ -255,8 +258,4 @@ fn Follower.take_cell(edit self, cell: Int) {
 }
 
 // This is none for a place that's off the map.
-fn Follower.owner(self, place: Vector) -> Int? { @owners[try @cell_at(place)] }
-
-inline fn Follower.cell_at(self, place: Vector) -> Size? {
-  @grid.cell_at(whole_cells(place.x), whole_cells(place.y))
-}
+fn Follower.owner(self, place: Vector) -> Int? { @owners[try cell_under(place, @grid)] }

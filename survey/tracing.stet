@@ -4,6 +4,7 @@
 import vectors { vec2 }
 import ../model/grid { Cells, Grid }
 import ./following { Follower }
+import ./judging
 import ./profile { whole_cells }
 import ./sections { Landscape, Section }
 import ./transects { Line, Transects, shortest_way, to_vector }
@@ -57,8 +58,8 @@ fn add_peaks(edit peaks: List<Section>, land: Landscape, transects: Transects, r
       center = to_vector(transects.point(peak.center, F64(transect) + 0.5))
       section = Section { center, heading, width: peak.width, height: peak.height }
       cell = transects.cell(transect, whole_cells(peak.center))
-      if not land.is_sandy(cell) { continue }
-      if land.is_level(section, :start) or land.is_sharp_summit(section, cell) {
+      if not judging.is_sandy(land, cell) { continue }
+      if judging.is_level(land, section, :start) or judging.is_sharp_summit(land, section, cell) {
         peaks.push(section)
       }
     }

@@ -2,7 +2,7 @@
 
 import vectors { Vec2, vec2 }
 import ../model/grid { Grid }
-import ./profile { Span }
+import ./profile { Span, whole_cells }
 
 // A place on the map, in cells from its northwest corner. The first cell's center is (0.5, 0.5).
 pub data Point { x: F64, y: F64 }
@@ -16,6 +16,11 @@ pub fn to_vector(point: Point) -> Vector { vec2(point.x, point.y) }
 pub fn to_point(place: Vector, grid: Grid) -> Point {
   rows = Transects { grid, are_rows: true }
   Point { x: rows.along().wrapped(place.x), y: rows.across().wrapped(place.y) }
+}
+
+// Returns the cell that a place is on, or none if that's beyond an open edge.
+pub inline fn cell_under(place: Vector, grid: Grid) -> Size? {
+  grid.cell_at(whole_cells(place.x), whole_cells(place.y))
 }
 
 // Returns the way between two places, over a wrapping edge if that's shorter.
