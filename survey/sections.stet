@@ -55,6 +55,12 @@ const least_outlook_width = 3.5
 // away shows where the ridge goes on.
 pub fn Section.outlook(self) -> F64 { 2.0 * max(@width, least_outlook_width) }
 
+// Smoothing spreads a ridge that's one cell wide into a cap of up to this many.
+const one_cell_cap = 2.5
+
+// Says whether its ridge is more than one cell wide.
+pub fn Section.is_broad(self) -> Bool { @width > one_cell_cap }
+
 // Finds the peak that `origin` is on, unless its cap reaches more than `reach` cells from there.
 pub fn Landscape.cut(edit self, origin: Vector, heading: Vector, reach: F64) -> Section? {
   across = heading.perpendicular()

@@ -29,6 +29,13 @@ pub fn shortest_way(from: Vector, to: Vector, grid: Grid) -> Vector {
   vec2(rows.along().gap(from.x, to.x), rows.across().gap(from.y, to.y))
 }
 
+// Visits `from`, and then places about a cell apart on the way from it, short of the way's end.
+pub fn each_place(from: Vector, way: Vector, visit: fn(Vector)) {
+  visit(from)
+  parts = whole_cells(way.max_abs_component() + 0.5)
+  for part in 1..parts { visit(from + way * (F64(part) / F64(parts))) }
+}
+
 // A loop's last point leads to its first.
 pub data Line { points: List<Point>, is_loop: Bool }
 
