@@ -1,13 +1,13 @@
-// Follows a ridge both ways from a peak, and decides where its crest ends.
+// Follows a ridge both ways from a peak, and draws its crest.
 
 import vectors { vec2 }
 import ../model/grid { Grid }
 import ./judging
 import ./sections { Landscape, Section, half_left, half_right }
 import ./steering
-import ./stepping
 import ./territory { Territory }
-import ./transects { Line, Point, cell_under, each_place, shortest_way, to_point }
+import ./transects { Line, Point, each_place, shortest_way, to_point }
+import ./walking
 
 pub type Follower { grid: Grid, land: Landscape, territory: Territory }
 
@@ -31,10 +31,14 @@ pub fn Follower.follow(edit self, peak: Section, is_long_enough: fn(Line) -> Boo
 }
 
 fn Follower.line_from(edit self, start: Section) -> Line {
-  first = @territory.take(start, start.center)
-  (ahead, is_loop) = @walk(start, first)
-  behind = if is_loop { List<Section>() } else { @walk(start.reversed(), first).0 }
-  @line_through(behind.reversed() + [start] + ahead, is_loop)
+  number = @territory.take(start, start.center)
+  ahead = walking.walk(edit @land, edit @territory, start, number)
+  if ahead.is_loop {
+    return @line_through([start] + ahead.sections, is_loop: true)
+  }
+
+  behind = walking.walk(edit @land, edit @territory, start.reversed(), number)
+  @line_through(behind.sections.reversed() + [start] + ahead.sections, is_loop: false)
 }
 
 // Fills any gaps, so that the points are all about a cell apart.
@@ -85,65 +89,4 @@ fn Follower.best_starts(edit self, peak: Section) -> List<Section> {
 
 fn Follower.may_start(self, start: Section) -> Bool {
   @territory.is_free(start.center) and judging.stands_out(@land, start)
-}
-
-// Returns the sections after `start`, which is section number `first`, and whether they lead back
-// to it.
-fn Follower.walk(edit self, start: Section, first: Int) -> (List<Section>, Bool) {
-  // A section takes cells up to three steps ahead, so those of the last three aren't in the way.
-  var sections = List<Section>(), last = start, recent = [first; 3], steep_steps = 0
-  while (stepping.step(edit @land, last) else stepping.step_onto_trail(edit @land, start, last))
-      is some(next) {
-    if cell_under(next.center, @grid) is none { break }
-
-    blocker = @territory.blocker(last.center, next.center, recent) else 0
-    if first <= blocker < first + 3 and next.heading.dot(start.heading) > 0.0 {
-      return (sections, true)
-    }
-
-    if blocker != 0 { break }
-
-    // Smoothing fills a narrow gap between two dunes. A ridge that's one cell wide is let off,
-    // since its crest cuts the corners of bare cells.
-    if next.is_broad() and not @land.has_sand_between(last.center, next.center) { break }
-
-    // On a wrapping map of a few cells, it's back before its first section is in the way.
-    if recent[0] == first and shortest_way(next.center, start.center, @grid).length() < 0.5 {
-      return (sections, true)
-    }
-
-    // Unless it's going down a horn, it has run off the ridge's end, and mustn't go on up another
-    // whose foot is near.
-    steep_steps = if judging.drops_off(@land, last, next) { steep_steps + 1 } else { 0 }
-    if steep_steps > 2 {
-      if not stepping.leads_down_horn(
-        edit @land,
-        next,
-        sections.get(@last_level(sections)) else start,
-      ) {
-        break
-      }
-
-      steep_steps = 0
-    }
-
-    recent = [recent[1], recent[2], @territory.take(next, last.center)]
-    sections.push(next)
-    last = next
-  }
-
-  // A ridge ends with its last level section, or with the tip of a horn that slopes down from that.
-  level = @last_level(sections)
-  top = sections.get(level) else start
-  horn = sections[level + 1..].find_last_where(section => judging.is_horn(@land, section, top))
-  end = if horn is some(at) { level + 1 + at } else { level }
-
-  // Any way down from there is as good as another, so a crest only runs on for two steps.
-  sections.truncate(end + 3)
-  (sections, false)
-}
-
-// This is -1 if none is level.
-fn Follower.last_level(self, sections: [Section]) -> Int {
-  sections.find_last_where(section => judging.is_level(@land, section, :end)) else -1
 }
