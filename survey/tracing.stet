@@ -1,5 +1,9 @@
 // Traces crest lines. The peaks on the map's rows and columns show where the sand stands out, and
 // each ridge is then followed both ways from its highest peak.
+//
+// following.stet draws each crest. It sets out as starting.stet says, and walking.stet decides
+// where it ends. Each step is taken by stepping.stet, with the help of steering.stet and
+// judging.stet.
 
 import vectors { vec2 }
 import ../model/grid { Cells, Grid }
