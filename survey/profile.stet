@@ -1,4 +1,5 @@
-// Finds the peaks on one line across the map, and pairs them with those on another.
+// Positions on one line across the map. It finds the peaks among the line's heights, and pairs the
+// places where old crests crossed the line with those where new ones do.
 
 // A position on a line is in cells from its start, so the first cell's center is at 0.5.
 pub data Span { cells: Size, wraps: Bool }

@@ -1,9 +1,11 @@
 // Checks the matching of crests on made-up ridges, and on lines that are drawn by hand.
 
+import vectors { vec2 }
 import ../model/wind { Bearing }
 import ../model/ground { Ground }
 import ./helpers { ridge, ridges, sand_field }
 import ./tracing { Survey, trace_crests }
+import ./transects { Vector }
 
 fn Tracker.see(edit self, ground: Ground) {
   @update(
