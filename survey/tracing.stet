@@ -55,11 +55,11 @@ fn add_peaks(edit peaks: List<Section>, land: Landscape, transects: Transects, r
   span = transects.along()
   if span.cells == 1 { return }
 
-  heading = to_vector(transects.point(0.0, 1.0))
+  heading = transects.vector(0.0, 1.0)
   for transect in 0..transects.across().cells {
     heights = List.filled_by(span.cells, at => land.surface.values[transects.cell(transect, at)])
     for peak in span.peaks(heights, relief) {
-      center = to_vector(transects.point(peak.center, F64(transect) + 0.5))
+      center = transects.vector(peak.center, F64(transect) + 0.5)
       section = Section { center, heading, width: peak.width, height: peak.height }
       cell = transects.cell(transect, whole_cells(peak.center))
       if not judging.is_sandy(land, cell) { continue }

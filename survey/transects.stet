@@ -62,6 +62,11 @@ pub fn Transects.point(self, along: F64, across: F64) -> Point {
   if @are_rows { Point { x: along, y: across } } else { Point { x: across, y: along } }
 }
 
+// Returns the movement on the map that goes so far along the transects, and so far across them.
+pub fn Transects.vector(self, along: F64, across: F64) -> Vector {
+  to_vector(@point(along, across))
+}
+
 // Returns how far a point is along the transects, and how far across them.
 pub fn Transects.coordinates(self, point: Point) -> (F64, F64) {
   if @are_rows { (point.x, point.y) } else { (point.y, point.x) }
