@@ -147,32 +147,16 @@ pub fn Desert.new(
   }
 
   if schedule.is_empty() { fail :no_wind }
+  terrain.check()
 
-  grid = Grid { width: terrain.width, height: terrain.height, edges: terrain.edges }
-  check_layer(:sand, terrain.sand, grid, 0, i32.max_value())
-  sand = terrain.sand.map(depth => Size(depth))
-
-  var bedrock = List.filled(grid.size(), i32(0))
-  if not terrain.bedrock.is_empty() {
-    check_layer(:bedrock, terrain.bedrock, grid, i32.min_value(), i32.max_value())
-    bedrock = terrain.bedrock.map(height => i32(height))
-  }
-
-  var cover = List.filled(grid.size(), Cover(0))
-  if not terrain.plant_cover.is_empty() {
-    check_layer(:plant_cover, terrain.plant_cover, grid, 0, 100)
-    cover = terrain.plant_cover.map(percent => Cover(percent))
-  }
-
-  if terrain.fences.find_where(fence => not fencing.fits(fence, grid)) is some(index) {
-    fail :fence_off_map(index)
-  }
-
-  var ground = Ground.new(grid, settings.slope_limit, bedrock, sand)
+  grid = terrain.grid()
+  var ground = Ground.new(grid, settings.slope_limit, terrain.rock_layer(), terrain.sand_layer())
   ground.slump(edit rng)
   heights = ground.heights()
   var fences = Fences.new(terrain.fences, grid, ground.bedrock, heights)
   fences.lay_out_lees(schedule, grid, settings.shadow_slope, heights)
+
+  cover = terrain.cover_layer()
   Desert {
     steps: 0,
     shadow_slope: settings.shadow_slope,
@@ -238,13 +222,6 @@ internal spec fn Desert.is_twin_of(self, other: Desert) -> Bool {
 
 internal spec fn Desert.has_retired(self, id: Int) -> Bool { @tracker.has_retired(id) }
 
-fn check_layer(layer: Layer, values: [Int], grid: Grid, low: Int, high: Int) fails Problem {
-  if values.size != grid.size() { fail :wrong_size(layer) }
-  if values.find_where(value => value < low or value > high) is some(cell) {
-    fail :out_of_range(layer, cell)
-  }
-}
-
 // Lets the wind blow for one step, and then lets steep faces slump.
 pub fn Desert.step(edit self) {
   claim before Ground.carry(_, from, _) { not (old self).shelter()[from] }
@@ -261,10 +238,7 @@ pub fn Desert.step(edit self) {
 
   @steps += 1
   @schedule.advance()
-  toward = @schedule.current().toward
-  if toward != wind.toward {
-    @airflow = Airflow.new(@ground.grid, Heading.new(toward), @shadow_slope)
-  }
+  @airflow.turn(wind.toward, @schedule.current().toward)
 }
 
 pub fn Desert.run(edit self, steps: Size) {
@@ -456,10 +430,7 @@ pub fn Desert.replace_schedule(edit self, schedule: [Wind]) fails Problem {
   if schedule.is_empty() { fail :no_wind }
 
   @fences.lay_out_lees(schedule, @ground.grid, @shadow_slope, @ground.heights())
-  if schedule[0].toward != @wind().toward {
-    @airflow = Airflow.new(@ground.grid, Heading.new(schedule[0].toward), @shadow_slope)
-  }
-
+  @airflow.turn(@wind().toward, schedule[0].toward)
   @schedule = Schedule.new(schedule)
 }
 
@@ -556,4 +527,42 @@ pub fn Desert.shelter(self) -> List<Bool> {
 
   heights = @ground.heights()
   @airflow.shelter(heights, @fences.skyline(heights))
+}
+
+// Fails with the first thing that's wrong with it.
+fn Terrain.check(self) fails Problem {
+  claim succeeds == is_valid(self)
+
+  grid = @grid()
+  check_layer(:sand, @sand, grid, 0, i32.max_value())
+  if not @bedrock.is_empty() {
+    check_layer(:bedrock, @bedrock, grid, i32.min_value(), i32.max_value())
+  }
+
+  if not @plant_cover.is_empty() { check_layer(:plant_cover, @plant_cover, grid, 0, 100) }
+  if @fences.find_where(fence => not fencing.fits(fence, grid)) is some(index) {
+    fail :fence_off_map(index)
+  }
+}
+
+fn check_layer(layer: Layer, values: [Int], grid: Grid, low: Int, high: Int) fails Problem {
+  if values.size != grid.size() { fail :wrong_size(layer) }
+  if values.find_where(value => value < low or value > high) is some(cell) {
+    fail :out_of_range(layer, cell)
+  }
+}
+
+fn Terrain.grid(self) -> Grid { Grid { width: @width, height: @height, edges: @edges } }
+
+// These three return a checked terrain's layers as the model stores them.
+fn Terrain.sand_layer(self) -> List<Size> { @sand.map(depth => Size(depth)) }
+
+fn Terrain.rock_layer(self) -> List<i32> {
+  if @bedrock.is_empty() { return List.filled(@grid().size(), i32(0)) }
+  @bedrock.map(height => i32(height))
+}
+
+fn Terrain.cover_layer(self) -> List<Cover> {
+  if @plant_cover.is_empty() { return List.filled(@grid().size(), Cover(0)) }
+  @plant_cover.map(percent => Cover(percent))
 }

@@ -2,7 +2,7 @@
 // fixed slope, and a cell is sheltered if its surface is below the top of a shadow.
 
 import ./grid { Grid }
-import ./wind { Heading, parts_per_cell }
+import ./wind { Bearing, Heading, parts_per_cell }
 
 part proofs/shelter
 
@@ -46,6 +46,12 @@ pub fn Airflow.new(grid: Grid, heading: Heading, slope: ShadowSlope) -> Airflow 
   downwind = List.filled_by(grid.size(), cell => next_cell(grid, heading, cell))
   fall = slope * parts_per_cell / max(heading.east.abs(), heading.south.abs())
   Airflow { grid, heading, downwind, fall, first_fall: slope }
+}
+
+// Follows the wind from its own bearing to the next. Laying the lines out again visits every cell,
+// so that's skipped if the wind hasn't turned.
+pub fn Airflow.turn(edit self, from: Bearing, to: Bearing) {
+  if to != from { self = Airflow.new(@grid, Heading.new(to), @first_fall) }
 }
 
 // Its lines run downwind, and its shadows fall at the slope over the distance that they've come.

@@ -1,6 +1,5 @@
 import random
 import ./grid { Edges }
-import ./wind { Bearing }
 
 fn sheltered_cells(grid: Grid, toward: Bearing, heights: [Int]) -> List<Int> {
   var cells = List<Int>()
