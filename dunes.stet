@@ -2,6 +2,10 @@
 //
 // A map is a grid of square cells. Each layer of it is a list that runs row by row from the
 // northwest corner. Distances are in cells, and heights are in slabs.
+//
+// Set a desert up with `Desert.new`, let the wind blow with `run`, and see what it has built with
+// `report`. Those come first below, then the calls that read one layer or count, and then those
+// that change a desert between steps.
 
 pub module
 
@@ -16,6 +20,8 @@ import ./model/wind as winds { Heading, Schedule }
 import ./survey/tracing
 import ./survey/tracking { Tracker }
 import ./survey/transects
+
+part specs/dunes
 
 pub type Bearing = winds.Bearing
 pub type Cell = grids.Cell
@@ -170,58 +176,6 @@ pub fn Desert.new(
   }
 }
 
-spec fn is_valid(terrain: Terrain) -> Bool {
-  cells = terrain.width * terrain.height
-  terrain.sand.size == cells
-    and (terrain.bedrock.size == 0 or terrain.bedrock.size == cells)
-    and (terrain.plant_cover.size == 0 or terrain.plant_cover.size == cells)
-    and terrain.sand.all(depth => 0 <= depth < 1 << 31)
-    and terrain.bedrock.all(height => -(1 << 31) <= height < 1 << 31)
-    and terrain.plant_cover.all(percent => 0 <= percent <= 100)
-    and terrain.fences.all(fence => is_on(terrain, fence.from) and is_on(terrain, fence.to))
-}
-
-spec fn is_on(terrain: Terrain, cell: Cell) -> Bool {
-  0 <= cell.x < terrain.width and 0 <= cell.y < terrain.height
-}
-
-spec fn Desert.starts_from(self, terrain: Terrain, settings: Settings) -> Bool {
-  @ground.grid == Grid { width: terrain.width, height: terrain.height, edges: terrain.edges }
-    and @ground.supplied == terrain.sand.sum()
-    and @ground.blown_away == 0
-    and @shadow_slope == settings.shadow_slope
-    and @grip.sand == settings.landing_on_sand
-    and @grip.rock == settings.landing_on_rock
-    and (every cell, percent in @grip.cover { percent == (terrain.plant_cover.get(cell) else 0) })
-    and @fences.stand_as(terrain.fences, @ground.grid, @heights())
-    and @ground.repose.straight == settings.slope_limit
-    and @ground.repose.diagonal * @ground.repose.diagonal
-      <= 2 * settings.slope_limit * settings.slope_limit
-      < (@ground.repose.diagonal + 1) * (@ground.repose.diagonal + 1)
-    and every cell, height in @ground.bedrock { height == (terrain.bedrock.get(cell) else 0) }
-}
-
-// What the desert was set up with is the same.
-spec fn Desert.has_setting_of(self, other: Desert) -> Bool {
-  @ground.differs_only_in_sand(other.ground)
-    and @shadow_slope == other.shadow_slope
-    and @grip.sand == other.grip.sand
-    and @grip.rock == other.grip.rock
-}
-
-internal spec fn Desert.has_ground_of(self, other: Desert) -> Bool {
-  @ground.grid == other.ground.grid
-    and @ground.bedrock == other.ground.bedrock
-    and @ground.sand == other.ground.sand
-}
-
-// Nothing differs but the memory of past reports.
-internal spec fn Desert.is_twin_of(self, other: Desert) -> Bool {
-  identical(self, Desert { ..other, tracker: @tracker })
-}
-
-internal spec fn Desert.has_retired(self, id: Int) -> Bool { @tracker.has_retired(id) }
-
 // Lets the wind blow for one step, and then lets steep faces slump.
 pub fn Desert.step(edit self) {
   claim before Ground.carry(_, from, _) { not (old self).shelter()[from] }
@@ -241,6 +195,7 @@ pub fn Desert.step(edit self) {
   @airflow.turn(wind.toward, @schedule.current().toward)
 }
 
+// Takes this many steps.
 pub fn Desert.run(edit self, steps: Size) {
   claim identical(@tracker, old @tracker) and @steps == old @steps + steps
   claim (old self).after(steps) is some(expected) and identical(self, expected)
@@ -253,18 +208,105 @@ pub fn Desert.run(edit self, steps: Size) {
   }
 }
 
-// The desert after some calls of `step`, or none if one of them wouldn't return.
-internal spec fn Desert.after(self, steps: Int) -> Desert? {
-  decreases steps
+pub data Report {
+  steps: Int,
+  heights: List<Int>,
+  crests: List<Crest>,
 
-  if steps <= 0 { self } else { (try @after(steps - 1)).stepped() }
+  // The ids of the last report's crests that no crest has kept. Each has faded, merged into another
+  // or left the map, or else has moved or changed too much to be matched, as `Desert.report` says.
+  ended_crests: List<Int>,
+
+  // The slabs that each fence holds, by its number.
+  trapped: List<Int>,
+
+  // The first two add up to the third.
+  on_map: Int,
+  blown_away: Int,
+  supplied: Int,
 }
 
-// This is only for claims, which can't call a method that edits.
-internal fn Desert.stepped(self) -> Desert? {
-  var next = copy self
-  next.step()
-  next
+// Traces the crests, and matches them with the last report's. A crest is matched with the nearest
+// one, so report before any has moved half of the way to the next, or `survey.max_shift` cells.
+//
+// A crest keeps an id only if it runs beside the old line, within 45° of parallel, for a third of
+// the longer one's length. A third of the shorter is enough if it has moved 2 cells or less. Any
+// other crest gets a new id and no migration, and an id that none keeps is in `ended_crests`.
+pub fn Desert.report(edit self, survey: Survey = Survey {}) -> Report {
+  claim result.on_map == @sand().sum() and result.on_map + result.blown_away == result.supplied
+  claim result.supplied == @supplied() and result.steps == @steps
+  claim result.trapped == @trapped()
+  claim @is_twin_of(old self)
+  claim result.heights.size == @sand().size
+  claim every cell, height in result.heights { height == @bedrock()[cell] + @sand()[cell] }
+
+  spec start = old @ground
+  spec traced = tracing.trace_crests(start.grid, start.bedrock, start.sand, survey)
+  claim identical(result.crests, @tracker.crests) and result.ended_crests == @tracker.ended
+  claim @tracker.has_lines(traced)
+  claim if (old @tracker).has_lines(traced) { @tracker.has_stayed_as(old @tracker) }
+  claim tracking.have_unique_ids(result.crests) and @tracker.accounts_for(old @tracker.crests)
+  claim @tracker.step == @steps and tracking.are_timed(result.crests, @steps - old @tracker.step)
+
+  lines = tracing.trace_crests(@ground.grid, @ground.bedrock, @ground.sand, survey)
+  @tracker.update(lines, @ground.grid, @steps, survey.max_shift)
+  Report {
+    steps: @steps,
+    heights: @heights(),
+    crests: @tracker.crests,
+    ended_crests: @tracker.ended,
+    trapped: @trapped(),
+    on_map: @ground.sand.sum(),
+    blown_away: @ground.blown_away,
+    supplied: @ground.supplied,
+  }
+}
+
+// Returns the height of each cell's surface, which is its bedrock plus its sand.
+pub fn Desert.heights(self) -> List<Int> {
+  claim result.size == @sand().size
+  claim every cell, height in result { height == @bedrock()[cell] + @sand()[cell] }
+
+  @ground.heights()
+}
+
+// Returns the number of loose slabs on each cell.
+pub fn Desert.sand(self) -> [Size] { @ground.sand }
+
+// Returns the height of the rock under each cell.
+pub fn Desert.bedrock(self) -> [i32] { @ground.bedrock }
+
+// Returns the percentage of each cell that plants cover.
+pub fn Desert.plant_cover(self) -> List<Int> { @grip.cover.map(percent => Int(percent)) }
+
+// Returns how many slabs the map started with, plus those blown in or tipped, less those cleared.
+pub fn Desert.supplied(self) -> Int { @ground.supplied }
+
+// Returns how many slabs have left over an open edge.
+pub fn Desert.blown_away(self) -> Int { @ground.blown_away }
+
+// Returns how many slabs each fence holds now, by its number. Those are the slabs that one of its
+// lees covers, and that no higher lee does. A lee leaves out the ground that it was laid out on,
+// and the slabs that the bare rock would shelter from its wind.
+pub fn Desert.trapped(self) -> List<Int> {
+  claim @fences.are_counted_by(@heights(), result)
+  claim result.sum() <= @sand().sum() and every slabs in result { slabs >= 0 } by {
+    fencing.only_sand_is_trapped(@fences, @bedrock(), @sand(), @heights(), result)
+  }
+
+  @fences.trapped(@ground.heights())
+}
+
+// Returns the wind that will blow in the next step.
+pub fn Desert.wind(self) -> Wind { @schedule.current() }
+
+// Says which cells will be out of the wind in the next step.
+pub fn Desert.shelter(self) -> List<Bool> {
+  claim @airflow.marks_every_shadow(@heights(), @fences.skyline(@heights()), result)
+  claim @airflow.marks_only_shadows(@heights(), @fences.skyline(@heights()), result)
+
+  heights = @ground.heights()
+  @airflow.shelter(heights, @fences.skyline(heights))
 }
 
 // Puts up a fence on the ground as it is now. Returns its number, which is its place in the counts.
@@ -294,16 +336,6 @@ pub fn Desert.put_up_fence(edit self, fence: Fence) -> Int fails Problem {
   @fences.put_up(fence, @ground.grid, heights)
   @fences.lay_out_lees(@schedule.winds, @ground.grid, @shadow_slope, heights)
   number
-}
-
-spec fn Desert.has_lees_that_were_due(self, earlier: Desert) -> Bool {
-  @fences.gains_lees(
-    earlier.fences.layouts,
-    @schedule.winds,
-    @ground.grid,
-    @shadow_slope,
-    @heights(),
-  )
 }
 
 // Takes down a fence. It keeps its place in the counts, and its sand goes to any lee that's left.
@@ -343,13 +375,6 @@ pub fn Desert.tip_sand(edit self, area: Rectangle, slabs: Load) fails Problem {
   @ground.slump(edit @rng)
 }
 
-spec fn Desert.sand_with(self, area: Rectangle, slabs: Int) -> [Int] {
-  range_list(0, @ground.sand.size).map(cell => {
-    (@ground.sand.get(cell) else 0)
-      + if rectangles.has(area, @ground.grid, cell) { slabs } else { 0 }
-  })
-}
-
 // Takes away all the sand that's on a rectangle, and returns how many slabs that was. Sand beside
 // it that's left too steep then slumps, so some may slide onto the rectangle.
 pub fn Desert.clear_sand(edit self, area: Rectangle) -> Int fails Problem {
@@ -373,16 +398,6 @@ pub fn Desert.clear_sand(edit self, area: Rectangle) -> Int fails Problem {
   prove if (old self).has_no_sand_on(area) { @ground.sand == old @ground.sand }
   @ground.slump(edit @rng)
   cleared
-}
-
-spec fn Desert.sand_without(self, area: Rectangle) -> [Int] {
-  range_list(0, @ground.sand.size).map(cell => {
-    if rectangles.has(area, @ground.grid, cell) { 0 } else { @ground.sand.get(cell) else 0 }
-  })
-}
-
-spec fn Desert.has_no_sand_on(self, area: Rectangle) -> Bool {
-  every cell, depth in @ground.sand { depth == 0 or not rectangles.has(area, @ground.grid, cell) }
 }
 
 // Replaces the plant cover on each cell of a rectangle.
@@ -432,101 +447,6 @@ pub fn Desert.replace_schedule(edit self, schedule: [Wind]) fails Problem {
   @fences.lay_out_lees(schedule, @ground.grid, @shadow_slope, @ground.heights())
   @airflow.turn(@wind().toward, schedule[0].toward)
   @schedule = Schedule.new(schedule)
-}
-
-pub data Report {
-  steps: Int,
-  heights: List<Int>,
-  crests: List<Crest>,
-
-  // The ids of the last report's crests that have since faded, merged into another or left the map.
-  ended_crests: List<Int>,
-
-  // The slabs that each fence holds, by its number.
-  trapped: List<Int>,
-
-  // The first two add up to the third.
-  on_map: Int,
-  blown_away: Int,
-  supplied: Int,
-}
-
-// Traces the crests, and matches them with the last report's. A crest is matched with the nearest
-// one, so report before any has moved half of the way to the next, or `survey.max_shift` cells.
-pub fn Desert.report(edit self, survey: Survey = Survey {}) -> Report {
-  claim result.on_map == @sand().sum() and result.on_map + result.blown_away == result.supplied
-  claim result.supplied == @supplied() and result.steps == @steps
-  claim result.trapped == @trapped()
-  claim @is_twin_of(old self)
-  claim result.heights.size == @sand().size
-  claim every cell, height in result.heights { height == @bedrock()[cell] + @sand()[cell] }
-
-  spec start = old @ground
-  spec traced = tracing.trace_crests(start.grid, start.bedrock, start.sand, survey)
-  claim identical(result.crests, @tracker.crests) and result.ended_crests == @tracker.ended
-  claim @tracker.has_lines(traced)
-  claim if (old @tracker).has_lines(traced) { @tracker.has_stayed_as(old @tracker) }
-  claim tracking.have_unique_ids(result.crests) and @tracker.accounts_for(old @tracker.crests)
-  claim @tracker.step == @steps and tracking.are_timed(result.crests, @steps - old @tracker.step)
-
-  lines = tracing.trace_crests(@ground.grid, @ground.bedrock, @ground.sand, survey)
-  @tracker.update(lines, @ground.grid, @steps, survey.max_shift)
-  Report {
-    steps: @steps,
-    heights: @heights(),
-    crests: @tracker.crests,
-    ended_crests: @tracker.ended,
-    trapped: @trapped(),
-    on_map: @ground.sand.sum(),
-    blown_away: @ground.blown_away,
-    supplied: @ground.supplied,
-  }
-}
-
-// Returns the height of each cell's surface, which is its bedrock plus its sand.
-pub fn Desert.heights(self) -> List<Int> {
-  claim result.size == @sand().size
-  claim every cell, height in result { height == @bedrock()[cell] + @sand()[cell] }
-
-  @ground.heights()
-}
-
-// Returns the number of loose slabs on each cell.
-pub fn Desert.sand(self) -> [Size] { @ground.sand }
-
-pub fn Desert.bedrock(self) -> [i32] { @ground.bedrock }
-
-// Returns the percentage of each cell that plants cover.
-pub fn Desert.plant_cover(self) -> List<Int> { @grip.cover.map(percent => Int(percent)) }
-
-// Returns how many slabs the map started with, plus those blown in or tipped, less those cleared.
-pub fn Desert.supplied(self) -> Int { @ground.supplied }
-
-// Returns how many slabs have left over an open edge.
-pub fn Desert.blown_away(self) -> Int { @ground.blown_away }
-
-// Returns how many slabs each fence holds now, by its number. Those are the slabs that one of its
-// lees covers, and that no higher lee does. A lee leaves out the ground that it was laid out on,
-// and the slabs that the bare rock would shelter from its wind.
-pub fn Desert.trapped(self) -> List<Int> {
-  claim @fences.are_counted_by(@heights(), result)
-  claim result.sum() <= @sand().sum() and every slabs in result { slabs >= 0 } by {
-    fencing.only_sand_is_trapped(@fences, @bedrock(), @sand(), @heights(), result)
-  }
-
-  @fences.trapped(@ground.heights())
-}
-
-// Returns the wind that will blow in the next step.
-pub fn Desert.wind(self) -> Wind { @schedule.current() }
-
-// Says which cells will be out of the wind in the next step.
-pub fn Desert.shelter(self) -> List<Bool> {
-  claim @airflow.marks_every_shadow(@heights(), @fences.skyline(@heights()), result)
-  claim @airflow.marks_only_shadows(@heights(), @fences.skyline(@heights()), result)
-
-  heights = @ground.heights()
-  @airflow.shelter(heights, @fences.skyline(heights))
 }
 
 // Fails with the first thing that's wrong with it.
