@@ -29,7 +29,6 @@ These are the ones that neither SPEC.md nor README.md gives.
 
 ### Sand and wind
 - All of a step's slabs leave the ground together, so each meets the shelter that the step began with.
-- A slab only meets the cells where its hops come down, so it can hop over a wall or a narrow drift.
 - A sheltered slab may still slump.
 - Sand that's given too steep slumps when the desert is made, before the fences go up.
 - The slope limit is measured over true distance: a diagonal drop may be √2 times it, rounded down.

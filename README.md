@@ -1,10 +1,35 @@
 # dunes
-Builds ripples and dunes by wind, for desert scenery and classroom models. You give it sand,
-bedrock, fences, plant cover, a wind schedule and a random number generator. It gives you heights,
-crest lines that keep their ids as they migrate, and the sand that each fence has trapped. You can
-change its fences, sand, plants and winds while it runs.
+This Stet package builds ripples and dunes by wind, for desert scenery and classroom models. You give it
+a map of sand, rock, fences and plants, a schedule of winds, and a random number generator. It lets the
+wind blow, and tells you how high the ground is, where the ridges run, how far they have moved, and how
+much sand each fence has trapped. You can change the fences, sand, plants and winds while it runs.
 
-Add it to a Stet project with `stet add PATH/TO/THIS/FOLDER local/dunes`, and then:
+The rules for the sand are proved. None appears or vanishes, the wind never lifts what's sheltered, the
+rock never moves, and no sand rests on too steep a slope. So is the way that a fence's sand is counted.
+That the dunes look and move like real ones, and that their ridges are found and followed, is only tested.
+[What's proved](#whats-proved) and [What's only tested](#whats-only-tested) have the full lists.
+
+## Words that this page uses
+- The map is a grid of square **cells**, and distances are counted in them.
+- A **slab** is the unit of sand. It's one cell wide and, in the default settings, a third as thick.
+  Heights and depths are counted in slabs.
+- A **shadow** is the still air downwind of high ground or a fence. Its top slopes down with distance,
+  and sand that's under it is **sheltered**.
+- A fence's **lee** is the part of its shadow in which sand counts as trapped by that fence.
+- A **crest** is the line along the top of a ridge. Its **migration** is how far it has moved since the
+  last report.
+- A **crescent** is a curved dune that forms where sand is scarce. Its **horns** are the two tapering arms
+  that point downwind.
+- A **survey** is the settings that say what counts as a crest.
+
+## Growing your first dunes
+Make a project, and add this package to it:
+
+    stet new my_desert tool empty
+    cd my_desert
+    stet add PATH/TO/THIS/FOLDER local/dunes
+
+Put this in src/main.stet. It blows a level sheet of sand into dunes, and then reports on them three times.
 
 ```stet
 import random
@@ -35,15 +60,31 @@ fn main() {
 }
 ```
 
-The demo prints two reports on a scene, and draws it with its crests. Its scenes are `ripples`,
-`ridges`, `crescents`, `two_winds` and `beach`.
+Then `stet run` prints this. The first report lists no movement, since there's none before it to compare with.
+
+```text
+step 310: the fence holds 464 slabs
+step 320: the fence holds 462 slabs
+  crest 1 moved 2.5 cells
+  crest 3 moved 2.5 cells
+  crest 2 moved 2.2 cells
+  crest 4 moved 2.4 cells
+step 330: the fence holds 442 slabs
+  crest 1 moved 2.5 cells
+  crest 3 moved 2.5 cells
+  crest 2 moved 2.3 cells
+  crest 4 moved 2.4 cells
+```
+
+To see some dunes, run the demo from this package's folder. It prints two reports on a scene, and draws the
+scene with its crests. The scenes are `ripples`, `ridges`, `crescents`, `two_winds` and `beach`.
 
     stet build demo/main.stet -o tmp/demo
     tmp/demo crescents tmp/crescents.svg
 
 ## The model
-It follows Werner's slab model (1995). Distances are in cells and heights in slabs, and each layer
-of the map is a list that runs row by row from the northwest corner. In each step:
+The package follows Werner's slab model (1995). Each layer of the map is a list that runs row by row from
+the northwest corner. Four things happen in each step:
 1. Ground and fences cast shadows downwind. A cell whose surface is under one is sheltered.
 2. Each exposed cell may lose its top slab, by the wind's strength and the cell's plant cover.
 3. Each slab hops downwind until it lands: always in shelter, often on sand, and less often on rock.
@@ -80,7 +121,7 @@ tipping and clearing move sand or use random numbers, and crests are matched acr
 | `replace_schedule(winds)` | Starts a new schedule from its beginning, even if it's the same as the old one. | `:no_wind` |
 
 A `Rectangle` is any two opposite corner cells, both included, and never wraps. A change that fails
-changes nothing. This builds a fence on a drift, and prints counts of 180 and 416:
+changes nothing. This program builds a fence on a drift:
 
 ```stet
 import random
@@ -110,18 +151,30 @@ fn main() {
 }
 ```
 
-A fence gets its *lee* for a bearing the first time that it stands while the schedule has a wind that
-way, other than a calm, whether or not that has blown yet. The lee is its shadow on the ground of that
-moment, and stays until the fence comes down. It covers the slabs that are above that ground and under that shadow, however they got
-there. **It leaves out any slab whose top is below the shadow that the bare rock alone casts** for that
-bearing, though another bearing's lee may cover it. Each covered slab counts for the highest shadow among
-the lees that cover it, or on a tie for the lowest number. So an old fence keeps the sand beneath a newer one,
-and may gain when another comes down.
+It prints:
+
+```text
+the old fence holds 180 slabs, and the new one 416
+```
 
 **A road that's cleared through deep sand doesn't stay bare.** Any face that's left steeper than the
 slope limit slumps at once, and what slides onto the road stays there and isn't in the number returned.
 For a bare road, call `clear_sand` until it returns 0, and add up the numbers. Fences keep their tops
 and their lees, so a fence's count falls when sand that it held is cleared.
+
+## What a fence traps
+A fence's count is the sand that lies in its lees now, however it got there, so it can go down as well as up.
+
+A fence gets its lee for a bearing the first time that it stands while the schedule has a wind that way,
+whether or not that has blown yet. A calm, which is a wind with no strength and no supply, gives it none.
+The lee is the fence's shadow on the ground of that moment, and stays until the fence comes down.
+
+A lee covers the slabs that are above that ground and under that shadow. **It leaves out any slab whose top
+is below the shadow that the bare rock alone casts** for that bearing, though another bearing's lee may
+cover it.
+
+Each covered slab counts for the highest shadow among the lees that cover it, or on a tie for the lowest
+number. So an old fence keeps the sand beneath a newer one, and may gain when another comes down.
 
 ## Crests
 A ridge of sand gets one crest along its top, whichever way it runs or bends, and a ring gets a loop.
@@ -137,8 +190,9 @@ short of it.** Crests are traced from the highest peak down, so a ridge that's c
 runs straight through. Between equal ridges, the first crest may leave by any arm, or end there. Each
 remaining arm gets a crest of its own.
 
-A crest is matched with the nearest one in the last report, so **report before any crest has moved
-halfway to the next**, or it may take its neighbor's id. Every 10 steps suits the defaults.
+Each crest has an id, which it keeps from one report to the next. It's matched with the nearest
+crest in the last report, so **report before any crest has moved halfway to the next**, or it may take
+its neighbor's id. Every 10 steps suits the defaults.
 A crest wavers by a tenth or two of a cell, so a migration that small says little about direction.
 
 **A crest keeps an id only if it runs beside the old line, within 45° of parallel, for a third of the
@@ -146,49 +200,68 @@ longer one's length.** A third of the shorter is enough if it has moved 2 cells 
 gets a new id and no migration, which is better than a false one.
 
 ## Limits
+### Sand and wind
+- **Don't expect a thin wall to stop sand.** A slab only meets the cells where its hops come down, so it
+  hops over a narrow drift, or a thin wall of rock however high.
+- **Keep the supply within what the wind can carry,** or it piles up at the upwind edge without end. If
+  `on_map` never levels off on an open map, lower it. On a bare map of 60 by 20, a supply of 20 leaves 860
+  slabs after 2,000 steps of the default wind, and one of 50 leaves 99,537.
+- **Expect a smooth hillside to shelter itself in a slanting wind,** even if it's gentler than the shadow
+  that way. Rock that drops a slab a cell to the east is all sheltered in a wind toward 135°.
+
+### Fences
+- **If you mean to clear a fence's site, do it before the fence goes up.** A fence whose ground was
+  cleared counts only the sand above the old ground, so it may seem to hold less than it does.
+- **Expect a lee to stop where its shadow first met the ground.** Sand beyond that isn't counted, even if
+  what stopped it was a heap that has since blown away.
+
+### Crests
+- **Read crests with care on uneven rock.** A crest is a ridge of the surface, so rock can make one or
+  hide one. A ridge of rock gets a crest under an even 2 slabs of sand. A ridge of sand gets none if it
+  lies across rock that's as steep as its sides.
+- **Let dunes grow before you trust their migration.** Young ones can get a false migration, even with a
+  report every 10 steps. In a sheet's first 100 steps, 29 of 7,800 were over 2 cells upwind. A heap of 32
+  that wasn't yet a crescent, with a hop of 1, was said to move up to 4.4 cells sideways.
+- **Expect some new ids where ridges split or merge.** One that moves over 2 cells as it does gets a new
+  id, unless a third of the longer line is in common. In a steady wind, about 9 in 10 crests of 50 points
+  or more are matched.
+- **Don't follow a dune with four arms by its id.** It gets a new one when its crest takes the other two
+  arms, in about 1 report in 7. If the crest keeps one arm, it's matched, and may be said to move a few
+  cells.
+- **Doubt a large migration beside a crest that has just ended.** A crest may take the id of a parallel
+  neighbor of about its own length.
+
+### Crescents
 In the default survey, a lone grown crescent that's at least 10 slabs high always has a crest while its
 horns are on the map, however steep its sand. In a steady wind, it keeps its id and is never said to move
 upwind. That's for a `slope_limit` of up to 4, for reports between which it has clearly moved, and for
-crescents whose two horns are their longest arms. Outside that:
-- With a `slope_limit` above 4, it may lose its id or be said to move the wrong way. With a limit of 6 and
-  a `shadow_slope` of 240, one from a heap of 28 loses its id in about 1 report in 3,000, and its crest
-  misses a horn in 1 in 50. With 8 and 320 it's an arrowhead, which loses its id in 1 report in 50 and is
-  said to move upwind in 1 in 7.
-- A spike of very steep sand that's only a few cells across has no horns, and may be too short for a crest.
-- With a report on every step, a crescent from a heap of 24 or 32 is said to move upwind in about 1
-  report in 500.
-- With no smoothing, or a `min_relief` under 1, single slabs pull crests about. A crescent loses its id
-  in about 1 report in 10 with a `smoothing` of 0, and 1 in 80 with a `min_relief` of 0.1.
-- These may lose their id, or be said to move upwind:
-  - a dune that has worn down to under 10 slabs, as a heap of 12 does in the default wind (1 report
-    in 70)
-  - an arrowhead, which a hop of 5 makes of a heap of 15 (1 report in 4 to 35), and a hop of 8 makes of
-    a heap of 20 to 28 (1 in 80 to 250)
-  - one whose horns have left over an open edge (about 1 run in 12, in its last reports)
-  - one that a clearing has cut into pieces, or cut the horns off (in the next report, since the shift
-    in its crest counts as migration).
+crescents whose two horns are their longest arms. Below, "a heap of 20" is the cone, 20 slabs high, that a
+crescent was grown from.
 
-A crescent that keeps its id can still be drawn or measured badly:
-- In a strong wind with long hops, its crest may take the upwind flank in place of a horn. At a
-  strength of 100 and a hop of 5, that's 1 report in 7 for a heap of 18, and 1 in 100 for 21 or more.
-- If one horn is short, its migration may be measured square to the crest, and be 40° off the wind.
-  That's about 1 run in 6,000. More rarely, its crest misses the short horn for a report.
-- A patch of sand that has come away from a horn gets a second, short crest. That's about 1 report in
-  70 for a heap of 24, and 1 in 17 for 32, or 1 in 4 with a hop of 1 or a strength of 100.
+A crescent may lose its id or be said to move the wrong way unless you do as follows:
+- **Keep `slope_limit` to 4 or less.** Trouble is rare at 6. At 8, a crescent becomes an arrowhead, whose
+  horns aren't its longest arms, and is said to move upwind in about 1 report in 7. A spike of very steep
+  sand that's only a few cells across has no horns, and may be too short for a crest.
+- **Keep hops short, or heaps large.** A hop of 5 makes an arrowhead of a heap of 15, and a hop of 8 makes
+  one of a heap of 20 to 28.
+- **Keep the smoothing, and a `min_relief` of 1 or more.** Otherwise single slabs pull crests about. With
+  no smoothing, a crescent loses its id in about 1 report in 10.
+- **Leave several steps between reports.** With a report on every step, a large crescent is said to move
+  upwind in about 1 in 500.
+- **Start with enough sand.** A heap of 12 wears down to under 10 slabs in the default wind.
+- **Stop measuring it once its horns leave over an open edge.**
+- **Skip the report after a clearing that cuts it into pieces, or cuts its horns off.** The shift in its
+  crest counts as migration.
 
-The rule for matching costs some ids, and doesn't stop every false migration:
-- A ridge that moves over 2 cells as it splits or merges gets a new id, unless a third of the longer line
-  is in common. In a steady wind, about 9 in 10 crests of 50 points or more are matched.
-- A dune with four arms gets a new id when its crest takes the other two, in about 1 report in 7. If the
-  crest keeps one arm it's matched, and may be said to move a few cells. That's over 4 in about 1 report
-  in 1,000 for a heap of 20, and in none of 2,000 for a heap of 28.
-- A crest may still take the id of a parallel neighbor of about its own length, if that has just ended.
-
-Shadows have two limits:
-- A fence's lee stops where its shadow met the ground when the lee was laid out. Sand beyond that isn't
-  counted, even if it was a heap that has since blown away.
-- In a slanting wind, a smooth hillside can shelter itself, though it's gentler than the shadow that
-  way. Rock that drops a slab a cell to the east is all sheltered in a wind toward 135°.
+One that keeps its id can still be drawn or measured badly:
+- **Expect a crest to miss a horn now and then.** In a strong wind with long hops, it may take the upwind
+  flank instead. At a strength of 100 and a hop of 5, that's 1 report in 7 for a heap of 18, and 1 in 100
+  for 21 or more. It also happens in steep sand, and rarely to a short horn.
+- **Take a direction from several reports.** If one horn is short, the migration may be measured square to
+  the crest, and be 40° off the wind. That's about 1 run in 6,000.
+- **Take the longest crest as the dune's.** A patch of sand that has come away from a horn gets a second,
+  short one. For a heap of 32, that's about 1 report in 17, or 1 in 4 with a hop of 1 or a strength of
+  100.
 
 ## Speed
 On one core, a step takes about 5 ms on 256 by 256 cells of deep sand, 80 ms on 1,024 by 1,024, and
@@ -212,7 +285,7 @@ Most changes take less time than a step. These can take longer:
   hidden them. That takes about as long as it did the first time.
 
 ## What's proved
-These hold for every call that returns.
+Stet's prover has checked these for every possible input. They hold for every call that returns.
 
 **Sand and rock**
 - The slabs on the map plus those blown away equal those supplied, which are the starting sand plus
@@ -224,8 +297,7 @@ These hold for every call that returns.
 - Slumping only moves sand to a neighbor, down a face that's too steep, and by no more than the
   excess. A new desert's sand lies where you gave it apart from such slides, and exactly there if
   none was too steep. Which of several steep faces gives way is only tested.
-- The wind takes at most one slab from a cell in a step, and a calm moves no sand. A calm has no
-  strength and no supply.
+- The wind takes at most one slab from a cell in a step, and a calm moves no sand.
 - Slumping ends, and so do `Desert.new`, `step`, `run`, `tip_sand` and `clear_sand`.
 - `Desert.new` fails only for an empty schedule, a layer of the wrong size or with a number out of
   range, or a fence that's off the map, and always does for those.
@@ -280,20 +352,34 @@ These hold for every call that returns.
   same ids and points. Each has a migration of 0, and none has ended.
 
 ## What's only tested
-- The chances of lifting and landing, the direction of hops, plants, and that the winds take their
-  turns as scheduled.
-- That a dune gets a crest at all, that crests lie only along ridges and never amid a plain, and the rule
-  for forks. On ground that has changed, which crest gets which id, and how far it's said to have moved.
-  Those are tried on made-up ridges and plains, and on grown dunes.
-- That a lone crescent has one crest from horn to horn, keeps its id and is never said to move upwind,
-  and that dunes that don't touch keep separate crests. Crescents are grown from heaps of many sizes,
-  in winds from all sides and of several strengths and hops, with the default survey every 10 steps.
-  That one in steep sand has a crest is tried at every step, with slope limits of up to 8.
-  Limits, above, says where this falls short.
-- That ripples form, grow and move downwind.
-- That `report` and the changes other than tipping and clearing end, and that no valid input makes a call panic.
+These have been tried on examples and on generated inputs, so an untried case could still go wrong.
+- Slabs are lifted and land with the chances that you set, hops follow the wind, plants hold and catch their
+  share, and the winds take their turns as scheduled.
+- Ripples form, grow and move downwind.
+- A dune gets a crest, crests lie only along ridges and never amid a plain, and forks follow the rule above.
+  On ground that has changed, the right crest gets each id, and its migration is how far it moved. Those are
+  tried on made-up ridges and plains, and on grown dunes.
+- A lone crescent has one crest from horn to horn, keeps its id and is never said to move upwind, and dunes
+  that don't touch keep separate crests. The tests grow crescents from heaps of many sizes, in winds from all
+  sides and of several strengths and hops, with the default survey every 10 steps. They look for a crest in
+  steep sand at every step, with slope limits of up to 8. [Limits](#limits) says where this falls short.
+- `report` and the changes other than tipping and clearing always end, and no valid input makes a call panic.
   Those are tried on small, rough maps, and at the ends of the ranges.
 
 ## What's checked at run time
 The ranges of single numbers, such as a bearing from 0 to 359 or the 1 to 10,000 slabs that are
 tipped, are in their types, and a number outside one panics.
+
+## Working on the package
+Before a change lands, `stet prove --thorough` and `stet test --thorough --scripts` have to pass. NOTES.md has
+the rules that must always hold, and the finer ones that this page leaves out.
+
+| Where | What's there |
+|-|-|
+| dunes.stet | It has every call that a user makes. |
+| model/ | It moves the sand, casts the shadows and counts what the fences trap. |
+| survey/ | It traces the crests, starting from tracing.stet, and matches them, starting from tracking.stet. |
+| proved.stet | It has the claims that are about several calls. |
+| specs/ and proofs/ folders | They define the terms that claims use, and hold the lemmas. None of that ever runs. |
+| tests/ | It tests whole deserts, with a file for each subject and the shared helpers in tests/helpers/. A module's own tests are beside it. |
+| test/ | Its scripts run the demo, and the programs on this page. |
